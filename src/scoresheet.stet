@@ -1,0 +1,156 @@
+// Reads scoresheets from CSV, with a row for each team and two rows for each game:
+//
+//     game,team,hammer,1,2,3,4,total
+//     Final,Aitken,*,2,0,0,X,2
+//     Final,Brodie,,0,0,1,X,1
+import csv
+import unicode
+import ./game { End, Game, Stones, Team }
+
+pub type Problem =
+  | not_csv(csv.ErrorKind)
+  | bad_header
+  | wrong_length
+  | unnamed_game
+  | repeated_game(first_line: Int)
+  | no_opponent
+  | unclear_hammer
+  | bad_score(end: Int)
+  | both_scored(end: Int)
+  | half_played(end: Int)
+  | after_gap(end: Int)
+  | wrong_total(sum: Int)
+
+pub data Mistake { line: Int, problem: Problem }
+
+pub fn Problem.message(self) -> Text {
+  match self {
+    :not_csv(kind) => "{kind.message()}"
+    :bad_header => "the header has to be game,team,hammer,1,2,3 and so on, and may end with total"
+    :wrong_length => "this row doesn't have one cell for each column of the header"
+    :unnamed_game => "this game has no name"
+    :repeated_game(first_line) => "there's already a game of this name, at line {first_line}"
+    :no_opponent => "the next row has to be the other team in this game"
+    :unclear_hammer => "exactly one of this game's teams needs a * in the hammer column"
+    :bad_score(end) => "end {end} has to be a score from 0 to 8, or X if it wasn't played"
+    :both_scored(end) => "both teams scored in end {end}"
+    :half_played(end) => "end {end} has a score for one team and X for the other"
+    :after_gap(end) => "end {end} comes after one that wasn't played (write 0 for a blank end)"
+    :wrong_total(sum) => "the total should be {sum}, which is what the ends add up to"
+  }
+}
+
+// The game, the team and the hammer come before the first end.
+const leading_columns = 3
+
+type Row { line: Int, cells: List<Text> }
+type Layout { ends: Int, has_total: Bool }
+
+// What's written for one team in one end.
+type Entry = empty | crossed_out | zero | stones(Stones)
+
+type LineScore { line: Int, has_hammer: Bool, entries: List<Entry> }
+
+pub fn read_games(text: Str) -> List<Game> {
+  rows = read_rows(text)
+  header = rows.first() else fail Mistake { line: 1, problem: :bad_header }
+  layout = read_layout(header)
+
+  var games = List<Game>(), first_lines = Map<Text, Int>()
+  for pair in rows[1..].chunks(2) {
+    top = pair[0]
+    name = top.game_name()
+    if name.is_empty() { fail top.mistake(:unnamed_game) }
+    if first_lines.get(name) is some(line) { fail top.mistake(:repeated_game(line)) }
+    first_lines[name] = top.line
+
+    bottom = pair.get(1) else fail top.mistake(:no_opponent)
+    if bottom.game_name() != name { fail top.mistake(:no_opponent) }
+    games.push(join_line_scores(read_line_score(top, layout), read_line_score(bottom, layout)))
+  }
+
+  games
+}
+
+// Leaves out rows with nothing in them, which a spreadsheet may have between games.
+fn read_rows(text: Str) -> List<Row> {
+  var reader = csv.reader(text, ','), rows = List<Row>()
+  loop {
+    has_row = reader.next() catch e { fail Mistake { line: e.line, problem: :not_csv(e.kind) } }
+    if not has_row { return rows }
+
+    cells: List<Text> = reader.row.map(cell => copy unicode.trim(cell))
+    if cells.any(cell => not cell.is_empty()) { rows.push(Row { line: reader.line, cells }) }
+  }
+}
+
+fn Row.mistake(self, problem: Problem) -> Mistake { Mistake { line: @line, problem } }
+
+fn Row.game_name(self) -> Text { unicode.name_key(@cells[0]) }
+
+// An unknown column is refused and not skipped, since it might hold an extra end.
+fn read_layout(header: Row) -> Layout {
+  names = header.cells.map(cell => cell.lower_ascii())
+  has_total = names.last() is some(last) and last == "total"
+  ends = names.size - leading_columns - if has_total { 1 } else { 0 }
+
+  var expected: List<Text> = ["game", "team", "hammer"]
+  for end in 1..=ends { expected.push("{end}") }
+  if has_total { expected.push("total") }
+  if ends < 1 or names != expected { fail header.mistake(:bad_header) }
+
+  Layout { ends, has_total }
+}
+
+fn read_line_score(row: Row, layout: Layout) -> LineScore {
+  total_column = leading_columns + layout.ends
+  columns = total_column + if layout.has_total { 1 } else { 0 }
+  if row.cells.size != columns { fail row.mistake(:wrong_length) }
+
+  hammer = row.cells[2]
+  if hammer != "*" and hammer != "" { fail row.mistake(:unclear_hammer) }
+
+  var entries = List<Entry>()
+  for at, cell in row.cells[leading_columns..total_column] {
+    entries.push(read_entry(cell) else fail row.mistake(:bad_score(at + 1)))
+  }
+
+  if layout.has_total and row.cells[total_column] != "" {
+    sum = entries.sum(entry => if entry is :stones(stones) { Int(stones) } else { 0 })
+    if row.cells[total_column].to_int() != sum { fail row.mistake(:wrong_total(sum)) }
+  }
+
+  LineScore { line: row.line, has_hammer: hammer == "*", entries }
+}
+
+fn read_entry(cell: Str) -> Entry? {
+  match cell {
+    "" => :empty
+    "X" | "x" => :crossed_out
+    "0" => :zero
+    else => :stones(try Stones.of(try cell.parse_digits(10)))
+  }
+}
+
+fn join_line_scores(top: LineScore, bottom: LineScore) -> Game {
+  line = top.line
+  if top.has_hammer == bottom.has_hammer { fail Mistake { line, problem: :unclear_hammer } }
+
+  var ends = List<End>()
+  for at, entry in top.entries {
+    number = at + 1
+    end: End = match (entry, bottom.entries[at]) {
+      (:empty | :crossed_out, :empty | :crossed_out) => continue
+      (:crossed_out, _) | (_, :crossed_out) => fail Mistake { line, problem: :half_played(number) }
+      (:stones(_), :stones(_)) => fail Mistake { line, problem: :both_scored(number) }
+      (:stones(stones), _) => :scored(:top, stones)
+      (_, :stones(stones)) => :scored(:bottom, stones)
+      (:zero, _) | (_, :zero) => :blank
+    }
+
+    if ends.size < at { fail Mistake { line, problem: :after_gap(number) } }
+    ends.push(end)
+  }
+
+  Game { first_hammer: if top.has_hammer { Team.top } else { Team.bottom }, ends }
+}

@@ -1,0 +1,94 @@
+const header = "game,team,hammer,1,2,3\n"
+
+fn mistake_in(text: Str) -> (Int, Problem)? {
+  _ = read_games(text) catch e { return (e.line, e.problem) }
+  none
+}
+
+test "a game is read from its two rows" {
+  expect read_games(header + "Final,Aitken,,2,0,0\nFinal,Brodie,*,0,0,8\n")
+    == [Game { first_hammer: :bottom, ends: [:scored(:top, 2), :blank, :scored(:bottom, 8)] }]
+}
+
+test "ends that weren't played aren't blanks" {
+  unplayed = each("X,X", "x,", ",")
+  expect read_games(header + "1,Aitken,*,1,{unplayed}\n1,Brodie,,0,X,\n")
+    == [Game { first_hammer: :top, ends: [:scored(:top, 1)] }]
+}
+
+test "an empty cell beside a score is a zero" {
+  expect read_games(header + "1,Aitken,*,1,,0\n1,Brodie,,,2,\n")
+    == [Game { first_hammer: :top, ends: [:scored(:top, 1), :scored(:bottom, 2), :blank] }]
+}
+
+test "a spreadsheet's habits are accepted" {
+  text = "\u{feff}Game,Team,Hammer,1,Total\r\n,,,,\r\nA 1,\"Muir, J\", * ,3,3\r\na 1,Òrd,,0,\r\n"
+  expect read_games(text) == [Game { first_hammer: :top, ends: [:scored(:top, 3)] }]
+}
+
+test "a header has to name every column in order" {
+  text = each(
+    "",
+    "game,team,hammer",
+    "game,team,hammer,total",
+    "game,team,1,2",
+    "game,team,hammer,1,3",
+    "game,team,hammer,1,extra",
+  )
+  expect mistake_in(text) == (1, :bad_header)
+}
+
+test "a score has to be one that eight stones can make" {
+  score = each("9", "-1", "+1", "1.5", "two", "99999999999999999999")
+  expect mistake_in(header + "1,A,*,1,0,0\n1,B,,0,{score},0") == (3, :bad_score(2))
+}
+
+test "a game that can't have happened is refused" {
+  expect mistake_in(header + "1,A,*,1,1,0\n1,B,,0,2,0") == (2, :both_scored(2))
+  expect mistake_in(header + "1,A,*,1,1,X\n1,B,,0,0,0") == (2, :half_played(3))
+  expect mistake_in(header + "1,A,*,1,,0\n1,B,,0,,2") == (2, :after_gap(3))
+  expect mistake_in(header + "1,A,*,1,0,0\n1,B,*,0,0,0") == (2, :unclear_hammer)
+  expect mistake_in(header + "1,A,,1,0,0\n1,B,,0,0,0") == (2, :unclear_hammer)
+  expect mistake_in(header + "1,A,*,1,0,0\n1,B,no,0,0,0") == (3, :unclear_hammer)
+  expect mistake_in("game,team,hammer,1,2,total\n1,A,*,2,0,2\n1,B,,0,1,2") == (3, :wrong_total(1))
+}
+
+test "rows that don't pair up into different games are refused" {
+  first = "1,A,*,1,0,0\n1,B,,0,0,0\n"
+  expect mistake_in(header + first + first) == (4, :repeated_game(2))
+  expect mistake_in(header + first + "2,A,*,1,0,0\n") == (4, :no_opponent)
+  expect mistake_in(header + "2,A,*,1,0,0\n" + first) == (2, :no_opponent)
+  expect mistake_in(header + ",A,*,1,0,0\n,B,,0,0,0") == (2, :unnamed_game)
+  expect mistake_in(header + "1,A,*,1,0\n1,B,,0,0,0") == (2, :wrong_length)
+  expect mistake_in(header + "1,A,*,1,0,0\n1,B,,0,0,0,1") == (3, :wrong_length)
+  expect mistake_in(header + "1,\"A,*,1,0,0") == (2, :not_csv(:unclosed_quote))
+}
+
+fn write_games(games: [Game]) -> Text {
+  columns = (games.map(played => played.ends.size).max() else 0) + 1
+  var text = "game,team,hammer"
+  for end in 1..=columns { text.add(",{end}") }
+  for number, played in games {
+    for team in Team.all {
+      text.add("\n{number},{team},{if team == played.first_hammer { "*" } else { "" }}")
+      for end in played.ends {
+        text.add(if end is :scored(scorer, n) and scorer == team { ",{n}" } else { ",0" })
+      }
+
+      text.add(",X".repeat(columns - played.ends.size))
+    }
+  }
+
+  text
+}
+
+test "any games read back as they were written" (games: List<Game>) {
+  expect read_games(write_games(games)) == games
+}
+
+test "a damaged sheet is read or refused, with no panic" (position: u8, new_byte: u8?) {
+  var sheet = copy "game,team,hammer,1,2,3,total\n1,\"A\",*,2,0,X,2\n1,B,,,0,X,0\n".bytes
+  at = Int(position) % sheet.size
+  if new_byte is some(byte) { sheet[at] = byte } else { sheet.truncate(at) }
+  if mistake_in(sheet.utf8_lossy()) is some((line, _)) { expect 1 <= line <= 4 }
+}
