@@ -1,0 +1,40 @@
+// How often each result of an end was recorded, from the side of the team with the last stone.
+import ./game { Game, Points, stones_per_team }
+
+pub const result_count = 2 * stones_per_team + 1
+
+// The counts run from a steal of eight, through a blank, to a score of eight.
+pub data Tally { counts: [Size; result_count] = [0; result_count] }
+
+pub fn Tally.of(games: [Game]) -> Tally {
+  claim every points: Points {
+    result.count(points) == games.sum(game => game.results().count_of(points))
+  }
+
+  var tally = Tally {}
+  for game in games {
+    for points in game.results() { tally.counts[points + stones_per_team] += 1 }
+  }
+
+  tally
+}
+
+pub fn Tally.count(self, points: Points) -> Size { @counts[points + stones_per_team] }
+
+pub fn Tally.ends(self) -> Int { @counts.sum() }
+
+pub fn Tally.stolen_ends(self) -> Int { @counts[..stones_per_team].sum() }
+
+pub fn Tally.scored_ends(self) -> Int { @counts[stones_per_team + 1..].sum() }
+
+// The ends that weren't blank, which are the ones that could settle a tie.
+pub fn Tally.decisive_ends(self) -> Int { @scored_ends() + @stolen_ends() }
+
+test "each game starts again from its own first hammer" {
+  tally = Tally.of([
+    Game { first_hammer: :top, ends: [:scored(:top, 2), :blank, :scored(:top, 8)] },
+    Game { first_hammer: :top, ends: [:scored(:top, 2), :scored(:bottom, 8)] },
+  ])
+  expect tally.counts == [1, 0, 0, 0, 0, 0, 0, 0, 1, 0, 2, 0, 0, 0, 0, 0, 1]
+  expect (tally.ends(), tally.scored_ends(), tally.stolen_ends()) == (5, 3, 1)
+}
