@@ -172,3 +172,36 @@ fn Row.wins_for(self, lead: Int, has_hammer: Bool) -> Integer {
   if lead < -widest { return Integer.from_int(0) }
   if has_hammer { @wins[widest + lead] } else { @ways.sub(@wins[widest - lead]) }
 }
+
+// ## What a user can rely on
+
+pub proof fn chances_total_one(chances: WinTable, ours: Position, theirs: Position) {
+  require ours.ends_left <= chances.ends(), theirs.ends_left == ours.ends_left
+  require theirs.lead == -ours.lead, theirs.has_hammer != ours.has_hammer
+  claim chances.chance(ours).whole.value() == chances.chance(theirs).whole.value()
+  claim chances.chance(ours).part.value() + chances.chance(theirs).part.value()
+    == chances.chance(ours).whole.value()
+
+  ways_total(chances.tally, ours.ends_left, ours.lead, ours.has_hammer)
+}
+
+pub proof fn bigger_lead_never_hurts(chances: WinTable, position: Position, bigger: Int) {
+  require position.ends_left <= chances.ends(), position.lead <= bigger
+  claim chances.chance(position).part.value()
+    <= chances.chance(Position { ..position, lead: bigger }).part.value()
+
+  ways_grow(chances.tally, position.ends_left, position.lead, bigger, position.has_hammer)
+}
+
+// Playing one more end from level, and another tiebreak if that's blank, gives the same chance as
+// the tiebreak. So the tiebreak's chance allows for any number of extra ends.
+pub proof fn extra_ends_repeat(tally: Tally, has_hammer: Bool) {
+  claim all_ways(tally, 1) == all_ways(tally, 0) * tally.ends()
+  claim winning_ways(tally, 1, 0, has_hammer)
+    == winning_ways(tally, 0, 0, has_hammer) * tally.ends()
+
+  level_last_end(tally, result_count)
+  ends_add_up(tally)
+  prove winning_ways(tally, 1, 0, true) == tally.scored_ends() * tally.ends()
+  ways_total(tally, 1, 0, true)
+}

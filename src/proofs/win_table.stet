@@ -73,3 +73,51 @@ proof fn no_way_through(tally: Tally, ends_left: Int, lead: Int, has_hammer: Boo
     out_of_reach(tally, ends_left - 1, lead + gain, if gain == 0 { has_hammer } else { gain < 0 })
   }
 }
+
+proof fn ways_grow(tally: Tally, ends_left: Int, lead: Int, bigger: Int, has_hammer: Bool) {
+  require lead <= bigger
+  claim winning_ways(tally, ends_left, lead, has_hammer)
+    <= winning_ways(tally, ends_left, bigger, has_hammer)
+  decreases (max(ends_left, 0), result_count + 1)
+
+  if ends_left > 0 {
+    ways_through_grow(tally, ends_left, lead, bigger, has_hammer, result_count)
+  }
+}
+
+proof fn ways_through_grow(
+  tally: Tally,
+  ends_left: Int,
+  lead: Int,
+  bigger: Int,
+  has_hammer: Bool,
+  results: Int,
+) {
+  require ends_left > 0, 0 <= results <= result_count, lead <= bigger
+  claim ways_through(tally, ends_left, lead, has_hammer, results)
+    <= ways_through(tally, ends_left, bigger, has_hammer, results)
+  decreases (max(ends_left, 0), results)
+
+  if results > 0 {
+    points = results - 1 - stones_per_team
+    gain = if has_hammer { points } else { -points }
+    has_next_hammer = if gain == 0 { has_hammer } else { gain < 0 }
+    ways_through_grow(tally, ends_left, lead, bigger, has_hammer, results - 1)
+    ways_grow(tally, ends_left - 1, lead + gain, bigger + gain, has_next_hammer)
+  }
+}
+
+// From level in the last end, the hammer loses on a steal, goes on after a blank and wins on a
+// score.
+proof fn level_last_end(tally: Tally, results: Int) {
+  require 0 <= results <= result_count
+  claim ways_through(tally, 1, 0, true, results)
+    == if results <= stones_per_team {
+      0
+    } else {
+      tally.scored_ends() * tally.count(0)
+        + tally.decisive_ends() * tally.counts[stones_per_team + 1..results].sum()
+    }
+
+  if results > 0 { level_last_end(tally, results - 1) }
+}
