@@ -6,16 +6,27 @@ import ./game { Game }
 import ./report
 import ./scoresheet
 import ./tally { Tally }
+import ./win_table { WinTable }
 
 const program = "take-one"
 
 // Builds exact curling win tables from a club's scoresheets, and advises on the last stone.
 type Command =
-  | tally(scoresheets: Files)  // count the results of the recorded ends
+  | tally(scoresheets: Files)                // count the results of the recorded ends
+  | table(scoresheets: Files, TableOptions)  // print the win chances for every score
 
+data TableOptions {
+  ends: Ends = 8,  // the length of a game
+  gap: Gap = 8,    // the widest gap in the score to show
+  exact: Bool,     // print every score instead, as CSV with exact fractions
+}
+
+type Ends = i32 where it >= 1
+type Gap = i32 where it >= 0
 type Files = List<cli.File> where it.size > 0
 
 Command is cli.Cli
+TableOptions is cli.Cli
 
 // Why the command has no answer, in words for the user.
 type Refusal = unreadable(Text) | bad_records(Text)
@@ -47,11 +58,22 @@ fn read_new_file(file: cli.File, earlier: [cli.File]) -> Text {
   }
 }
 
+fn load_table(files: Files, ends: Size) -> WinTable {
+  WinTable.new(Tally.of(load_games(files)), ends) catch win_table.NoDecisiveEnd(_) {
+    fail Refusal.bad_records("nobody scores in these scoresheets, so a tie could never be settled")
+  }
+}
+
 fn answer(command: Command) -> Text {
   match command {
     :tally(files) => {
       games = load_games(files)
       report.tally_report(Tally.of(games), games.size)
+    }
+    :table(files, options) => {
+      chances = load_table(files, options.ends)
+      if options.exact { return report.exact_table(chances) }
+      report.percent_tables(chances, options.gap)
     }
   }
 }

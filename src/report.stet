@@ -1,7 +1,9 @@
 // What the commands print.
 import unicode
 import ./game { Points, stones_per_team }
+import ./grid { score_grid }
 import ./tally { Tally }
+import ./win_table { Position, WinTable }
 
 pub fn tally_report(tally: Tally, games: Int) -> Text {
   var rows: List<List<Text>> = [["With the last stone", "Ends"]]
@@ -16,4 +18,43 @@ pub fn tally_report(tally: Tally, games: Int) -> Text {
 
 fn result_name(points: Points) -> Text {
   if points > 0 { "scored {points}" } else if points < 0 { "gave up {-points}" } else { "blanked" }
+}
+
+pub fn percent_tables(chances: WinTable, widest_gap: Size) -> Text {
+  """
+    Win chances in percent before each end, from {recorded_ends(chances.tally.ends())}
+
+    With the last stone
+    {percent_grid(chances, widest_gap, has_hammer: true)}
+    Without the last stone
+    {percent_grid(chances, widest_gap, has_hammer: false)}
+    """
+}
+
+fn percent_grid(chances: WinTable, widest_gap: Size, has_hammer: Bool) -> Text {
+  score_grid(chances.ends(), widest_gap, (ends_left, lead) => {
+    chances.chance(Position { ends_left, lead, has_hammer }).percent()
+  })
+}
+
+fn recorded_ends(count: Int) -> Text { count.with_noun("recorded end", "recorded ends") }
+
+// Returns CSV with a row for each score from which the trailing team could still catch up.
+pub fn exact_table(chances: WinTable) -> Text {
+  var text = "end,hammer_lead,hammer_wins,other_wins\n"
+  for end in 1..=chances.ends() {
+    ends_left = chances.ends() - end + 1
+    widest_gap = stones_per_team * ends_left
+    for lead in reverse -widest_gap..=widest_gap {
+      text.add("{end},{lead},{both_fractions(chances, ends_left, lead)}\n")
+    }
+  }
+
+  text + "extra,0,{both_fractions(chances, 0, 0)}\n"
+}
+
+fn both_fractions(chances: WinTable, ends_left: Size, lead: Int) -> Text {
+  hammer = chances.chance(Position { ends_left, lead, has_hammer: true })
+  other = chances.chance(Position { ends_left, lead: -lead, has_hammer: false })
+  "{hammer.fraction()},{other.fraction()}"
 }
