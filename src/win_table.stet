@@ -71,7 +71,7 @@ spec fn Row.is_exact(self, tally: Tally, ends_left: Int) -> Bool {
 
 // The index of a row is its number of ends left.
 pub type WinTable { pub readonly tally: Tally, rows: List<Row> }
-  claim @tally.decisive_ends() > 0
+  claim @tally.decisive_ends() > 0 and @rows.size > 0
   claim every ends_left, row in @rows { row.is_exact(@tally, ends_left) }
 
 // If every recorded end was blank, extra ends would go on forever.
@@ -95,7 +95,7 @@ pub fn WinTable.new(tally: Tally, ends: Size) -> WinTable {
 }
 
 // The most ends left that the table covers.
-pub fn WinTable.ends(self) -> Int { @rows.size - 1 }
+pub fn WinTable.ends(self) -> Size { @rows.size - 1 }
 
 pub fn WinTable.chance(self, position: Position) -> Chance {
   require position.ends_left <= @ends()

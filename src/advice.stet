@@ -1,0 +1,88 @@
+// What to do with the last stone of an end.
+import ./chance { Chance }
+import ./tally { Tally }
+import ./win_table { Position, WinTable, all_ways, winning_ways }
+
+pub table Call | symbol: Str | wording: Str {
+  take_one     | "1"         | "take one"
+  blank        | "B"         | "blank"
+  go_for_two   | "2"         | "go for two"
+}
+
+pub type Percent = Int where 0 <= it <= 100
+
+// We're about to throw the last stone. `ends_left` counts this end, `lead` is from before it, and
+// `shot` is how often we make the shot for two.
+pub data Situation { ends_left: Size, lead: i32, shot: Percent } where ends_left >= 1
+
+// The ways to win after a call, out of 100 times all the ways that the later ends can go.
+pub spec fn call_ways(tally: Tally, situation: Situation, call: Call) -> Int {
+  later = situation.ends_left - 1
+  match call {
+    :take_one => 100 * winning_ways(tally, later, situation.lead + 1, false)
+    :blank => 100 * winning_ways(tally, later, situation.lead, true)
+    :go_for_two => situation.shot * winning_ways(tally, later, situation.lead + 2, false)
+      + (100 - situation.shot) * winning_ways(tally, later, situation.lead - 1, true)
+  }
+}
+
+// Returns our chance of winning the game if we make this call.
+pub fn call_chance(chances: WinTable, situation: Situation, call: Call) -> Chance {
+  require situation.ends_left - 1 <= chances.ends()
+  claim result.part.value() == call_ways(chances.tally, situation, call)
+  claim result.whole.value() == 100 * all_ways(chances.tally, situation.ends_left - 1)
+
+  (made, missed, shot) = match call {
+    :take_one => (1, 1, 100)
+    :blank => (0, 0, 100)
+    :go_for_two => (2, -1, Int(situation.shot))
+  }
+
+  if_made = chances.chance(situation.after(made))
+  if_missed = chances.chance(situation.after(missed))
+  Chance.new(
+    if_made.part.mul_int(shot).add(if_missed.part.mul_int(100 - shot)),
+    if_made.whole.mul_int(100),
+  )
+}
+
+// Where we stand if we score these points, or give them up if they're negative.
+fn Situation.after(self, points: Int) -> Position {
+  Position { ends_left: @ends_left - 1, lead: Int(@lead) + points, has_hammer: points <= 0 }
+}
+
+// Returns the choice with the highest exact chance, or all of those that tie for it.
+pub fn best_calls(chances: WinTable, situation: Situation, choices: [Call]) -> List<Call> {
+  require situation.ends_left - 1 <= chances.ends()
+  claim every call: Call {
+    result.has(call)
+      == (choices.has(call) and every other in choices {
+        call_ways(chances.tally, situation, other) <= call_ways(chances.tally, situation, call)
+      })
+  }
+
+  choices.filter(call => not choices.any(other => beats(chances, situation, other, call)))
+}
+
+fn beats(chances: WinTable, situation: Situation, call: Call, other: Call) -> Bool {
+  require situation.ends_left - 1 <= chances.ends()
+  claim result
+    == (call_ways(chances.tally, situation, call) > call_ways(chances.tally, situation, other))
+
+  call_chance(chances, situation, call).part.compare(call_chance(chances, situation, other).part)
+    > 0
+}
+
+// ## Advice that would throw a game away
+
+pub proof fn takes_the_winning_point(chances: WinTable, shot: Percent) {
+  claim best_calls(chances, Situation { ends_left: 1, lead: 0, shot }, Call.all).has(:take_one)
+}
+
+// Blanking the last end from behind loses, so it's only listed when every call does.
+pub proof fn never_blanks_the_game_away(chances: WinTable, situation: Situation, other: Call) {
+  require situation.ends_left == 1, situation.lead < 0
+  claim if best_calls(chances, situation, Call.all).has(:blank) {
+    call_chance(chances, situation, other).part.value() == 0
+  }
+}
