@@ -2,6 +2,7 @@
 import cli
 import io
 import system
+import ./advice { Percent, Situation }
 import ./game { Game }
 import ./report
 import ./scoresheet
@@ -12,8 +13,9 @@ const program = "take-one"
 
 // Builds exact curling win tables from a club's scoresheets, and advises on the last stone.
 type Command =
-  | tally(scoresheets: Files)                // count the results of the recorded ends
-  | table(scoresheets: Files, TableOptions)  // print the win chances for every score
+  | tally(scoresheets: Files)                  // count the results of the recorded ends
+  | table(scoresheets: Files, TableOptions)    // print the win chances for every score
+  | advise(scoresheets: Files, AdviseOptions)  // compare the calls for one last stone
 
 data TableOptions {
   ends: Ends = 8,  // the length of a game
@@ -21,12 +23,20 @@ data TableOptions {
   exact: Bool,     // print every score instead, as CSV with exact fractions
 }
 
+data AdviseOptions {
+  end: Ends,           // the end that's being played
+  lead: i32,           // your score less theirs, before this end
+  ends: Ends = 8,      // the length of a game
+  shot: Percent = 50,  // how often you make the shot for two, in percent
+} where end <= ends or lead == 0, "an extra end is only played when the score is level"
+
 type Ends = i32 where it >= 1
 type Gap = i32 where it >= 0
 type Files = List<cli.File> where it.size > 0
 
 Command is cli.Cli
 TableOptions is cli.Cli
+AdviseOptions is cli.Cli
 
 // Why the command has no answer, in words for the user.
 type Refusal = unreadable(Text) | bad_records(Text)
@@ -64,6 +74,17 @@ fn load_table(files: Files, ends: Size) -> WinTable {
   }
 }
 
+fn advise(files: Files, options: AdviseOptions) -> Text {
+  (ends_left, end_name) = if options.end > options.ends {
+    (1, "An extra end")
+  } else {
+    (Int(options.ends) - options.end + 1, "End {options.end} of {options.ends}")
+  }
+
+  situation = Situation { ends_left, lead: options.lead, shot: options.shot }
+  report.advice_report(load_table(files, ends_left - 1), situation, end_name)
+}
+
 fn answer(command: Command) -> Text {
   match command {
     :tally(files) => {
@@ -75,6 +96,7 @@ fn answer(command: Command) -> Text {
       if options.exact { return report.exact_table(chances) }
       report.percent_tables(chances, options.gap)
     }
+    :advise(files, options) => advise(files, options)
   }
 }
 

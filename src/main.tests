@@ -100,6 +100,38 @@ test "a table needs a score on record, and a game with ends" with scenarios {
   })
 }
 
+test "advise shows the exact chance of each call" with scenarios {
+  with_tool(() => {
+    expect run_command("advise small.csv --end 7 --lead 0 --shot 25") == printed("""
+      End 7 of 8, level, with the last stone
+      The shot for two is made 25% of the time, and a miss gives up one.
+
+      Call        Win %  Exactly
+      take one     60.0  3/5
+      blank        80.0  4/5
+      go for two   53.3  8/15
+
+      Advice: blank
+      """)
+    expect run_command("advise small.csv --ends 6 --end 6 --lead -1 --shot 20").stdout
+      .contains("Advice: take one or go for two")
+  })
+}
+
+test "any end after the last is an extra end, which has to be level" with scenarios {
+  with_tool(() => {
+    first = run_command("advise small.csv --end 9 --lead 0")
+    expect first.stdout.starts_with("An extra end, level")
+    expect first.stdout.ends_with("Advice: take one\n")
+    expect run_command("advise small.csv --end 12 --lead 0") == first
+
+    not_level = run_command("advise small.csv --end 9 --lead 1")
+    expect not_level.exit_code == 2 and not_level.stderr.contains("when the score is level")
+    expect run_command("advise small.csv --end 0 --lead 0").exit_code == 2
+    expect run_command("advise small.csv --end 1 --lead 0 --shot 101").exit_code == 2
+  })
+}
+
 test "a reader that goes away ends the tool with 141" with scenarios {
   with_tool(() => {
     process = start_command("tally small.csv")

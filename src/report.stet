@@ -1,7 +1,8 @@
 // What the commands print.
 import unicode
+import ./advice { Call, Situation, best_calls, call_chance }
 import ./game { Points, stones_per_team }
-import ./grid { score_grid }
+import ./grid { lead_name, score_grid }
 import ./tally { Tally }
 import ./win_table { Position, WinTable }
 
@@ -57,4 +58,27 @@ fn both_fractions(chances: WinTable, ends_left: Size, lead: Int) -> Text {
   hammer = chances.chance(Position { ends_left, lead, has_hammer: true })
   other = chances.chance(Position { ends_left, lead: -lead, has_hammer: false })
   "{hammer.fraction()},{other.fraction()}"
+}
+
+// `end_name` is how the heading begins, such as "End 7 of 8".
+pub fn advice_report(chances: WinTable, situation: Situation, end_name: Str) -> Text {
+  var rows: List<List<Text>> = [["Call", "Win %", "Exactly"]]
+  for call in Call.all {
+    chance = call_chance(chances, situation, call)
+    rows.push([call.wording, chance.percent(), chance.fraction()])
+  }
+
+  best = best_calls(chances, situation, Call.all)
+  """
+    {end_name}, {lead_name(situation.lead)}, with the last stone
+    {shot_assumption(situation.shot)}
+
+    {unicode.format_table(rows, [:left, :right, :left])}
+    Advice: {best.map(call => call.wording).join(" or ")}
+
+    """
+}
+
+pub fn shot_assumption(shot: Int) -> Text {
+  "The shot for two is made {shot}% of the time, and a miss gives up one."
 }
