@@ -51,14 +51,17 @@ fn Situation.after(self, points: Int) -> Position {
   Position { ends_left: @ends_left - 1, lead: Int(@lead) + points, has_hammer: points <= 0 }
 }
 
+pub spec fn is_best(tally: Tally, situation: Situation, choices: [Call], call: Call) -> Bool {
+  choices.has(call) and every other in choices {
+    call_ways(tally, situation, other) <= call_ways(tally, situation, call)
+  }
+}
+
 // Returns the choice with the highest exact chance, or all of those that tie for it.
 pub fn best_calls(chances: WinTable, situation: Situation, choices: [Call]) -> List<Call> {
   require situation.ends_left - 1 <= chances.ends()
   claim every call: Call {
-    result.has(call)
-      == (choices.has(call) and every other in choices {
-        call_ways(chances.tally, situation, other) <= call_ways(chances.tally, situation, call)
-      })
+    result.has(call) == is_best(chances.tally, situation, choices, call)
   }
 
   choices.filter(call => not choices.any(other => beats(chances, situation, other, call)))

@@ -3,6 +3,7 @@ import cli
 import io
 import system
 import ./advice { Percent, Situation }
+import ./evidence { Adviser }
 import ./game { Game }
 import ./report
 import ./scoresheet
@@ -24,10 +25,11 @@ data TableOptions {
 }
 
 data AdviseOptions {
-  end: Ends,           // the end that's being played
-  lead: i32,           // your score less theirs, before this end
-  ends: Ends = 8,      // the length of a game
-  shot: Percent = 50,  // how often you make the shot for two, in percent
+  end: Ends,             // the end that's being played
+  lead: i32,             // your score less theirs, before this end
+  ends: Ends = 8,        // the length of a game
+  shot: Percent = 50,    // how often you make the shot for two, in percent
+  min_ends: Size = 100,  // mark advice that rests on fewer recorded ends than this
 } where end <= ends or lead == 0, "an extra end is only played when the score is level"
 
 type Ends = i32 where it >= 1
@@ -82,7 +84,8 @@ fn advise(files: Files, options: AdviseOptions) -> Text {
   }
 
   situation = Situation { ends_left, lead: options.lead, shot: options.shot }
-  report.advice_report(load_table(files, ends_left - 1), situation, end_name)
+  adviser = Adviser.new(load_table(files, ends_left - 1), options.min_ends)
+  report.advice_report(adviser, situation, end_name)
 }
 
 fn answer(command: Command) -> Text {

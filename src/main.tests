@@ -112,9 +112,23 @@ test "advise shows the exact chance of each call" with scenarios {
       go for two   53.3  8/15
 
       Advice: blank
+      ? Too few recorded ends: this rests on 6, and needs 100.
       """)
     expect run_command("advise small.csv --ends 6 --end 6 --lead -1 --shot 20").stdout
       .contains("Advice: take one or go for two")
+  })
+}
+
+test "advise says which one end its advice hangs on" with scenarios {
+  with_tool(() => {
+    expect run_command("advise small.csv --end 7 --lead 0 --shot 76 --min-ends 6").stdout
+      .ends_with("""
+        Advice: go for two
+        ? Too few recorded ends: this wouldn't stand with one fewer "gave up 1".
+
+        """)
+    expect run_command("advise small.csv --end 8 --lead -1 --min-ends 5").stdout
+      .ends_with("Advice: go for two\n")
   })
 }
 

@@ -1,6 +1,7 @@
 // What the commands print.
 import unicode
-import ./advice { Call, Situation, best_calls, call_chance }
+import ./advice { Call, Situation, call_chance }
+import ./evidence { Adviser, Doubt }
 import ./game { Points, stones_per_team }
 import ./grid { lead_name, score_grid }
 import ./tally { Tally }
@@ -61,22 +62,34 @@ fn both_fractions(chances: WinTable, ends_left: Size, lead: Int) -> Text {
 }
 
 // `end_name` is how the heading begins, such as "End 7 of 8".
-pub fn advice_report(chances: WinTable, situation: Situation, end_name: Str) -> Text {
+pub fn advice_report(adviser: Adviser, situation: Situation, end_name: Str) -> Text {
   var rows: List<List<Text>> = [["Call", "Win %", "Exactly"]]
   for call in Call.all {
-    chance = call_chance(chances, situation, call)
+    chance = call_chance(adviser.chances, situation, call)
     rows.push([call.wording, chance.percent(), chance.fraction()])
   }
 
-  best = best_calls(chances, situation, Call.all)
-  """
+  advice = adviser.advise(situation, Call.all)
+  var text = """
     {end_name}, {lead_name(situation.lead)}, with the last stone
     {shot_assumption(situation.shot)}
 
     {unicode.format_table(rows, [:left, :right, :left])}
-    Advice: {best.map(call => call.wording).join(" or ")}
+    Advice: {advice.calls.map(call => call.wording).join(" or ")}
 
     """
+  if advice.doubt is some(doubt) {
+    text.add("? Too few recorded ends: {explain(doubt, adviser.min_ends)}.\n")
+  }
+
+  text
+}
+
+fn explain(doubt: Doubt, min_ends: Int) -> Text {
+  match doubt {
+    :few_ends(count) => "this rests on {count.with_commas()}, and needs {min_ends.with_commas()}"
+    :one_end(points) => "this wouldn't stand with one fewer \"{result_name(points)}\""
+  }
 }
 
 pub fn shot_assumption(shot: Int) -> Text {

@@ -30,6 +30,17 @@ pub fn Tally.scored_ends(self) -> Int { @counts[stones_per_team + 1..].sum() }
 // The ends that weren't blank, which are the ones that could settle a tie.
 pub fn Tally.decisive_ends(self) -> Int { @scored_ends() + @stolen_ends() }
 
+pub fn Tally.without_one(self, struck: Points) -> Tally {
+  require @count(struck) > 0
+  claim every points: Points {
+    result.count(points) == @count(points) - if points == struck { 1 } else { 0 }
+  }
+
+  var rest = self
+  rest.counts[struck + stones_per_team] -= 1
+  rest
+}
+
 test "each game starts again from its own first hammer" {
   tally = Tally.of([
     Game { first_hammer: :top, ends: [:scored(:top, 2), :blank, :scored(:top, 8)] },

@@ -1,0 +1,130 @@
+// Whether the club has recorded enough ends for a piece of advice to be trusted.
+import ./advice { Call, Situation, best_calls, call_ways, is_best }
+import ./game { Points, stones_per_team }
+import ./tally { Tally }
+import ./win_table { WinTable }
+
+part proofs/evidence
+
+pub type Doubt =
+  | few_ends(Int)    // only this many recorded ends are behind the advice
+  | one_end(Points)  // it changes if one end with this result is struck out
+
+pub data Advice { calls: List<Call>, doubt: Doubt? }
+
+// The table as it would be without one recorded end, or none if that was the only decisive one.
+type Recount { struck: Points, chances: WinTable? }
+
+spec fn Recount.is_of(self, full: WinTable) -> Bool {
+  full.tally.count(@struck) > 0
+    and if @chances is some(chances) {
+      chances.ends() == full.ends() and chances.tally == full.tally.without_one(@struck)
+    }
+}
+
+pub type Adviser {
+  pub readonly chances: WinTable,
+  pub readonly min_ends: Size,
+  recounts: List<Recount>,
+}
+  claim every recount in @recounts { recount.is_of(@chances) }
+  claim every struck: Points {
+    @chances.tally.count(struck) == 0 or any recount in @recounts { recount.struck == struck }
+  }
+
+pub fn Adviser.new(take chances: WinTable, min_ends: Size) -> Adviser {
+  claim result.chances == old chances and result.min_ends == min_ends
+
+  var recounts = List<Recount>()
+  for struck in -stones_per_team..stones_per_team + 1 {
+    invariant every recount in recounts { recount.is_of(chances) }
+    invariant every done in -stones_per_team..struck {
+      chances.tally.count(done) == 0 or any recount in recounts { recount.struck == done }
+    }
+
+    if chances.tally.count(struck) > 0 { recounts.push(recount_without(chances, struck)) }
+  }
+
+  Adviser { chances, min_ends, recounts }
+}
+
+fn recount_without(full: WinTable, struck: Points) -> Recount {
+  require full.tally.count(struck) > 0
+  claim result.struck == struck and result.is_of(full)
+
+  rest = full.tally.without_one(struck)
+  chances = WinTable.new(rest, full.ends()) catch win_table.NoDecisiveEnd(_) {
+    return Recount { struck, chances: none }
+  }
+
+  Recount { struck, chances }
+}
+
+pub fn Adviser.advise(self, situation: Situation, choices: [Call]) -> Advice {
+  require situation.ends_left - 1 <= @chances.ends()
+  claim every call: Call {
+    result.calls.has(call) == is_best(@chances.tally, situation, choices, call)
+  }
+
+  spec tally = @chances.tally
+  spec rests_on_records = not is_settled_by_scoreboard(tally, situation, choices)
+  claim rests_on_records or result.doubt is none
+  claim if rests_on_records and tally.ends() < @min_ends { result.doubt is :few_ends(_) }
+  claim if result.doubt is :few_ends(_) { rests_on_records and tally.decisive_ends() < @min_ends }
+
+  // Advice that isn't marked stands whichever recorded end is struck out.
+  claim if rests_on_records and result.doubt is none {
+    every struck: Points, call: Call {
+      if tally.count(struck) > 0 {
+        result.calls.has(call) == is_best(tally.without_one(struck), situation, choices, call)
+      }
+    }
+  }
+
+  calls = best_calls(@chances, situation, choices)
+  Advice { calls, doubt: @doubt(situation, choices, calls) }
+}
+
+fn Adviser.doubt(self, situation: Situation, choices: [Call], calls: [Call]) -> Doubt? {
+  tally = @chances.tally
+  if is_settled_by_scoreboard(tally, situation, choices) { return none }
+
+  // Only extra ends can follow the last end, and blanks have no bearing on who wins those.
+  behind = if situation.ends_left == 1 { tally.decisive_ends() } else { tally.ends() }
+  if behind < @min_ends { return :few_ends(behind) }
+
+  for recount in @recounts {
+    if not (recount.chances is some(chances) and best_calls(chances, situation, choices) == calls) {
+      return :one_end(recount.struck)
+    }
+  }
+
+  none
+}
+
+// In the last end, the records only matter when one down and weighing the two against an extra end.
+// But a tally in which one side never scores calls extra ends certain, which can tip any call.
+fn is_settled_by_scoreboard(tally: Tally, situation: Situation, choices: [Call]) -> Bool {
+  situation.ends_left == 1
+    and tally.scored_ends() > 0
+    and tally.stolen_ends() > 0
+    and choices.has(:take_one)
+    and not (situation.lead == -1 and choices.has(:go_for_two))
+}
+
+// The advice that's let off as settled is the same whatever else was recorded.
+pub proof fn settled_advice_ignores_records(
+  ours: WinTable,
+  theirs: WinTable,
+  situation: Situation,
+  choices: [Call],
+  call: Call,
+) {
+  require is_settled_by_scoreboard(ours.tally, situation, choices),
+    is_settled_by_scoreboard(theirs.tally, situation, choices)
+  claim best_calls(ours, situation, choices).has(call)
+    == best_calls(theirs, situation, choices).has(call)
+
+  settled_call(ours.tally, situation, choices, call)
+  settled_call(theirs.tally, situation, choices, call)
+}
