@@ -9,6 +9,8 @@ pub table Call | symbol: Str | wording: Str {
   go_for_two   | "2"         | "go for two"
 }
 
+pub const safe_calls: List<Call> = [:take_one, :blank]
+
 pub type Percent = Int where 0 <= it <= 100
 
 // We're about to throw the last stone. `ends_left` counts this end, `lead` is from before it, and
@@ -74,6 +76,34 @@ fn beats(chances: WinTable, situation: Situation, call: Call, other: Call) -> Bo
 
   call_chance(chances, situation, call).part.compare(call_chance(chances, situation, other).part)
     > 0
+}
+
+// Returns the lowest chance of making the two from which it's the one best call, whatever
+// `situation.shot` is. It's none if even a certain two isn't.
+pub fn shot_needed(chances: WinTable, situation: Situation) -> Percent? {
+  require situation.ends_left - 1 <= chances.ends()
+  claim match result {
+    none => not is_worth_the_risk(chances.tally, situation, 100)
+    some(needed) => (needed == 0 or not is_worth_the_risk(chances.tally, situation, needed - 1))
+      and every shot in needed..101 { is_worth_the_risk(chances.tally, situation, shot) }
+  }
+
+  var needed: Percent? = none
+  for shot in reverse 0..101 {
+    invariant needed == if shot == 101 { none } else { shot }
+    invariant every surer in shot..101 { is_worth_the_risk(chances.tally, situation, surer) }
+
+    trial = Situation { ..situation, shot }
+    if not safe_calls.all(safe => beats(chances, trial, :go_for_two, safe)) { break }
+    needed = shot
+  }
+
+  needed
+}
+
+pub spec fn is_worth_the_risk(tally: Tally, situation: Situation, shot: Percent) -> Bool {
+  two = call_ways(tally, Situation { ..situation, shot }, :go_for_two)
+  two > call_ways(tally, situation, :take_one) and two > call_ways(tally, situation, :blank)
 }
 
 // ## Advice that would throw a game away

@@ -24,6 +24,14 @@ test "one down in the last end, the shot has to beat stealing an extra end" {
   expect best(small_tally(), 1, -1, shot: 21) == [:go_for_two]
 }
 
+test "the shot that's needed is the first to beat both safe calls" {
+  chances = WinTable.new(small_tally(), 1)
+  expect shot_needed(chances, Situation { ends_left: 2, lead: 0, shot: 50 }) == 76
+  expect shot_needed(chances, Situation { ends_left: 1, lead: -1, shot: 50 }) == 21
+  expect shot_needed(chances, Situation { ends_left: 1, lead: -2, shot: 50 }) == 1
+  expect shot_needed(chances, Situation { ends_left: 1, lead: 0, shot: 50 }) is none
+}
+
 test "a difference too small for a float still decides" {
   huge = 1 << 55
   expect best(tally_of([(1, huge), (-1, huge + 1)]), 1, -1) == [:take_one]

@@ -3,7 +3,12 @@ import unicode
 
 // `cell` is given the ends left, counting the one being played, and the lead. An extra end is only
 // played when the score is level, and is just like a last end.
-pub fn score_grid(ends: Size, widest_gap: Size, cell: fn(Size, Int) -> Text) -> Text {
+pub fn score_grid(
+  ends: Size,
+  widest_gap: Size,
+  align: unicode.Align,
+  cell: fn(Size, Int) -> Text,
+) -> Text {
   var header: List<Text> = ["End"]
   for end in 1..=ends { header.push("{end}") }
   header.push("Extra")
@@ -16,7 +21,7 @@ pub fn score_grid(ends: Size, widest_gap: Size, cell: fn(Size, Int) -> Text) -> 
     rows.push(row)
   }
 
-  var alignments = List.filled(ends + 2, unicode.Align.right)
+  var alignments = List.filled(ends + 2, align)
   alignments[0] = :left
   unicode.format_table(rows, alignments)
 }

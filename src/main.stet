@@ -3,6 +3,7 @@ import cli
 import io
 import system
 import ./advice { Percent, Situation }
+import ./card
 import ./evidence { Adviser }
 import ./game { Game }
 import ./report
@@ -14,9 +15,17 @@ const program = "take-one"
 
 // Builds exact curling win tables from a club's scoresheets, and advises on the last stone.
 type Command =
+  | card(scoresheets: Files, CardOptions)      // print the pocket card
   | tally(scoresheets: Files)                  // count the results of the recorded ends
   | table(scoresheets: Files, TableOptions)    // print the win chances for every score
   | advise(scoresheets: Files, AdviseOptions)  // compare the calls for one last stone
+
+data CardOptions {
+  ends: Ends = 8,        // the length of a game
+  gap: Gap = 4,          // the widest gap in the score to show
+  shot: Percent = 50,    // how often you make the shot for two, in percent
+  min_ends: Size = 100,  // mark advice that rests on fewer recorded ends than this
+}
 
 data TableOptions {
   ends: Ends = 8,  // the length of a game
@@ -37,6 +46,7 @@ type Gap = i32 where it >= 0
 type Files = List<cli.File> where it.size > 0
 
 Command is cli.Cli
+CardOptions is cli.Cli
 TableOptions is cli.Cli
 AdviseOptions is cli.Cli
 
@@ -90,6 +100,10 @@ fn advise(files: Files, options: AdviseOptions) -> Text {
 
 fn answer(command: Command) -> Text {
   match command {
+    :card(files, options) => {
+      adviser = Adviser.new(load_table(files, options.ends), options.min_ends)
+      card.pocket_card(adviser, options.shot, options.gap)
+    }
     :tally(files) => {
       games = load_games(files)
       report.tally_report(Tally.of(games), games.size)

@@ -146,6 +146,44 @@ test "any end after the last is an extra end, which has to be level" with scenar
   })
 }
 
+test "the card has the best call on its front, and the safe call on its back" with scenarios {
+  with_tool(() => {
+    expect run_command("card small.csv --ends 2 --gap 1") == printed("""
+      TAKE ONE OR BLANK
+      Your call with the last stone, from 6 recorded ends
+
+      End     1   2   Extra
+      up 1    B?  1B
+      level   B?  1   1
+      down 1  B?  2?
+
+      1 take one   B blank   2 go for two   = all the same
+      Two together are equally good.
+      The shot for two is made 50% of the time, and a miss gives up one.
+
+      HOW SURE OF THE TWO?
+      "B 55" means blank, unless you'd make the two 55 times in 100 or more.
+
+      End     1      2      Extra
+      up 1    B? 84  =
+      level   B? 76  1      1
+      down 1  B? 63  1? 21
+
+      ? Too few recorded ends: the call rests on fewer than 100,
+        or would change if one of them were struck out.
+      """)
+  })
+}
+
+test "the card follows --shot and --min-ends" with scenarios {
+  with_tool(() => {
+    output = run_command("card small.csv --ends 1 --gap 1 --shot 0 --min-ends 5").stdout
+    expect output.contains("down 1  1?\n")  // Without the one steal, an extra end is lost too.
+    expect run_command("card small.csv --ends 1 --gap 1 --min-ends 5").stdout
+      .contains("down 1  2\n")
+  })
+}
+
 test "a reader that goes away ends the tool with 141" with scenarios {
   with_tool(() => {
     process = start_command("tally small.csv")

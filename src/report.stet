@@ -34,12 +34,12 @@ pub fn percent_tables(chances: WinTable, widest_gap: Size) -> Text {
 }
 
 fn percent_grid(chances: WinTable, widest_gap: Size, has_hammer: Bool) -> Text {
-  score_grid(chances.ends(), widest_gap, (ends_left, lead) => {
+  score_grid(chances.ends(), widest_gap, :right, (ends_left, lead) => {
     chances.chance(Position { ends_left, lead, has_hammer }).percent()
   })
 }
 
-fn recorded_ends(count: Int) -> Text { count.with_noun("recorded end", "recorded ends") }
+pub fn recorded_ends(count: Int) -> Text { count.with_noun("recorded end", "recorded ends") }
 
 // Returns CSV with a row for each score from which the trailing team could still catch up.
 pub fn exact_table(chances: WinTable) -> Text {
