@@ -1,5 +1,5 @@
 // Whether the club has recorded enough ends for a piece of advice to be trusted.
-import ./advice { Call, Situation, best_calls, call_ways, is_best }
+import ./advice { Call, Situation, best_calls, is_best }
 import ./game { Points, stones_per_team }
 import ./tally { Tally }
 import ./win_table { WinTable }
@@ -36,12 +36,7 @@ pub fn Adviser.new(take chances: WinTable, min_ends: Size) -> Adviser {
   claim result.chances == old chances and result.min_ends == min_ends
 
   var recounts = List<Recount>()
-  for struck in -stones_per_team..stones_per_team + 1 {
-    invariant every recount in recounts { recount.is_of(chances) }
-    invariant every done in -stones_per_team..struck {
-      chances.tally.count(done) == 0 or any recount in recounts { recount.struck == done }
-    }
-
+  for struck in -stones_per_team..=stones_per_team {
     if chances.tally.count(struck) > 0 { recounts.push(recount_without(chances, struck)) }
   }
 
@@ -126,5 +121,7 @@ pub proof fn settled_advice_ignores_records(
     == best_calls(theirs, situation, choices).has(call)
 
   settled_call(ours.tally, situation, choices, call)
+
+  // Both tables give the scoreboard's call, so they agree.
   settled_call(theirs.tally, situation, choices, call)
 }

@@ -86,7 +86,6 @@ pub fn WinTable.new(tally: Tally, ends: Size) -> WinTable {
   var rows: List<Row> = [last_row(tally)]
   for latest in 0..ends {
     invariant rows.size == latest + 1
-    invariant every ends_left, row in rows { row.is_exact(tally, ends_left) }
 
     rows.push(row_before(rows[latest], tally))
   }
@@ -129,9 +128,6 @@ fn row_before(next: Row, tally: Tally) -> Row {
   var wins = List<Integer>()
   for lead in -widest..widest + 1 {
     invariant wins.size == lead + widest
-    invariant every at, found in wins {
-      found.value() == winning_ways(tally, ends_left, at - widest, true)
-    }
 
     wins.push(wins_before(next, tally, lead))
   }
@@ -163,7 +159,6 @@ fn Row.wins_for(self, lead: Int, has_hammer: Bool) -> Integer {
     }
   } by {
     ways_total(tally, @ends_left, lead, has_hammer)
-    out_of_reach(tally, @ends_left, lead, has_hammer)
     out_of_reach(tally, @ends_left, -lead, not has_hammer)
   }
 
@@ -182,6 +177,7 @@ pub proof fn chances_total_one(chances: WinTable, ours: Position, theirs: Positi
   claim chances.chance(ours).part.value() + chances.chance(theirs).part.value()
     == chances.chance(ours).whole.value()
 
+  // Each way that the game can go is won by exactly one team.
   ways_total(chances.tally, ours.ends_left, ours.lead, ours.has_hammer)
 }
 

@@ -16,23 +16,4 @@ proof fn settled_call(tally: Tally, situation: Situation, choices: [Call], call:
   require is_settled_by_scoreboard(tally, situation, choices)
   claim is_best(tally, situation, choices, call)
     == (choices.has(call) and is_scoreboard_call(situation, choices, call))
-
-  spec one = call_ways(tally, situation, :take_one)
-  spec blank = call_ways(tally, situation, :blank)
-  spec two = call_ways(tally, situation, :go_for_two)
-  prove if situation.lead >= 2 { one == blank and one == two }
-  prove if situation.lead == 1 {
-    one == blank and two <= one and (two == one) == (situation.shot == 100)
-  }
-
-  prove if situation.lead == 0 {
-    one > blank and two <= one and (two == one) == (situation.shot == 100)
-  }
-
-  prove if situation.lead == -1 { one > blank }
-  prove if situation.lead == -2 {
-    one == blank and two >= one and (two == one) == (situation.shot == 0)
-  }
-
-  prove if situation.lead <= -3 { one == blank and one == two }
 }

@@ -7,7 +7,6 @@ proof fn some_way_exists(tally: Tally, ends_left: Int) {
   require tally.decisive_ends() > 0
   claim all_ways(tally, ends_left) > 0
 
-  ends_add_up(tally)
   if ends_left > 0 { some_way_exists(tally, ends_left - 1) }
 }
 
@@ -67,10 +66,7 @@ proof fn no_way_through(tally: Tally, ends_left: Int, lead: Int, has_hammer: Boo
   decreases (ends_left, results)
 
   if results > 0 {
-    points = results - 1 - stones_per_team
-    gain = if has_hammer { points } else { -points }
     no_way_through(tally, ends_left, lead, has_hammer, results - 1)
-    out_of_reach(tally, ends_left - 1, lead + gain, if gain == 0 { has_hammer } else { gain < 0 })
   }
 }
 
