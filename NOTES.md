@@ -14,3 +14,16 @@
 5. A bigger lead never makes our chance worse.
 6. I'm never advised to play a shot when another has a higher exact chance.
 7. Advice that rests on too few recorded ends is marked.
+
+## Other rules
+- Recorded extra ends are tallied like any others, and games of different lengths can be mixed. `--ends` only sets the game that's advised on.
+- Scoresheets in which nobody scores give no table, since a tie could never be settled.
+- One mistake stops the command, and names its file and line. That includes an unknown column, a total that doesn't add up, and a played end after an unplayed one.
+- An empty cell is 0 if the other team has a number in that end. Empty rows are skipped.
+- A game's name can't repeat within a file, whatever its case, and a file can't be named twice. Names may repeat across files, so a copy of a file is counted again.
+- Every score is covered, even a lead in the first end, since a bonspiel may have handicaps. `table --exact` leaves out gaps of more than eight points for each end left, which can't be closed.
+- For `advise`, any end after the last is an extra end, and needs a lead of 0.
+- Percentages are rounded half to even, so the two teams' total 100.0. A chance that isn't certain on the records is never shown as 0.0 or 100.0, but as <0.1 or >99.9.
+- Only extra ends can follow the last end, so its advice counts only the ends that weren't blank toward `--min-ends`.
+- On the back of the card, ? means that the safe call is in doubt, or that the number rests on fewer ends than `--min-ends`. The number isn't marked just because one end would shift it.
+- `--ends` has no limit of its own, but memory grows with its cube: a card for 100 ends takes about 100 MB.
