@@ -1,4 +1,6 @@
 fn chance(part: Int, whole: Int) -> Chance {
+  require 0 <= part <= whole, whole > 0
+
   Chance.new(Integer.from_int(part), Integer.from_int(whole))
 }
 

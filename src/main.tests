@@ -1,5 +1,5 @@
 // These tests run the real main on a simulated machine.
-import server/scenarios { CommandResult, run_command, start_command }
+import server/scenarios { CommandResult, run_command, start_command, write_file }
 
 // With the last stone: two twos, two ones, a blank and a steal of one.
 const small_sheet = """
@@ -60,6 +60,51 @@ test "one bad file stops the command, and is named" with scenarios {
   })
 }
 
+test "a file can't be named twice, whatever comes between" with scenarios {
+  between = each("steal.csv", "steal.csv blanks.csv")
+  command = each("tally", "table", "card", "advise --end 1 --lead 0")
+  with_tool(() => {
+    expect run_command("{command} small.csv {between} ./small.csv")
+      == refused(1, "./small.csv: this file was already named")
+    expect run_command("{command} {between} small.csv steal.csv")
+      == refused(1, "steal.csv: this file was already named")
+  })
+}
+
+test "every command uses all of its files, in any order" with scenarios {
+  command = each("tally", "table", "card", "advise --end 1 --lead 0")
+  with_tool(() => {
+    write_file("all.csv", small_sheet + "\nA,A,*,0,,,\nA,B,,3,,,\nB,A,*,0,,,\nB,B,,0,,,\n")
+    together = run_command("{command} all.csv")
+    expect together.exit_code == 0
+    expect run_command("{command} small.csv steal.csv blanks.csv") == together
+    expect run_command("{command} blanks.csv steal.csv small.csv") == together
+  })
+}
+
+test "options that are left out have the README's defaults" with scenarios {
+  (command, defaults) = each(
+    ("card", "--ends 8 --gap 4 --shot 50 --min-ends 100"),
+    ("table", "--ends 8 --gap 8"),
+    ("advise --end 3 --lead 1", "--ends 8 --shot 50 --min-ends 100"),
+  )
+  with_tool(() => {
+    plain = run_command("{command} small.csv")
+    expect plain.exit_code == 0 and plain == run_command("{command} small.csv {defaults}")
+  })
+}
+
+test "--gap gives a row to every lead that's no wider" with scenarios {
+  command = each("card", "table")
+  gap = each(0, 5, 20)
+  with_tool(() => {
+    lines = run_command("{command} small.csv --ends 2 --gap {gap}").stdout.lines()
+    expect lines.count(line => line.starts_with("up ")) == 2 * gap
+    expect lines.count(line => line.starts_with("level ")) == 2
+    expect lines.count(line => line.starts_with("down ")) == 2 * gap
+  })
+}
+
 test "table prints each team's chances" with scenarios {
   with_tool(() => {
     expect run_command("table small.csv --ends 2 --gap 1") == printed("""
@@ -116,6 +161,20 @@ test "advise shows the exact chance of each call" with scenarios {
       """)
     expect run_command("advise small.csv --ends 6 --end 6 --lead -1 --shot 20").stdout
       .contains("Advice: take one or go for two")
+  })
+}
+
+test "advise counts every end that's left" with scenarios {
+  // Only steals of one are on record. So a blank keeps the last stone, and each later end then
+  // costs a point, as does an extra end. It wins just when the lead is more than the later ends.
+  ends = each(8, 10)
+  end = each(1..=8)
+  with_tool(() => {
+    write_file("steals.csv", "game,team,hammer,1\nFinal,Aitken,*,0\nFinal,Brodie,,1\n")
+    command = "advise steals.csv --ends {ends} --end {end}"
+    expect run_command("{command} --lead {ends - end + 1}").stdout
+      .contains("blank       100.0  1/1")
+    expect run_command("{command} --lead {ends - end}").stdout.contains("blank         0.0  0/1")
   })
 }
 
@@ -181,6 +240,21 @@ test "the card follows --shot and --min-ends" with scenarios {
     expect output.contains("down 1  1?\n")  // Without the one steal, an extra end is lost too.
     expect run_command("card small.csv --ends 1 --gap 1 --min-ends 5").stdout
       .contains("down 1  2\n")
+  })
+}
+
+test "the back of the card marks a safe call that hangs on one end" with scenarios {
+  with_tool(() => {
+    // With no minimum, only striking out an end can mark a call.
+    output = run_command("card small.csv --ends 2 --gap 2 --min-ends 0").stdout
+    expect output.contains("""
+      End     1      2      Extra
+      up 2    =      =
+      up 1    B? 84  =
+      level   B  76  1      1
+      down 1  B  63  1  21
+      down 2  B? 34  =   1
+      """)
   })
 }
 

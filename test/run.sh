@@ -30,5 +30,14 @@ expect_text err 'already named'
 expect_exit 2 "$PROGRAM" tally missing.csv
 expect_text err 'no such file or folder'
 
+printf 'game,team,hammer,1\nFinal,\322rd,*,1\nFinal,Brodie,,0\n' > latin1.csv
+expect_exit 2 "$PROGRAM" tally latin1.csv
+expect_text err 'UTF-8'
+
+if [ -e /dev/full ]; then
+  expect_exit 3 sh -c '"$PROGRAM" tally sheet.csv > /dev/full'
+  expect_text err 'the output is incomplete'
+fi
+
 expect_exit 0 "$PROGRAM" --help
 expect_text out usage
