@@ -1,86 +1,224 @@
 #!/usr/bin/env python3
-"""Checks the built program against a plain model, on the example bonspiel and on a huge one."""
+"""Checks every number, call and mark that the built program prints against a plain model, on the
+example bonspiel, on a huge one and on many small random ones."""
 import csv
 import os
+import random
+import re
 import subprocess
-from collections import Counter
-from fractions import Fraction
-from functools import cache
 from pathlib import Path
 
+from model import ALL_CALLS, SAFE_CALLS, Records, tally
+
 EXAMPLE = Path(__file__).resolve().parent.parent / "examples" / "bonspiel.csv"
+WORDING = {"1": "take one", "B": "blank", "2": "go for two"}
+history = []  # what has been run, so that a failure can name its command
 
 
-def run(*arguments):
-    command = [os.environ["PROGRAM"], *map(str, arguments)]
-    return subprocess.run(command, check=True, capture_output=True, text=True).stdout
+def run(*arguments, **options):
+    """Returns the paragraphs that the program prints, each as a list of lines."""
+    flags = [f"--{name.replace('_', '-')}={value}" for name, value in options.items()]
+    command = [os.environ["PROGRAM"], *map(str, arguments), *flags]
+    history.append(" ".join(command[1:]))
+    output = subprocess.run(command, check=True, capture_output=True, text=True).stdout
+    return [paragraph.splitlines() for paragraph in output.split("\n\n")]
 
 
-def tally(rows):
-    results = Counter()
-    for top, bottom in zip(rows[0::2], rows[1::2]):
-        last, other = (top, bottom) if top[2] == "*" else (bottom, top)
-        for column in range(3, len(top) - 1):
-            if top[column].isdigit():
-                results[int(last[column]) - int(other[column])] += 1
-                if last[column] != "0":
-                    last, other = other, last
-    return results
+def expect_equal(found, expected):
+    assert found == expected, f"found {found}, but expected {expected}"
 
 
-def model(results):
-    """Returns the hammer's chance of winning, as a function of the ends left and its lead."""
-    total = sum(results.values())
-
-    @cache
-    def wins(ends_left, lead):
-        if ends_left == 0 and lead == 0:
-            return Fraction(sum(n for points, n in results.items() if points > 0), total - results[0])
-        if ends_left == 0:
-            return Fraction(lead > 0)
-        return sum(n * after(wins, ends_left, lead, points) for points, n in results.items()) / total
-
-    return wins
+def percent(chance):
+    tenths = round(1000 * chance)  # Python rounds a half to even.
+    if 0 < chance < 1 and tenths in (0, 1000):
+        return "<0.1" if tenths == 0 else ">99.9"
+    return f"{tenths // 10}.{tenths % 10}"
 
 
-def after(wins, ends_left, lead, points):
-    if points > 0:
-        return 1 - wins(ends_left - 1, -lead - points)
-    return wins(ends_left - 1, lead + points)
+def fraction(chance):
+    return f"{chance.numerator}/{chance.denominator}"
 
 
-def best_call(wins, ends_left, lead):
-    one, blank, two, miss = (after(wins, ends_left, lead, points) for points in (1, 0, 2, -1))
-    chances = {"1": one, "B": blank, "2": (two + miss) / 2}
-    best = "".join(call for call, chance in chances.items() if chance == max(chances.values()))
-    return "=" if best == "1B2" else best
+def lead_name(lead):
+    return "level" if lead == 0 else f"up {lead}" if lead > 0 else f"down {-lead}"
 
 
-def check(path, results, ends):
-    wins = model(results)
-    rows = list(csv.reader(run("table", path, "--ends", ends, "--exact").splitlines()))[1:]
-    assert len(rows) == sum(16 * left + 1 for left in range(1, ends + 1)) + 1
-    for end, lead, hammer, other in rows:
-        expected = wins(0 if end == "extra" else ends - int(end) + 1, int(lead))
-        assert (Fraction(hammer), Fraction(other)) == (expected, 1 - expected), (end, lead)
-
-    recounts = [model(results - Counter([struck])) for struck in results]
-    front = run("card", path, "--ends", ends).splitlines()[4:13]
-    for lead, line in zip(range(4, -5, -1), front, strict=True):
-        expected = []
-        for ends_left in [*range(ends, 0, -1), *([1] if lead == 0 else [])]:
-            call = best_call(wins, ends_left, lead)
-            is_shaky = any(best_call(recount, ends_left, lead) != call for recount in recounts)
-            expected.append(call + "?" * is_shaky)
-        assert line[len("down 4"):].split() == expected, (line, expected)
+def result_name(points):
+    return "blanked" if points == 0 else f"scored {points}" if points > 0 else f"gave up {-points}"
 
 
-with open(EXAMPLE) as file:
-    header, *rows = csv.reader(file)
-check(EXAMPLE, tally(rows), ends=8)
+def noun(count, name):
+    return f"{count:,} {name}{'' if count == 1 else 's'}"
 
-# About 100,000 games, and a long game to advise on.
-many = [[f"{year} {row[0]}", *row[1:]] for year in range(2400) for row in rows]
-with open("many.csv", "w", newline="") as file:
-    csv.writer(file).writerows([header, *many])
-check("many.csv", tally(many), ends=12)
+
+def shot_assumption(shot):
+    return f"The shot for two is made {shot}% of the time, and a miss gives up one."
+
+
+def check_grid(lines, ends, gap, cell, align_right=False):
+    """Reads each cell from under its column's heading, as a person would."""
+    header, *rows = lines
+    headings = list(re.finditer(r"\S+", header))
+    expect_equal([each[0] for each in headings], ["End", *map(str, range(1, ends + 1)), "Extra"])
+    if align_right:
+        edges = [len(lead_name(-gap)), *(each.end() for each in headings[1:-1])]
+    else:
+        edges = [each.start() for each in headings[1:]]
+    for lead, row in zip(range(gap, -gap - 1, -1), rows, strict=True):
+        found = [row[a:b].strip() for a, b in zip([0, *edges], [*edges, None])]
+        cells = [cell(ends_left, lead) for ends_left in range(ends, 0, -1)]
+        expect_equal(found, [lead_name(lead), *cells, cell(1, 0) if lead == 0 else ""])
+
+
+def check_tally(paths, records, games):
+    [heading], [_, *rows] = run("tally", *paths)
+    expect_equal(heading, f"{noun(records.ends, 'end')} in {noun(games, 'game')}")
+    counts = sorted(records.results.items(), reverse=True)
+    expected = [[result_name(points), f"{count:,}"] for points, count in counts]
+    expect_equal([row.rsplit(maxsplit=1) for row in rows], expected)
+
+
+def check_exact_table(paths, records, ends):
+    [[_, *rows]] = run("table", *paths, "--exact", ends=ends)
+    scores = [
+        (end, ends_left, lead)
+        for end, ends_left in enumerate(range(ends, 0, -1), start=1)
+        for lead in range(8 * ends_left, -8 * ends_left - 1, -1)
+    ]
+    for row, (end, ends_left, lead) in zip(rows, [*scores, ("extra", 0, 0)], strict=True):
+        wins = records.wins(ends_left, lead)
+        expect_equal(row, f"{end},{lead},{fraction(wins)},{fraction(1 - wins)}")
+
+
+def check_percent_tables(paths, records, ends, gap):
+    [heading], hammer, other = run("table", *paths, ends=ends, gap=gap)
+    assert heading.endswith(f"from {noun(records.ends, 'recorded end')}"), heading
+    expect_equal([hammer[0], other[0]], ["With the last stone", "Without the last stone"])
+    wins = records.wins
+    check_grid(hammer[1:], ends, gap, lambda left, lead: percent(wins(left, lead)), True)
+    check_grid(other[1:], ends, gap, lambda left, lead: percent(1 - wins(left, -lead)), True)
+
+
+def check_card(paths, records, ends, gap, shot, min_ends):
+    def cell(ends_left, lead, choices):
+        calls = records.best(ends_left, lead, shot, choices)
+        is_thin = records.is_thin(ends_left, lead, ALL_CALLS, min_ends)
+        is_marked = is_thin or bool(records.hangs_on(ends_left, lead, shot, choices))
+        return ("=" if calls == choices else calls) + "?" * is_marked
+
+    def back_cell(ends_left, lead):
+        safe, needed = cell(ends_left, lead, SAFE_CALLS), records.shot_needed(ends_left, lead)
+        return safe if needed is None else f"{safe:<2}{needed:>3}"
+
+    heading, front, key, _, back, footnote = run(
+        "card", *paths, ends=ends, gap=gap, shot=shot, min_ends=min_ends
+    )
+    assert heading[1].endswith(f"from {noun(records.ends, 'recorded end')}"), heading
+    check_grid(front, ends, gap, lambda ends_left, lead: cell(ends_left, lead, ALL_CALLS))
+    expect_equal(key[2], shot_assumption(shot))
+    check_grid(back, ends, gap, back_cell)
+    assert footnote[0].endswith(f"fewer than {min_ends:,},"), footnote
+
+
+def check_advice(paths, records, ends, end, lead, shot, min_ends):
+    heading, [_, *rows], [advice, *marks] = run(
+        "advise", *paths, ends=ends, end=end, lead=lead, shot=shot, min_ends=min_ends
+    )
+    ends_left = len(range(end, ends + 1)) or 1
+    end_name = f"End {end} of {ends}" if end <= ends else "An extra end"
+    score = f"{end_name}, {lead_name(lead)}, with the last stone"
+    expect_equal(heading, [score, shot_assumption(shot)])
+
+    chances = records.call_chances(ends_left, lead, shot)
+    expected = [[WORDING[call], percent(wins), fraction(wins)] for call, wins in chances.items()]
+    expect_equal([row.rsplit(maxsplit=2) for row in rows], expected)
+    calls = records.best(ends_left, lead, shot, ALL_CALLS)
+    expect_equal(advice, "Advice: " + " or ".join(WORDING[call] for call in calls))
+
+    reasons = [
+        f'this wouldn\'t stand with one fewer "{result_name(struck)}"'
+        for struck in records.hangs_on(ends_left, lead, shot, ALL_CALLS)
+    ]
+    if records.is_thin(ends_left, lead, ALL_CALLS, min_ends):
+        reasons = [f"this rests on {records.ends_behind(ends_left):,}, and needs {min_ends:,}"]
+    expect_equal(marks, [f"? Too few recorded ends: {reason}." for reason in reasons[:1]])
+
+
+def check(paths, rows, ends, gap, shot, min_ends, advise_leads):
+    records = Records(tally(rows))
+    check_tally(paths, records, games=len(rows) // 2)
+    if records.decisive == 0:
+        return
+    check_exact_table(paths, records, ends)
+    check_percent_tables(paths, records, ends, gap)
+    check_card(paths, records, ends, gap, shot, min_ends)
+    for end in range(1, ends + 1):
+        for lead in advise_leads:
+            check_advice(paths, records, ends, end, lead, shot, min_ends)
+    for extra_end in (ends + 1, ends + 3):
+        check_advice(paths, records, ends, extra_end, 0, shot, min_ends)
+
+
+def write_sheet(path, header, rows):
+    with open(path, "w", newline="") as file:
+        csv.writer(file).writerows([header, *rows])
+
+
+def random_game(rng, name, results, columns):
+    """Returns a game's two rows. Each end's result for the hammer is one of `results`."""
+    hammer = rng.randrange(2)
+    rows = [[name, f"Team {team}", "*" * (team == hammer)] for team in (0, 1)]
+    played = rng.randint(1, columns)
+    for points in rng.choices(results, k=played):
+        rows[hammer].append(str(max(points, 0)))
+        rows[1 - hammer].append(str(max(-points, 0)))
+        if points > 0:
+            hammer = 1 - hammer
+    return [[*row, *["X"] * (columns - played), str(sum(map(int, row[3:])))] for row in rows]
+
+
+def check_random_bonspiel(rng):
+    # With so few kinds of end, calls often tie, and one side may never score.
+    results = rng.choices([*range(-8, 9), *[-2, -1, -1, 0, 0, 1, 1, 2, 2] * 3], k=rng.randint(1, 7))
+    columns = rng.randint(1, 10)
+    header = ["game", "team", "hammer", *range(1, columns + 1), "total"]
+    paths, rows = [f"sheet{number}.csv" for number in range(rng.randint(1, 3))], []
+    for path in paths:
+        games = [random_game(rng, name, results, columns) for name in range(rng.randint(1, 5))]
+        sheet = [row for game in games for row in game]
+        write_sheet(path, header, sheet)
+        rows += sheet
+
+    records = Records(tally(rows))
+    limits = [0, 0, records.decisive, records.decisive + 1, records.ends, records.ends + 1, 1000]
+    check(
+        paths,
+        rows,
+        ends=rng.randint(1, 6),
+        gap=rng.randint(0, 12),
+        shot=rng.choice([0, 50, 100, rng.randint(1, 99), rng.randint(1, 99)]),
+        min_ends=rng.choice(limits),
+        advise_leads=[-1, rng.randint(-3, 3), rng.randint(-20, 20)],
+    )
+
+
+def main():
+    with open(EXAMPLE) as file:
+        header, *rows = csv.reader(file)
+    check([EXAMPLE], rows, ends=8, gap=9, shot=50, min_ends=100, advise_leads=range(-4, 5))
+
+    # About 100,000 games, and a long game to advise on.
+    many = [[f"{year} {row[0]}", *row[1:]] for year in range(2400) for row in rows]
+    write_sheet("many.csv", header, many)
+    check(["many.csv"], many, ends=12, gap=4, shot=50, min_ends=100, advise_leads=[-1])
+
+    for seed in range(100):
+        history[:] = [f"seed {seed}"]
+        check_random_bonspiel(random.Random(seed))
+
+
+try:
+    main()
+except Exception:
+    print(f"This began with `{history[0]}`, and failed at `{history[-1]}`.")
+    raise

@@ -1,0 +1,83 @@
+"""A plain model of the rules in SPEC.md and NOTES.md, for cross_check.py. It uses fractions, and
+shares nothing with the program."""
+from collections import Counter
+from fractions import Fraction
+from functools import cache
+
+ALL_CALLS, SAFE_CALLS = "1B2", "1B"
+
+
+def tally(rows):
+    """Counts each result for the hammer. The rows have a 0 for no score, and end with a total."""
+    results = Counter()
+    for top, bottom in zip(rows[0::2], rows[1::2]):
+        last, other = (top, bottom) if top[2] == "*" else (bottom, top)
+        for column in range(3, len(top) - 1):
+            if top[column].isdigit():
+                results[int(last[column]) - int(other[column])] += 1
+                if last[column] != "0":
+                    last, other = other, last
+    return results
+
+
+class Records:
+    """The chances of the team with the hammer. `ends_left` counts the end that's being played."""
+
+    def __init__(self, results):
+        self.results = results
+        self.ends = sum(results.values())
+        self.scored = sum(count for points, count in results.items() if points > 0)
+        self.stolen = sum(count for points, count in results.items() if points < 0)
+        self.decisive = self.scored + self.stolen
+
+    @cache
+    def wins(self, ends_left, lead):
+        if ends_left == 0:
+            return Fraction(self.scored, self.decisive) if lead == 0 else Fraction(lead > 0)
+        chances = (n * self.after(ends_left, lead, points) for points, n in self.results.items())
+        return sum(chances) / self.ends
+
+    def after(self, ends_left, lead, points):
+        if points > 0:
+            return 1 - self.wins(ends_left - 1, -lead - points)
+        return self.wins(ends_left - 1, lead + points)
+
+    def call_chances(self, ends_left, lead, shot):
+        one, blank, two, miss = (self.after(ends_left, lead, points) for points in (1, 0, 2, -1))
+        return {"1": one, "B": blank, "2": (shot * two + (100 - shot) * miss) / 100}
+
+    def best(self, ends_left, lead, shot, choices):
+        chances = self.call_chances(ends_left, lead, shot)
+        highest = max(chances[call] for call in choices)
+        return "".join(call for call in choices if chances[call] == highest)
+
+    def shot_needed(self, ends_left, lead):
+        shots = (shot for shot in range(101) if self.best(ends_left, lead, shot, ALL_CALLS) == "2")
+        return next(shots, None)
+
+    def ends_behind(self, ends_left):
+        return self.decisive if ends_left == 1 else self.ends
+
+    def is_settled(self, ends_left, lead, choices):
+        weighs_an_extra_end = lead == -1 and "2" in choices
+        return ends_left == 1 and self.scored > 0 and self.stolen > 0 and not weighs_an_extra_end
+
+    def is_thin(self, ends_left, lead, choices, min_ends):
+        is_settled = self.is_settled(ends_left, lead, choices)
+        return not is_settled and self.ends_behind(ends_left) < min_ends
+
+    @cache
+    def without(self, struck):
+        return Records(self.results - Counter([struck]))
+
+    def hangs_on(self, ends_left, lead, shot, choices):
+        """Returns each result that the advice wouldn't survive one fewer of."""
+        if self.is_settled(ends_left, lead, choices):
+            return []
+        calls = self.best(ends_left, lead, shot, choices)
+        return [
+            struck
+            for struck in sorted(self.results)
+            if self.without(struck).decisive == 0
+            or self.without(struck).best(ends_left, lead, shot, choices) != calls
+        ]
