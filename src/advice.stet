@@ -110,6 +110,15 @@ pub spec fn is_worth_the_risk(tally: Tally, situation: Situation, shot: Percent)
 
 pub proof fn takes_the_winning_point(chances: WinTable, shot: Percent) {
   claim best_calls(chances, Situation { ends_left: 1, lead: 0, shot }, Call.all).has(:take_one)
+
+  // Taking one is certain to win, and no call can do better.
+  level = Situation { ends_left: 1, lead: 0, shot }
+  prove call_ways(chances.tally, level, :take_one) == 100 * all_ways(chances.tally, 0)
+  prove every other: Call {
+    call_ways(chances.tally, level, other) <= 100 * all_ways(chances.tally, 0)
+  }
+
+  prove is_best(chances.tally, level, Call.all, :take_one)
 }
 
 // Blanking the last end from behind loses, so it's only listed when every call does.

@@ -11,9 +11,17 @@ pub fn Tally.of(games: [Game]) -> Tally {
     result.count(points) == games.sum(game => game.results().count_of(points))
   }
 
+  claim result.ends() == games.sum(game => game.ends.size)
+
   var tally = Tally {}
-  for game in games {
-    for points in game.results() { tally.counts[points + stones_per_team] += 1 }
+  for done, game in games {
+    invariant tally.counts.sum() == games[..done].sum(earlier => earlier.ends.size)
+
+    for at, points in game.results() {
+      invariant tally.counts.sum() == games[..done].sum(earlier => earlier.ends.size) + at
+
+      tally.counts[points + stones_per_team] += 1
+    }
   }
 
   tally
@@ -21,14 +29,39 @@ pub fn Tally.of(games: [Game]) -> Tally {
 
 pub fn Tally.count(self, points: Points) -> Size { @counts[points + stones_per_team] }
 
-pub fn Tally.ends(self) -> Int { @counts.sum() }
+// The recorded ends whose result was from `low` to `high`.
+spec fn Tally.count_between(self, low: Points, high: Points) -> Int {
+  decreases max(high - low, 0)
 
-pub fn Tally.stolen_ends(self) -> Int { @counts[..stones_per_team].sum() }
+  if low > high { return 0 }
+  if low == high { @count(high) } else { @count_between(low, high - 1) + @count(high) }
+}
 
-pub fn Tally.scored_ends(self) -> Int { @counts[stones_per_team + 1..].sum() }
+// What a chance means is stated in terms of these totals, so each has a claim of its own.
+pub fn Tally.ends(self) -> Int {
+  claim result == @count_between(-stones_per_team, stones_per_team)
+
+  @counts.sum()
+}
+
+pub fn Tally.stolen_ends(self) -> Int {
+  claim result == @count_between(-stones_per_team, -1)
+
+  @counts[..stones_per_team].sum()
+}
+
+pub fn Tally.scored_ends(self) -> Int {
+  claim result == @count_between(1, stones_per_team)
+
+  @counts[stones_per_team + 1..].sum()
+}
 
 // The ends that weren't blank, which are the ones that could settle a tie.
-pub fn Tally.decisive_ends(self) -> Int { @scored_ends() + @stolen_ends() }
+pub fn Tally.decisive_ends(self) -> Int {
+  claim result == @ends() - @count(0)
+
+  @scored_ends() + @stolen_ends()
+}
 
 pub fn Tally.without_one(self, struck: Points) -> Tally {
   require @count(struck) > 0

@@ -49,7 +49,7 @@ pub spec fn ways_through(
   gain = if has_hammer { hammer_points } else { -hammer_points }
   has_next_hammer = if gain == 0 { has_hammer } else { gain < 0 }
   ways_through(tally, ends_left, lead, has_hammer, results - 1)
-    + winning_ways(tally, ends_left - 1, lead + gain, has_next_hammer) * tally.counts[results - 1]
+    + winning_ways(tally, ends_left - 1, lead + gain, has_next_hammer) * tally.count(hammer_points)
 }
 
 // ## The table
