@@ -59,12 +59,18 @@ pub spec fn is_best(tally: Tally, situation: Situation, choices: [Call], call: C
   }
 }
 
+pub spec fn best_of(tally: Tally, situation: Situation, choices: [Call]) -> [Call] {
+  choices.filter(call => is_best(tally, situation, choices, call))
+}
+
 // Returns the choice with the highest exact chance, or all of those that tie for it.
 pub fn best_calls(chances: WinTable, situation: Situation, choices: [Call]) -> List<Call> {
   require situation.ends_left - 1 <= chances.ends()
   claim every call: Call {
     result.has(call) == is_best(chances.tally, situation, choices, call)
   }
+
+  claim result == best_of(chances.tally, situation, choices)
 
   choices.filter(call => not choices.any(other => beats(chances, situation, other, call)))
 }

@@ -1,5 +1,5 @@
 // Whether the club has recorded enough ends for a piece of advice to be trusted.
-import ./advice { Call, Situation, best_calls, is_best }
+import ./advice { Call, Situation, best_calls, best_of, is_best }
 import ./game { Points, stones_per_team }
 import ./tally { Tally }
 import ./win_table { WinTable }
@@ -12,14 +12,48 @@ pub type Doubt =
 
 pub data Advice { calls: List<Call>, doubt: Doubt? }
 
+// ## What "too few" means
+
+// The recorded ends that bear on a situation. Blanks don't decide who wins the extra ends, and
+// nothing else can follow the last end.
+pub spec fn ends_behind(tally: Tally, situation: Situation) -> Int {
+  tally.ends() - if situation.ends_left == 1 { tally.count(0) } else { 0 }
+}
+
+pub spec fn rests_on_few_ends(adviser: Adviser, situation: Situation, choices: [Call]) -> Bool {
+  tally = adviser.chances.tally
+  not is_settled_by_scoreboard(tally, situation, choices)
+    and ends_behind(tally, situation) < adviser.min_ends
+}
+
+// Whether striking out one end with this result would change the advice, or leave no table at all.
+pub spec fn hangs_on(tally: Tally, situation: Situation, choices: [Call], struck: Points) -> Bool {
+  if is_settled_by_scoreboard(tally, situation, choices) or tally.count(struck) == 0 {
+    return false
+  }
+
+  rest = tally.without_one(struck)
+  rest.decisive_ends() == 0 or any call: Call {
+    is_best(rest, situation, choices, call) != is_best(tally, situation, choices, call)
+  }
+}
+
+pub spec fn is_in_doubt(adviser: Adviser, situation: Situation, choices: [Call]) -> Bool {
+  rests_on_few_ends(adviser, situation, choices)
+    or any struck: Points { hangs_on(adviser.chances.tally, situation, choices, struck) }
+}
+
+// ## The adviser
+
 // The table as it would be without one recorded end, or none if that was the only decisive one.
 type Recount { struck: Points, chances: WinTable? }
 
 spec fn Recount.is_of(self, full: WinTable) -> Bool {
-  full.tally.count(@struck) > 0
-    and if @chances is some(chances) {
+  full.tally.count(@struck) > 0 and match @chances {
+    some(chances) =>
       chances.ends() == full.ends() and chances.tally == full.tally.without_one(@struck)
-    }
+    none => full.tally.without_one(@struck).decisive_ends() == 0
+  }
 }
 
 pub type Adviser {
@@ -61,6 +95,8 @@ pub fn Adviser.advise(self, situation: Situation, choices: [Call]) -> Advice {
     result.calls.has(call) == is_best(@chances.tally, situation, choices, call)
   }
 
+  claim result.calls == best_of(@chances.tally, situation, choices)
+
   spec tally = @chances.tally
   spec rests_on_records = not is_settled_by_scoreboard(tally, situation, choices)
   claim rests_on_records or result.doubt is none
@@ -75,6 +111,12 @@ pub fn Adviser.advise(self, situation: Situation, choices: [Call]) -> Advice {
       }
     }
   }
+
+  // The mark is given just when it's due, and with a true reason.
+  claim (result.doubt is not none) == is_in_doubt(self, situation, choices)
+  claim (result.doubt is :few_ends(_)) == rests_on_few_ends(self, situation, choices)
+  claim if result.doubt is :few_ends(count) { count == ends_behind(tally, situation) }
+  claim if result.doubt is :one_end(struck) { hangs_on(tally, situation, choices, struck) }
 
   calls = best_calls(@chances, situation, choices)
   Advice { calls, doubt: @doubt(situation, choices, calls) }
@@ -107,7 +149,8 @@ fn is_settled_by_scoreboard(tally: Tally, situation: Situation, choices: [Call])
     and not (situation.lead == -1 and choices.has(:go_for_two))
 }
 
-// The advice that's let off as settled is the same whatever else was recorded.
+// The advice that's let off as settled is for the last end, and is the same for any other records
+// in which both sides have scored.
 pub proof fn settled_advice_ignores_records(
   ours: WinTable,
   theirs: WinTable,
@@ -115,8 +158,9 @@ pub proof fn settled_advice_ignores_records(
   choices: [Call],
   call: Call,
 ) {
-  require is_settled_by_scoreboard(ours.tally, situation, choices),
-    is_settled_by_scoreboard(theirs.tally, situation, choices)
+  require is_settled_by_scoreboard(ours.tally, situation, choices)
+  require theirs.tally.scored_ends() > 0, theirs.tally.stolen_ends() > 0
+  claim situation.ends_left == 1
   claim best_calls(ours, situation, choices).has(call)
     == best_calls(theirs, situation, choices).has(call)
 
