@@ -1,7 +1,7 @@
 // What to do with the last stone of an end.
 import ./chance { Chance }
 import ./tally { Tally }
-import ./win_table { Position, WinTable, all_ways, winning_ways }
+import ./win_table { Position, WinTable, all_ways, ways_grow, winning_ways }
 
 pub table Call | symbol: Str | wording: Str {
   take_one     | "1"         | "take one"
@@ -94,6 +94,19 @@ pub fn shot_needed(chances: WinTable, situation: Situation) -> Percent? {
       and every shot in needed..101 { is_worth_the_risk(chances.tally, situation, shot) }
   }
 
+  // Below the number, or if there's none, a safe call is always at least as good.
+  claim every shot: Percent {
+    is_worth_the_risk(chances.tally, situation, shot) == (result is some(needed) and shot >= needed)
+  } by {
+    if result is some(needed) {
+      if shot < needed {
+        surer_shot_is_worth_it(chances.tally, situation, shot, needed - 1)
+      }
+    } else {
+      surer_shot_is_worth_it(chances.tally, situation, shot, 100)
+    }
+  }
+
   var needed: Percent? = none
   for shot in reverse 0..101 {
     invariant needed == if shot == 101 { none } else { shot }
@@ -110,6 +123,14 @@ pub fn shot_needed(chances: WinTable, situation: Situation) -> Percent? {
 pub spec fn is_worth_the_risk(tally: Tally, situation: Situation, shot: Percent) -> Bool {
   two = call_ways(tally, Situation { ..situation, shot }, :go_for_two)
   two > call_ways(tally, situation, :take_one) and two > call_ways(tally, situation, :blank)
+}
+
+// A miss is never better than a blank. So if the risk pays at all, making the two beats missing it.
+proof fn surer_shot_is_worth_it(tally: Tally, situation: Situation, shot: Percent, surer: Percent) {
+  require shot <= surer
+  claim if is_worth_the_risk(tally, situation, shot) { is_worth_the_risk(tally, situation, surer) }
+
+  ways_grow(tally, situation.ends_left - 1, situation.lead - 1, situation.lead, true)
 }
 
 // ## Advice that would throw a game away

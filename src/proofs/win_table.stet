@@ -70,7 +70,7 @@ proof fn no_way_through(tally: Tally, ends_left: Int, lead: Int, has_hammer: Boo
   }
 }
 
-proof fn ways_grow(tally: Tally, ends_left: Int, lead: Int, bigger: Int, has_hammer: Bool) {
+pub proof fn ways_grow(tally: Tally, ends_left: Int, lead: Int, bigger: Int, has_hammer: Bool) {
   require lead <= bigger
   claim winning_ways(tally, ends_left, lead, has_hammer)
     <= winning_ways(tally, ends_left, bigger, has_hammer)
