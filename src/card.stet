@@ -1,9 +1,35 @@
 // The pocket card. Its front has the best call at each score. Its back is for when the shot for two
 // is harder or easier than usual, or isn't there at all.
-import ./advice { Call, Percent, Situation, safe_calls, shot_needed }
-import ./evidence { Adviser }
+import ./advice { Call, Percent, Situation, is_best, safe_calls, shot_needed }
+import ./evidence { Adviser, is_in_doubt, rests_on_few_ends }
 import ./grid { score_grid }
 import ./report { recorded_ends, shot_assumption }
+import ./tally { Tally }
+
+// ## What a cell has to say
+
+// The calls with the highest exact chance, in the symbols of the card's key.
+spec fn best_symbols(tally: Tally, situation: Situation, choices: [Call]) -> [u8] {
+  if every call in choices { is_best(tally, situation, choices, call) } { return "=" }
+  (if is_best(tally, situation, choices, :take_one) { "1" } else { "" })
+    + (if is_best(tally, situation, choices, :blank) { "B" } else { "" })
+    + (if is_best(tally, situation, choices, :go_for_two) { "2" } else { "" })
+}
+
+spec fn front_text(adviser: Adviser, situation: Situation) -> [u8] {
+  best_symbols(adviser.chances.tally, situation, Call.all)
+    + if is_in_doubt(adviser, situation, Call.all) { "?" } else { "" }
+}
+
+// The back is marked if its safe call is in doubt, or if its number rests on too few ends.
+spec fn safe_text(adviser: Adviser, situation: Situation) -> [u8] {
+  is_marked = is_in_doubt(adviser, situation, [:take_one, :blank])
+    or rests_on_few_ends(adviser, situation, Call.all)
+  best_symbols(adviser.chances.tally, situation, [:take_one, :blank])
+    + if is_marked { "?" } else { "" }
+}
+
+// ## The card
 
 pub fn pocket_card(adviser: Adviser, shot: Percent, widest_gap: Size) -> Text {
   ends = adviser.chances.ends()
@@ -35,11 +61,21 @@ pub fn pocket_card(adviser: Adviser, shot: Percent, widest_gap: Size) -> Text {
 }
 
 fn front_cell(adviser: Adviser, situation: Situation) -> Text {
+  require situation.ends_left - 1 <= adviser.chances.ends()
+  claim result == front_text(adviser, situation)
+
   advice = adviser.advise(situation, Call.all)
   symbols(advice.calls, Call.all, is_marked: advice.doubt is not none)
 }
 
 fn back_cell(adviser: Adviser, situation: Situation) -> Text {
+  require situation.ends_left - 1 <= adviser.chances.ends()
+  claim result == match shot_needed(adviser.chances, situation) {
+    none => safe_text(adviser, situation)
+    some(needed) =>
+      safe_text(adviser, situation).pad_end(2, ' ') + signed_decimal(needed).pad_start(3, ' ')
+  }
+
   advice = adviser.advise(situation, safe_calls)
 
   // The number can rest on a thin record even where the safe call is plain from the scoreboard.
