@@ -2,7 +2,7 @@
 // is harder or easier than usual, or isn't there at all.
 import ./advice { Call, Percent, Situation, is_best, safe_calls, shot_needed }
 import ./evidence { Adviser, is_in_doubt, rests_on_few_ends }
-import ./grid { score_grid }
+import ./grid { Gap, Grid, format_grid, is_grid_of, score_grid }
 import ./report { recorded_ends, shot_assumption }
 import ./tally { Tally }
 
@@ -31,16 +31,13 @@ spec fn safe_text(adviser: Adviser, situation: Situation) -> [u8] {
 
 // ## The card
 
-pub fn pocket_card(adviser: Adviser, shot: Percent, widest_gap: Size) -> Text {
-  ends = adviser.chances.ends()
-  front = score_grid(ends, widest_gap, :left, (ends_left, lead) => {
-    front_cell(adviser, Situation { ends_left, lead: i32(lead), shot })
-  })
+pub fn pocket_card(adviser: Adviser, shot: Percent, widest_gap: Gap) -> Text {
+  // Each side is next to its own key.
+  claim result.contains(format_grid(front_grid(adviser, shot, widest_gap), :left) + "\n1 take one")
+  claim result.contains("or more.\n\n" + format_grid(back_grid(adviser, shot, widest_gap), :left))
 
-  back = score_grid(ends, widest_gap, :left, (ends_left, lead) => {
-    back_cell(adviser, Situation { ends_left, lead: i32(lead), shot })
-  })
-
+  front = format_grid(front_grid(adviser, shot, widest_gap), :left)
+  back = format_grid(back_grid(adviser, shot, widest_gap), :left)
   """
     TAKE ONE OR BLANK
     Your call with the last stone, from {recorded_ends(adviser.chances.tally.ends())}
@@ -58,6 +55,26 @@ pub fn pocket_card(adviser: Adviser, shot: Percent, widest_gap: Size) -> Text {
       or would change if one of them were struck out.
 
     """
+}
+
+fn front_grid(adviser: Adviser, shot: Percent, widest_gap: Gap) -> Grid {
+  claim is_grid_of(result, adviser.chances.ends(), widest_gap, (ends_left, lead) => {
+    front_cell(adviser, Situation { ends_left, lead, shot })
+  })
+
+  score_grid(adviser.chances.ends(), widest_gap, (ends_left, lead) => {
+    front_cell(adviser, Situation { ends_left, lead, shot })
+  })
+}
+
+fn back_grid(adviser: Adviser, shot: Percent, widest_gap: Gap) -> Grid {
+  claim is_grid_of(result, adviser.chances.ends(), widest_gap, (ends_left, lead) => {
+    back_cell(adviser, Situation { ends_left, lead, shot })
+  })
+
+  score_grid(adviser.chances.ends(), widest_gap, (ends_left, lead) => {
+    back_cell(adviser, Situation { ends_left, lead, shot })
+  })
 }
 
 fn front_cell(adviser: Adviser, situation: Situation) -> Text {

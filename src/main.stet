@@ -6,6 +6,7 @@ import ./advice { Percent, Situation }
 import ./card
 import ./evidence { Adviser }
 import ./game { Game }
+import ./grid { Gap }
 import ./report
 import ./scoresheet
 import ./tally { Tally }
@@ -42,7 +43,6 @@ data AdviseOptions {
 } where end <= ends or lead == 0, "an extra end is only played when the score is level"
 
 type Ends = i32 where it >= 1
-type Gap = i32 where it >= 0
 type Files = List<cli.File> where it.size > 0
 
 Command is cli.Cli

@@ -3,7 +3,7 @@ import unicode
 import ./advice { Call, Situation, call_chance }
 import ./evidence { Adviser, Doubt }
 import ./game { Points, stones_per_team }
-import ./grid { lead_name, score_grid }
+import ./grid { Gap, Grid, format_grid, is_grid_of, lead_name, score_grid }
 import ./tally { Tally }
 import ./win_table { Position, WinTable }
 
@@ -22,19 +22,32 @@ fn result_name(points: Points) -> Text {
   if points > 0 { "scored {points}" } else if points < 0 { "gave up {-points}" } else { "blanked" }
 }
 
-pub fn percent_tables(chances: WinTable, widest_gap: Size) -> Text {
+pub fn percent_tables(chances: WinTable, widest_gap: Gap) -> Text {
+  require chances.ends() >= 1
+  claim result.contains(
+    "With the last stone\n" + format_grid(percent_grid(chances, widest_gap, true), :right)
+  )
+  claim result.contains(
+    "Without the last stone\n" + format_grid(percent_grid(chances, widest_gap, false), :right)
+  )
+
   """
     Win chances in percent before each end, from {recorded_ends(chances.tally.ends())}
 
     With the last stone
-    {percent_grid(chances, widest_gap, has_hammer: true)}
+    {format_grid(percent_grid(chances, widest_gap, has_hammer: true), :right)}
     Without the last stone
-    {percent_grid(chances, widest_gap, has_hammer: false)}
+    {format_grid(percent_grid(chances, widest_gap, has_hammer: false), :right)}
     """
 }
 
-fn percent_grid(chances: WinTable, widest_gap: Size, has_hammer: Bool) -> Text {
-  score_grid(chances.ends(), widest_gap, :right, (ends_left, lead) => {
+fn percent_grid(chances: WinTable, widest_gap: Gap, has_hammer: Bool) -> Grid {
+  require chances.ends() >= 1
+  claim is_grid_of(result, chances.ends(), widest_gap, (ends_left, lead) => {
+    chances.chance(Position { ends_left, lead, has_hammer }).percent()
+  })
+
+  score_grid(chances.ends(), widest_gap, (ends_left, lead) => {
     chances.chance(Position { ends_left, lead, has_hammer }).percent()
   })
 }
