@@ -23,8 +23,17 @@ fn Chance.thousandths(self) -> Int {
 
 // Returns a percentage to one decimal place. Only a certainty is 0.0 or 100.0.
 pub fn Chance.percent(self) -> Text {
+  spec tenths = @thousandths()
+  spec is_certain = @part.value() == 0 or @part.value() == @whole.value()
+  claim if is_certain or 0 < tenths < 1000 {
+    result == signed_decimal(tenths / 10) + "." + signed_decimal(tenths % 10)
+  } else {
+    result == if tenths == 0 { "<0.1" } else { ">99.9" }
+  }
+
   thousandths = @thousandths()
   if thousandths == 0 and not @part.is_zero() { return "<0.1" }
+  proof @part.equals_by_value(@whole)
   if thousandths == 1000 and @part != @whole { return ">99.9" }
   "{thousandths / 10}.{thousandths % 10}"
 }

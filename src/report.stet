@@ -1,7 +1,7 @@
 // What the commands print.
 import unicode
-import ./advice { Call, Situation, call_chance }
-import ./evidence { Adviser, Doubt }
+import ./advice { Call, Situation, best_of, call_chance }
+import ./evidence { Adviser, Doubt, is_in_doubt }
 import ./game { Points, stones_per_team }
 import ./grid { Gap, Grid, format_grid, is_grid_of, lead_name, score_grid }
 import ./tally { Tally }
@@ -76,21 +76,61 @@ fn both_fractions(chances: WinTable, ends_left: Size, lead: Int) -> Text {
 
 // `end_name` is how the heading begins, such as "End 7 of 8".
 pub fn advice_report(adviser: Adviser, situation: Situation, end_name: Str) -> Text {
-  var rows: List<List<Text>> = [["Call", "Win %", "Exactly"]]
-  for call in Call.all {
-    chance = call_chance(adviser.chances, situation, call)
-    rows.push([call.wording, chance.percent(), chance.fraction()])
-  }
+  require situation.ends_left - 1 <= adviser.chances.ends()
+  claim result.starts_with("{end_name}, {lead_name(situation.lead)}, ")
+  claim result.contains(format_calls(call_rows(adviser.chances, situation)))
+  claim result.ends_with(verdict(adviser, situation))
 
-  advice = adviser.advise(situation, Call.all)
-  var text = """
+  """
     {end_name}, {lead_name(situation.lead)}, with the last stone
     {shot_assumption(situation.shot)}
 
-    {unicode.format_table(rows, [:left, :right, :left])}
-    Advice: {advice.calls.map(call => call.wording).join(" or ")}
-
+    {format_calls(call_rows(adviser.chances, situation))}
+    {verdict(adviser, situation)}
     """
+}
+
+fn call_rows(chances: WinTable, situation: Situation) -> List<List<Text>> {
+  require situation.ends_left - 1 <= chances.ends()
+  claim result.size == 1 + Call.all.size
+  claim every at, call in Call.all {
+    chance = call_chance(chances, situation, call)
+    result[1 + at] == [call.wording, chance.percent(), chance.fraction()]
+  }
+
+  var rows: List<List<Text>> = [["Call", "Win %", "Exactly"]]
+  for call in Call.all {
+    chance = call_chance(chances, situation, call)
+    rows.push([call.wording, chance.percent(), chance.fraction()])
+  }
+
+  rows
+}
+
+fn format_calls(rows: [List<Text>]) -> Text { unicode.format_table(rows, [:left, :right, :left]) }
+
+// Names the calls with the highest exact chance.
+spec fn advice_line(tally: Tally, situation: Situation) -> [u8] {
+  wordings = best_of(tally, situation, Call.all).map(call => match call {
+    :take_one => "take one".bytes
+    :blank => "blank".bytes
+    :go_for_two => "go for two".bytes
+  })
+
+  "Advice: " + wordings.join(" or ") + "\n"
+}
+
+fn verdict(adviser: Adviser, situation: Situation) -> Text {
+  require situation.ends_left - 1 <= adviser.chances.ends()
+  spec line = advice_line(adviser.chances.tally, situation)
+  claim if is_in_doubt(adviser, situation, Call.all) {
+    result.starts_with(line + "? Too few recorded ends")
+  } else {
+    result == line
+  }
+
+  advice = adviser.advise(situation, Call.all)
+  var text = "Advice: {advice.calls.map(call => call.wording).join(" or ")}\n"
   if advice.doubt is some(doubt) {
     text.add("? Too few recorded ends: {explain(doubt, adviser.min_ends)}.\n")
   }
