@@ -54,6 +54,24 @@ AdviseOptions is cli.Cli
 type Refusal = unreadable(Text) | bad_records(Text)
 
 fn load_games(files: Files) -> List<Game> {
+  // Each file is read once, in order, and only after it's compared with all of those before it.
+  claim before read_new_file(file, earlier) {
+    at = read_new_file.calls.size
+    at < files.size and identical(file, files[at]) and identical(earlier, files[..at])
+  }
+
+  claim if succeeds {
+    read_new_file.calls.size == files.size and read_new_file never failed
+  }
+
+  // The games are all of those in the files, and no others.
+  claim before scoresheet.read_games(text) { last read_new_file returned read and read == text }
+  claim if succeeds {
+    scoresheet.read_games never failed
+      and scoresheet.read_games.calls.size == files.size
+      and result == scoresheet.read_games.calls.flat_map(call => call.result else [])
+  }
+
   var games = List<Game>()
   for at, file in files {
     text = read_new_file(file, files[..at])
@@ -67,6 +85,14 @@ fn load_games(files: Files) -> List<Game> {
 
 // A file that was named twice would make its ends look like twice the evidence.
 fn read_new_file(file: cli.File, earlier: [cli.File]) -> Text {
+  claim if succeeds {
+    every other in earlier { io.is_same_file(file.path(), other.path()) returned false }
+  }
+
+  claim if succeeds {
+    any io.read_text(path, _) returned text { identical(path, file.path()) and text == result }
+  }
+
   {
     for other in earlier {
       if io.is_same_file(file.path(), other.path()) {
@@ -80,13 +106,36 @@ fn read_new_file(file: cli.File, earlier: [cli.File]) -> Text {
   }
 }
 
+spec fn is_from(tally: Tally, files: Files) -> Bool {
+  any load_games(named) returned games { identical(named, files) and tally == Tally.of(games) }
+}
+
 fn load_table(files: Files, ends: Size) -> WinTable {
+  claim if succeeds { result.ends() == ends and is_from(result.tally, files) }
+
   WinTable.new(Tally.of(load_games(files)), ends) catch win_table.NoDecisiveEnd(_) {
     fail Refusal.bad_records("nobody scores in these scoresheets, so a tie could never be settled")
   }
 }
 
 fn advise(files: Files, options: AdviseOptions) -> Text {
+  claim if succeeds {
+    any report.advice_report(adviser, situation, end_name) returned text {
+      text == result
+        and is_from(adviser.chances.tally, files)
+        and adviser.min_ends == options.min_ends
+        and situation.lead == options.lead
+        and situation.shot == options.shot
+        and situation.ends_left == 1 + max(options.ends - options.end, 0)
+        and end_name
+          == if options.end <= options.ends {
+            "End {options.end} of {options.ends}"
+          } else {
+            "An extra end"
+          }
+    }
+  }
+
   (ends_left, end_name) = if options.end > options.ends {
     (1, "An extra end")
   } else {
