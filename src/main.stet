@@ -112,6 +112,9 @@ spec fn is_from(tally: Tally, files: Files) -> Bool {
 
 fn load_table(files: Files, ends: Size) -> WinTable {
   claim if succeeds { result.ends() == ends and is_from(result.tally, files) }
+  claim if fails {
+    load_games failed _ or any load_games(_) returned games { Tally.of(games).decisive_ends() == 0 }
+  }
 
   WinTable.new(Tally.of(load_games(files)), ends) catch win_table.NoDecisiveEnd(_) {
     fail Refusal.bad_records("nobody scores in these scoresheets, so a tie could never be settled")
@@ -148,6 +151,40 @@ fn advise(files: Files, options: AdviseOptions) -> Text {
 }
 
 fn answer(command: Command) -> Text {
+  // Each command answers from all of its files, with its options as they were given.
+  claim if succeeds and command is :card(files, options) {
+    any card.pocket_card(adviser, shot, gap) returned text {
+      text == result
+        and is_from(adviser.chances.tally, files)
+        and (adviser.chances.ends(), adviser.min_ends) == (options.ends, options.min_ends)
+        and (shot, gap) == (options.shot, options.gap)
+    }
+  }
+
+  claim if succeeds and command is :tally(files) {
+    any report.tally_report(tally, _) returned text { text == result and is_from(tally, files) }
+  }
+
+  claim if succeeds and command is :table(files, options) and options.exact {
+    any report.exact_table(chances) returned text {
+      text == result and is_from(chances.tally, files) and chances.ends() == options.ends
+    }
+  }
+
+  claim if succeeds and command is :table(files, options) and not options.exact {
+    any report.percent_tables(chances, gap) returned text {
+      text == result
+        and is_from(chances.tally, files)
+        and (chances.ends(), gap) == (options.ends, options.gap)
+    }
+  }
+
+  claim if succeeds and command is :advise(files, options) {
+    any advise(named, asked) returned text {
+      text == result and identical(named, files) and asked == options
+    }
+  }
+
   match command {
     :card(files, options) => {
       adviser = Adviser.new(load_table(files, options.ends), options.min_ends)
@@ -171,6 +208,17 @@ fn complain(exit_code: u8, message: Str) -> u8 {
 }
 
 fn main() -> u8 {
+  // It answers the command line that it was given, and only exits with 0 if it printed that answer.
+  claim before answer(command) {
+    any cli.read<Command>(_, _, _, _, _) returned given { identical(given, command) }
+  }
+
+  claim if answer called and result == 0 {
+    any answer(_) returned text { io.printed() == text.bytes }
+  }
+
+  claim if answer failed _ { result != 0 and io.with_stdout never called }
+
   command = cli.read<Command>(program) catch e { return cli.report(e) }
   output = answer(command) catch refusal {
     return match refusal {
