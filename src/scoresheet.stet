@@ -7,6 +7,8 @@ import csv
 import unicode
 import ./game { End, Game, Stones, Team }
 
+part proofs/scoresheet
+
 pub type Problem =
   | not_csv(csv.ErrorKind)
   | bad_header
@@ -44,12 +46,49 @@ pub fn Problem.message(self) -> Text {
 const leading_columns = 3
 
 type Row { line: Int, cells: List<Text> }
-type Layout { ends: Int, has_total: Bool }
+type Layout { ends: Size, has_total: Bool }
 
 // What's written for one team in one end.
 type Entry = empty | crossed_out | zero | stones(Stones)
 
 type LineScore { line: Int, has_hammer: Bool, entries: List<Entry> }
+
+// ## What it means for two rows to be a game
+
+// Whether a cell says that its team scored this many in an end.
+spec fn shows_score(cell: Text, stones: Int) -> Bool {
+  if stones == 0 {
+    cell == "0" or cell == ""
+  } else {
+    cell.parse_digits(10) is some(n) and n == stones
+  }
+}
+
+spec fn shows_unplayed(cell: Text) -> Bool { cell == "" or cell == "X" or cell == "x" }
+
+spec fn stones_for(end: End, team: Team) -> Int {
+  if end is :scored(scorer, stones) and scorer == team { stones } else { 0 }
+}
+
+spec fn Row.shows(self, layout: Layout, game: Game, team: Team) -> Bool {
+  total = 3 + layout.ends
+  @cells.size == total + (if layout.has_total { 1 } else { 0 })
+    and @cells[2] == (if team == game.first_hammer { "*" } else { "" })
+    and game.ends.size <= layout.ends
+    and (every at, end in game.ends { shows_score(@cells[3 + at], stones_for(end, team)) })
+    and (every at in game.ends.size..layout.ends { shows_unplayed(@cells[3 + at]) })
+    and if layout.has_total and @cells[total] != "" {
+      @cells[total].to_int() is some(n) and n == game.ends.sum(end => stones_for(end, team))
+    }
+}
+
+spec fn is_record_of(top: Row, bottom: Row, layout: Layout, game: Game) -> Bool {
+  top.shows(layout, game, :top)
+    and bottom.shows(layout, game, :bottom)
+    and every at in 0..game.ends.size { top.cells[3 + at] != "" or bottom.cells[3 + at] != "" }
+}
+
+// ## Reading
 
 pub fn read_games(text: Str) -> List<Game> {
   rows = read_rows(text)
@@ -66,7 +105,7 @@ pub fn read_games(text: Str) -> List<Game> {
 
     bottom = pair.get(1) else fail top.mistake(:no_opponent)
     if bottom.game_name() != name { fail top.mistake(:no_opponent) }
-    games.push(join_line_scores(read_line_score(top, layout), read_line_score(bottom, layout)))
+    games.push(read_game(top, bottom, layout))
   }
 
   games
@@ -102,7 +141,33 @@ fn read_layout(header: Row) -> Layout {
   Layout { ends, has_total }
 }
 
+// Two rows are read as the game that they show, and are only refused if they show none.
+fn read_game(top: Row, bottom: Row, layout: Layout) -> Game {
+  claim if succeeds { is_record_of(top, bottom, layout, result) }
+  claim every game: Game {
+    if is_record_of(top, bottom, layout, game) { succeeds }
+  }
+
+  upper = read_line_score(top, layout)
+  lower = read_line_score(bottom, layout)
+  prove every game: Game {
+    is_record_of(top, bottom, layout, game) == joins_to(upper, lower, game)
+  } by {
+    record_by_entries(top, bottom, layout, upper, lower, game)
+  }
+
+  join_line_scores(upper, lower)
+}
+
 fn read_line_score(row: Row, layout: Layout) -> LineScore {
+  claim if succeeds {
+    row.has_entries(layout, result.entries) and result.has_hammer == (row.cells[2] == "*")
+  }
+
+  claim every game: Game, team: Team {
+    if row.shows(layout, game, team) { succeeds }
+  }
+
   total_column = leading_columns + layout.ends
   columns = total_column + if layout.has_total { 1 } else { 0 }
   if row.cells.size != columns { fail row.mistake(:wrong_length) }
@@ -112,11 +177,22 @@ fn read_line_score(row: Row, layout: Layout) -> LineScore {
 
   var entries = List<Entry>()
   for at, cell in row.cells[leading_columns..total_column] {
+    invariant entries.size == at
+    invariant every done, entry in entries { read_entry(row.cells[3 + done]) == entry }
+
     entries.push(read_entry(cell) else fail row.mistake(:bad_score(at + 1)))
   }
 
   if layout.has_total and row.cells[total_column] != "" {
     sum = entries.sum(entry => if entry is :stones(stones) { Int(stones) } else { 0 })
+    prove sum == entries.sum(entry => entry.score())
+    prove every game: Game, team: Team {
+      if row.shows(layout, game, team) { sum == game.ends.sum(end => stones_for(end, team)) }
+    } by {
+      prove has_scores(entries, game, team)
+      totals_agree(entries, game, team, entries.size)
+    }
+
     if row.cells[total_column].to_int() != sum { fail row.mistake(:wrong_total(sum)) }
   }
 
@@ -133,11 +209,23 @@ fn read_entry(cell: Str) -> Entry? {
 }
 
 fn join_line_scores(top: LineScore, bottom: LineScore) -> Game {
+  require bottom.entries.size == top.entries.size
+  claim if succeeds { joins_to(top, bottom, result) }
+  claim every game: Game {
+    if joins_to(top, bottom, game) { succeeds }
+  }
+
   line = top.line
   if top.has_hammer == bottom.has_hammer { fail Mistake { line, problem: :unclear_hammer } }
 
   var ends = List<End>()
   for at, entry in top.entries {
+    invariant ends.size <= at
+    invariant every done, end in ends { is_end_of(top.entries[done], bottom.entries[done], end) }
+    invariant every done in ends.size..at {
+      top.entries[done].is_unplayed() and bottom.entries[done].is_unplayed()
+    }
+
     number = at + 1
     end: End = match (entry, bottom.entries[at]) {
       (:empty | :crossed_out, :empty | :crossed_out) => continue
