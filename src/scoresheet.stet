@@ -45,7 +45,7 @@ pub fn Problem.message(self) -> Text {
 // The game, the team and the hammer come before the first end.
 const leading_columns = 3
 
-type Row { line: Int, cells: List<Text> }
+type Row { line: Int, cells: List<Text> } where cells.size > 0
 type Layout { ends: Size, has_total: Bool }
 
 // What's written for one team in one end.
@@ -53,7 +53,7 @@ type Entry = empty | crossed_out | zero | stones(Stones)
 
 type LineScore { line: Int, has_hammer: Bool, entries: List<Entry> }
 
-// ## What it means for two rows to be a game
+// ## What it means for rows to be games
 
 // Whether a cell says that its team scored this many in an end.
 spec fn shows_score(cell: Text, stones: Int) -> Bool {
@@ -88,22 +88,69 @@ spec fn is_record_of(top: Row, bottom: Row, layout: Layout, game: Game) -> Bool 
     and every at in 0..game.ends.size { top.cells[3 + at] != "" or bottom.cells[3 + at] != "" }
 }
 
+// Whether the rows below the header are these games, with two rows each and a name of their own.
+spec fn is_sheet_of(rows: [Row], layout: Layout, games: [Game]) -> Bool {
+  rows.size == 2 * games.size and every at, game in games {
+    is_record_of(rows[2 * at], rows[2 * at + 1], layout, game) and has_own_name(rows, at)
+  }
+}
+
+spec fn has_own_name(rows: [Row], game: Int) -> Bool {
+  if not 0 <= 2 * game < rows.size - 1 { return false }
+  name = rows[2 * game].game_name()
+  name != ""
+    and rows[2 * game + 1].game_name() == name
+    and every earlier in 0..game { rows[2 * earlier].game_name() != name }
+}
+
 // ## Reading
 
 pub fn read_games(text: Str) -> List<Game> {
+  claim if succeeds {
+    any read_rows(from) returned rows {
+      from == text and rows.size > 0 and is_sheet_of(rows[1..], read_layout(rows[0]), result)
+    }
+  }
+
   rows = read_rows(text)
   header = rows.first() else fail Mistake { line: 1, problem: :bad_header }
-  layout = read_layout(header)
+  pair_up(rows[1..], read_layout(header))
+}
+
+fn pair_up(rows: [Row], layout: Layout) -> List<Game> {
+  claim if succeeds { is_sheet_of(rows, layout, result) }
+  claim every games: List<Game> {
+    if is_sheet_of(rows, layout, games) { succeeds }
+  }
 
   var games = List<Game>(), first_lines = Map<Text, Int>()
-  for pair in rows[1..].chunks(2) {
-    top = pair[0]
+  for at in 0..rows.size.ceil_div(2) {
+    invariant games.size == at and 2 * at <= rows.size
+    invariant every done, game in games {
+      is_record_of(rows[2 * done], rows[2 * done + 1], layout, game)
+    }
+
+    invariant every done in 0..at { has_own_name(rows, done) }
+    invariant every done in 0..at { first_lines.has(rows[2 * done].game_name()) }
+    invariant every name, _ in first_lines {
+      any done in 0..at { rows[2 * done].game_name() == name }
+    }
+
+    prove every whole: List<Game> {
+      if is_sheet_of(rows, layout, whole) {
+        at < whole.size
+          and has_own_name(rows, at)
+          and is_record_of(rows[2 * at], rows[2 * at + 1], layout, whole[at])
+      }
+    }
+
+    top = rows[2 * at]
     name = top.game_name()
     if name.is_empty() { fail top.mistake(:unnamed_game) }
     if first_lines.get(name) is some(line) { fail top.mistake(:repeated_game(line)) }
     first_lines[name] = top.line
 
-    bottom = pair.get(1) else fail top.mistake(:no_opponent)
+    bottom = rows.get(2 * at + 1) else fail top.mistake(:no_opponent)
     if bottom.game_name() != name { fail top.mistake(:no_opponent) }
     games.push(read_game(top, bottom, layout))
   }
