@@ -92,3 +92,40 @@ test "a damaged sheet is read or refused, with no panic" (position: u8, new_byte
   if new_byte is some(byte) { sheet[at] = byte } else { sheet.truncate(at) }
   if mistake_in(sheet.utf8_lossy()) is some((line, _)) { expect 1 <= line <= 4 }
 }
+
+test "a mistake is reported at its own line, after empty rows and a cell of two lines" {
+  first = "1,\"A\nB\",*,1,0,0\n\n,,,,,\n1,B,,0,0,0\n"
+  expect mistake_in(header + first + "2,A,*,1,0,0\n2,B,,0,9,0") == (8, :bad_score(2))
+}
+
+test "a row isn't skipped if anything is written in it" {
+  row = each("1,,,,,", ",A,,,,", ",,*,,,", ",,,0,,", ",,,,,X", "Draw 2")
+  expect mistake_in(header + "0,A,*,1,0,0\n0,B,,0,0,0\n{row}") is some((4, _))
+}
+
+test "a name can't come back in another case, however many games later" {
+  var text = header + "Òban,A,*,1,0,0\nÒban,B,,0,0,0\n"
+  for number in 0..300 { text.add("{number},A,*,1,0,0\n{number},B,,0,0,0\n") }
+  expect read_games(text).size == 301
+  expect mistake_in(text + "òBAN,A,*,1,0,0\nòBAN,B,,0,0,0") == (604, :repeated_game(2))
+}
+
+test "a total is only allowed in the last column, and only once" {
+  text =
+    each("game,team,hammer,total,1", "game,team,hammer,1,total,2", "game,team,hammer,1,total,total")
+  expect mistake_in(text) == (1, :bad_header)
+}
+
+test Problem.message {
+  :not_csv(:unclosed_quote) => "a quote isn't closed"
+  :bad_header               => "the header has to be game,team,hammer,1,2,3 and so on, and may end with total"
+  :wrong_length             => "this row doesn't have one cell for each column of the header"
+  :unnamed_game             => "this game has no name"
+  :repeated_game(4)         => "there's already a game of this name, at line 4"
+  :no_opponent              => "the next row has to be the other team in this game"
+  :unclear_hammer           => "exactly one of this game's teams needs a * in the hammer column"
+  :bad_score(3)             => "end 3 has to be a score from 0 to 8, or X if it wasn't played"
+  :half_played(3)           => "end 3 has a score for one team and X for the other"
+  :after_gap(3)             => "end 3 comes after one that wasn't played (write 0 for a blank end)"
+  :wrong_total(7)           => "the total should be 7, which is what the ends add up to"
+}
