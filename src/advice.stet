@@ -98,12 +98,10 @@ pub fn shot_needed(chances: WinTable, situation: Situation) -> Percent? {
   claim every shot: Percent {
     is_worth_the_risk(chances.tally, situation, shot) == (result is some(needed) and shot >= needed)
   } by {
-    if result is some(needed) {
-      if shot < needed {
-        surer_shot_is_worth_it(chances.tally, situation, shot, needed - 1)
-      }
-    } else {
-      surer_shot_is_worth_it(chances.tally, situation, shot, 100)
+    // If the risk paid at a lower chance, it would also pay at the one where the search stopped.
+    stopped_at = if result is some(needed) { needed - 1 } else { 100 }
+    if shot <= stopped_at {
+      surer_shot_is_worth_it(chances.tally, situation, shot, stopped_at)
     }
   }
 
@@ -140,12 +138,9 @@ pub proof fn takes_the_winning_point(chances: WinTable, shot: Percent) {
 
   // Taking one is certain to win, and no call can do better.
   level = Situation { ends_left: 1, lead: 0, shot }
-  prove call_ways(chances.tally, level, :take_one) == 100 * all_ways(chances.tally, 0)
   prove every other: Call {
     call_ways(chances.tally, level, other) <= 100 * all_ways(chances.tally, 0)
   }
-
-  prove is_best(chances.tally, level, Call.all, :take_one)
 }
 
 // Blanking the last end from behind loses, so it's only listed when every call does.

@@ -49,11 +49,7 @@ fn header_row(ends: Size) -> List<Text> {
   claim is_header(result, ends)
 
   var row: List<Text> = ["End"]
-  for end in 1..ends + 1 {
-    invariant row.size == end and row[0] == "End"
-
-    row.push("{end}")
-  }
+  for end in 1..ends + 1 { row.push("{end}") }
 
   row.push("Extra")
   row

@@ -125,7 +125,6 @@ fn pair_up(rows: [Row], layout: Layout) -> List<Game> {
 
   var games = List<Game>(), first_lines = Map<Text, Int>()
   for at in 0..rows.size.ceil_div(2) {
-    invariant games.size == at and 2 * at <= rows.size
     invariant every done, game in games {
       is_record_of(rows[2 * done], rows[2 * done + 1], layout, game)
     }
@@ -134,14 +133,6 @@ fn pair_up(rows: [Row], layout: Layout) -> List<Game> {
     invariant every done in 0..at { first_lines.has(rows[2 * done].game_name()) }
     invariant every name, _ in first_lines {
       any done in 0..at { rows[2 * done].game_name() == name }
-    }
-
-    prove every whole: List<Game> {
-      if is_sheet_of(rows, layout, whole) {
-        at < whole.size
-          and has_own_name(rows, at)
-          and is_record_of(rows[2 * at], rows[2 * at + 1], layout, whole[at])
-      }
     }
 
     top = rows[2 * at]
@@ -232,7 +223,6 @@ fn read_line_score(row: Row, layout: Layout) -> LineScore {
 
   if layout.has_total and row.cells[total_column] != "" {
     sum = entries.sum(entry => if entry is :stones(stones) { Int(stones) } else { 0 })
-    prove sum == entries.sum(entry => entry.score())
     prove every game: Game, team: Team {
       if row.shows(layout, game, team) { sum == game.ends.sum(end => stones_for(end, team)) }
     } by {
@@ -267,7 +257,7 @@ fn join_line_scores(top: LineScore, bottom: LineScore) -> Game {
 
   var ends = List<End>()
   for at, entry in top.entries {
-    invariant ends.size <= at
+    // The ends that were played come first, and every column since was unplayed.
     invariant every done, end in ends { is_end_of(top.entries[done], bottom.entries[done], end) }
     invariant every done in ends.size..at {
       top.entries[done].is_unplayed() and bottom.entries[done].is_unplayed()

@@ -15,8 +15,6 @@ pub fn Tally.of(games: [Game]) -> Tally {
 
   var tally = Tally {}
   for done, game in games {
-    invariant tally.counts.sum() == games[..done].sum(earlier => earlier.ends.size)
-
     for at, points in game.results() {
       invariant tally.counts.sum() == games[..done].sum(earlier => earlier.ends.size) + at
 

@@ -196,8 +196,8 @@ pub proof fn extra_ends_repeat(tally: Tally, has_hammer: Bool) {
   claim winning_ways(tally, 1, 0, has_hammer)
     == winning_ways(tally, 0, 0, has_hammer) * tally.ends()
 
+  // The hammer wins by scoring now, or by a blank and then the tiebreak.
   level_last_end(tally, result_count)
-  ends_add_up(tally)
   prove winning_ways(tally, 1, 0, true) == tally.scored_ends() * tally.ends()
   ways_total(tally, 1, 0, true)
 }

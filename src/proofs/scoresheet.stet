@@ -75,5 +75,7 @@ proof fn record_by_entries(
   claim is_record_of(top, bottom, layout, game) == joins_to(upper, lower, game)
 
   row_by_entries(top, layout, upper.entries, game, :top)
+
+  // The other team's row goes the same way.
   row_by_entries(bottom, layout, lower.entries, game, :bottom)
 }

@@ -1,8 +1,6 @@
 // Lemmas about `winning_ways`, each by induction on the ends left and the results of the next end.
 part of win_table
 
-proof fn ends_add_up(tally: Tally) { claim tally.ends() == tally.decisive_ends() + tally.count(0) }
-
 proof fn some_way_exists(tally: Tally, ends_left: Int) {
   require tally.decisive_ends() > 0
   claim all_ways(tally, ends_left) > 0
@@ -99,6 +97,8 @@ proof fn ways_through_grow(
     gain = if has_hammer { points } else { -points }
     has_next_hammer = if gain == 0 { has_hammer } else { gain < 0 }
     ways_through_grow(tally, ends_left, lead, bigger, has_hammer, results - 1)
+
+    // The same result leaves the bigger lead bigger, with the same hammer.
     ways_grow(tally, ends_left - 1, lead + gain, bigger + gain, has_next_hammer)
   }
 }
