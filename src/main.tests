@@ -49,6 +49,15 @@ test "tally counts the ends of every file" with scenarios {
   })
 }
 
+test "a game that wasn't played counts as a game, with no ends" with scenarios {
+  with_tool(() => {
+    write_file("forfeit.csv", "game,team,hammer,1,2\nSemi,Aitken,*,X,X\nSemi,Brodie,,X,X\n")
+    expect run_command("tally small.csv forfeit.csv").stdout.starts_with("6 ends in 3 games\n")
+    expect run_command("card forfeit.csv")
+      == refused(1, "nobody scores in these scoresheets, so a tie could never be settled")
+  })
+}
+
 test "one bad file stops the command, and is named" with scenarios {
   with_tool(() => {
     expect run_command("tally small.csv wrong.csv")
