@@ -3,7 +3,7 @@
 ## Open questions about the spec
 - **How likely is the shot for two, and what does a miss cost?** A scoresheet doesn't record shots. The user gives the chance (`--shot`, 50% unless told), and a miss gives up a steal of one. Taking one and blanking are taken to be certain.
 - **Which ends are tallied together?** All of them, whatever the end and the score, because one bonspiel has too few to split up. So the tables assume that both teams play every later end as the club does on average.
-- **How few ends are "too few"?** Advice is marked if fewer than 100 ends are behind it (`--min-ends`), or if striking out one recorded end would change it. Advice that the scoreboard alone settles is never marked.
+- **How few ends are "too few"?** Advice is marked if fewer than 100 ends are behind it (`--min-ends`), or if striking out one recorded end would change it. Last-end advice isn't marked, since the scoreboard settles it, unless you're one down and weighing the two, or the records have no steal or no score by the hammer. Earlier ends get no such exception, even with a lead that can't be lost.
 - **What does a scoresheet look like?** The spec gives no format. It's a CSV file with a row for each team, laid out like a line score.
 
 ## Rules that must always hold
@@ -19,6 +19,7 @@
 - Recorded extra ends are tallied like any others, and games of different lengths can be mixed. `--ends` only sets the game that's advised on.
 - Scoresheets in which nobody scores give no table, since a tie could never be settled.
 - One mistake stops the command, and names its file and line. That includes an unknown column, a total that doesn't add up, and a played end after an unplayed one.
+- A game with no played ends counts as a game. Team names aren't read, so they can't make a sheet wrong.
 - An empty cell is 0 if the other team has a number in that end. Empty rows are skipped.
 - A game's name can't repeat within a file, whatever its case, and a file can't be named twice. Names may repeat across files, so a copy of a file is counted again.
 - Every score is covered, even a lead in the first end, since a bonspiel may have handicaps. `table --exact` leaves out gaps of more than eight points for each end left, which can't be closed.

@@ -32,7 +32,8 @@ Its back has the better of the two safe calls, and how sure of the two you need 
 | `--min-ends N` | card, advise | Mark advice that rests on fewer recorded ends than this | 100 |
 | `--gap N` | card, table | The widest gap in the score to show | 4, and 8 for table |
 
-Advice is also marked if striking out one recorded end would change it.
+Advice is also marked if striking out one recorded end would change it. Most last-end advice is
+settled by the scoreboard, and then it isn't marked for either reason.
 
 It exits with 1 for a mistake in the scoresheets, 2 for a wrong option or a file that can't be read,
 and 3 if the output couldn't be written.
@@ -53,21 +54,56 @@ that wasn't played is X or empty. Number as many ends as the longest game needs.
 ## What's proved, and what's tested
 
 The chances are exact for a game in which every end goes like one drawn at random from the club's
-records. These are proved, for any games once they've been read:
+records. The proofs say what's true when the command finishes. They don't rule out a panic, or
+running out of memory.
+
+**Reading the scoresheets.** It's proved that:
+
+- Every file that's named is read once, and the games are those of all the files. A file is only read
+  after the system has said that it isn't any of those before it.
+- Each pair of rows below the header is read as the game that its cells show. The rows are refused
+  just when they can't be a list of games, each with a name of its own, one first hammer, at most one
+  scorer in an end, no gap before a played end, and totals that add up.
+
+Splitting the CSV into rows, skipping empty ones, reading the header and deciding which names are the
+same are only tested. So are the line and the wording of a refusal.
+
+**The chances and the advice.** It's proved that:
 
 - The last stone goes to the team that conceded, and stays put after a scoreless end.
 - Every end is tallied once, from the side of the team that had the last stone.
 - The table has each team's exact chance at every score, allowing for any number of extra ends.
+  Games that were read only go without a table if nobody scores in them.
 - The two teams' chances total exactly one, and a bigger lead never lowers a team's chance.
 - The advice is the call with the highest exact chance, or all those that tie for it. So it takes the
   winning point when level in the last end, and never blanks that end from behind if there's any hope.
-- The number on the back of the card is the lowest whole percentage from which the two is best.
-- Advice is marked if fewer ends were recorded than `--min-ends`, and unmarked advice stands if any
-  one end is struck out. The exception is last-end advice that the scoreboard settles, which is the
-  same for all records in which both the hammer and the other team have scored.
+- Going for two beats both safe calls at every whole percentage from the number on the back of the
+  card, and at none below it. Where there's no number, it never does.
+- Advice is marked just when it rests on fewer ends than `--min-ends`, not counting blanks in the last
+  end, or when striking out one end would change it or leave no table. The exception is last-end
+  advice that the scoreboard settles, which is the same for all records in which both the hammer and
+  the other team have scored.
 
-These are only tested: reading and refusing scoresheets, the options, reducing fractions, and all the
-printing, including putting each chance, call and mark in the right cell. So is the rule that blanks
-don't count toward `--min-ends` in the last end, and that the one-end mark isn't given needlessly.
-The tests play out short games in full, and compare the exact table and the front of the card with a
-separate model, on up to 100,000 games.
+That this exception is made everywhere that NOTES.md says is only tested.
+
+**What's printed.** It's proved that:
+
+- Each command answers from all of its files, with its options as they were parsed. `advise` counts
+  the ends that are left from `--end` and `--ends`. An answer only ends with exit code 0 if it was
+  printed in full, and a refusal prints no answer.
+- Each cell on either side of the card has the calls, the ? and the number for its end and its lead.
+  The back is marked if its safe call is in doubt, or if its number rests on too few ends.
+- Each cell of `table` has the chance for its end and its lead, rounded to a tenth of a percent, and
+  only a certainty is 0.0 or 100.0.
+- `advise` gives each call its own chance and names the best, with a ? just when the advice is marked.
+
+Those proofs stop at the cells, so lining them up in columns is only tested. So are parsing the options
+and their defaults, reducing fractions, printing `tally` and `table --exact`, the keys and the other
+wording, and which exit code a failure gets.
+
+**The tests** play out short games in full, and run the real command on a simulated machine.
+test/cross_check.py compares the numbers, calls and marks of all four commands with a separate model,
+on the example, on about 100,000 games, and on 100 small random bonspiels with random options.
+
+**At run time,** an option is checked against its range, and a `require` that the compiler can't prove
+is checked on each call.
