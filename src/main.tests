@@ -80,6 +80,15 @@ test "a file can't be named twice, whatever comes between" with scenarios {
   })
 }
 
+test "a copy of a scoresheet can't pass for more evidence" with scenarios {
+  command = each("tally", "table", "card --min-ends 10", "advise --end 7 --lead 0 --min-ends 10")
+  with_tool(() => {
+    write_file("copy.csv", small_sheet)
+    expect run_command("{command} small.csv steal.csv copy.csv")
+      == refused(1, "copy.csv: line 2: this game is also in small.csv, at line 2")
+  })
+}
+
 test "every command uses all of its files, in any order" with scenarios {
   command = each("tally", "table", "card", "advise --end 1 --lead 0")
   with_tool(() => {
