@@ -1,5 +1,6 @@
 // These tests run the real main on a simulated machine.
 import server/scenarios { CommandResult, run_command, start_command, write_file }
+import ./game { Points }
 
 // With the last stone: two twos, two ones, a blank and a steal of one.
 const small_sheet = """
@@ -86,6 +87,68 @@ test "a copy of a scoresheet can't pass for more evidence" with scenarios {
     write_file("copy.csv", small_sheet)
     expect run_command("{command} small.csv steal.csv copy.csv")
       == refused(1, "copy.csv: line 2: this game is also in small.csv, at line 2")
+  })
+}
+
+// Games that differ in just one thing, so that no two of them are the same game.
+table Fixture  | title: Str | hammer: Str | other: Str | last_ends: List<Points> {
+  final        | "Final"    | "Aitken"    | "Brodie"   | [1]
+  semi         | "Semi"     | "Aitken"    | "Brodie"   | [1]
+  other_hammer | "Final"    | "Cowan"     | "Brodie"   | [1]
+  other_rival  | "Final"    | "Aitken"    | "Cowan"    | [1]
+  other_toss   | "Final"    | "Brodie"    | "Aitken"   | [1]
+  other_score  | "Final"    | "Aitken"    | "Brodie"   | [2]
+  other_scorer | "Final"    | "Aitken"    | "Brodie"   | [-1]
+  longer       | "Final"    | "Aitken"    | "Brodie"   | [1, 0]
+}
+
+// A game, and one of the ways that someone might write it down.
+data Listing { fixture: Fixture, is_hammer_on_top: Bool, is_in_capitals: Bool, is_padded: Bool }
+
+type Listings = List<Listing> where 1 <= it.size <= 5
+type FirstEnds = List<Points> where it.size <= 10
+
+// Returns a sheet with a game of its own, and then the listed one. `ends` has the points of the
+// team that began with the hammer.
+fn sheet_with(listing: Listing, ends: [Points], own_game: Int) -> Text {
+  columns = ends.size + if listing.is_padded { 2 } else { 0 }
+  unplayed = ",X".repeat(columns - ends.size)
+  var header = "game,team,hammer"
+  for end in 1..=columns { header.add(",{end}") }
+
+  fixture = listing.fixture
+  var rows: List<Text> = [
+    "{fixture.title},{fixture.hammer},*{ends.map(points => ",{max(points, 0)}").join("")}",
+    "{fixture.title},{fixture.other},{ends.map(points => ",{max(-points, 0)}").join("")}",
+  ]
+  if not listing.is_hammer_on_top { rows.reverse() }
+
+  rest = ",X".repeat(columns - 1)
+  sheet = "{header}\n{own_game},A,*,1{rest}\n{own_game},B,,0{rest}\n"
+    + rows.map(row => "{row}{unplayed}\n").join("")
+  if listing.is_in_capitals { sheet.upper_ascii() } else { sheet }
+}
+
+test "no game is counted twice, however it's written, and no other is refused" (
+  listings: Listings,
+  first_ends: FirstEnds,
+) with scenarios {
+  with_tool(() => {
+    var command = "tally", ends = 0
+    for at, listing in listings {
+      played = first_ends + listing.fixture.last_ends
+      write_file("{at}.csv", sheet_with(listing, played, own_game: at))
+      command.add(" {at}.csv")
+      ends += 1 + played.size
+    }
+
+    answer = run_command(command)
+    if Set.of(listings.map(listing => listing.fixture)).size == listings.size {
+      expect answer.stdout.starts_with("{ends} ends in {2 * listings.size} games\n")
+    } else {
+      expect (answer.exit_code, answer.stdout) == (1, "")
+      expect answer.stderr.contains(".csv: line 4: this game is also in ")
+    }
   })
 }
 
