@@ -19,9 +19,10 @@
 - Recorded extra ends are tallied like any others, and games of different lengths can be mixed. `--ends` only sets the game that's advised on.
 - Scoresheets in which nobody scores give no table, since a tie could never be settled.
 - One mistake stops the command, and names its file and line. That includes an unknown column, a total that doesn't add up, and a played end after an unplayed one.
-- A game with no played ends counts as a game. Team names aren't read, so they can't make a sheet wrong.
+- A game with no played ends counts as a game. Team names are only used to tell games apart, so they may be empty, or the same on both rows.
 - An empty cell is 0 if the other team has a number in that end. Empty rows are skipped.
-- A game's name can't repeat within a file, whatever its case, and a file can't be named twice. Names may repeat across files, so a copy of a file is counted again.
+- A game's name can't repeat within a file, whatever its case, and a file can't be named twice. Names may repeat across files, but a game may not.
+- Two games are the same if they have the same name, teams, first hammer and score in every end, whichever team is on top and whatever the case.
 - Every score is covered, even a lead in the first end, since a bonspiel may have handicaps. `table --exact` leaves out gaps of more than eight points for each end left, which can't be closed.
 - For `advise`, any end after the last is an extra end, and needs a lead of 0.
 - Percentages are rounded half to even, so the two teams' total 100.0. A chance that isn't certain on the records is never shown as 0.0 or 100.0, but as <0.1 or >99.9.

@@ -51,6 +51,9 @@ Each command takes one or more CSV files in UTF-8, with two rows for each game:
 A `*` marks the team with the last stone in the first end. A blank end is 0 for both teams, and one
 that wasn't played is X or empty. Number as many ends as the longest game needs. The total is optional.
 
+A game that's in two files is refused, so that a stray copy of a sheet can't pass for more evidence.
+If two different games really do share their name, teams and every score, rename one.
+
 ## What's proved, and what's tested
 
 The chances are exact for a game in which every end goes like one drawn at random from the club's
@@ -61,12 +64,13 @@ running out of memory.
 
 - Every file that's named is read once, and the games are those of all the files. A file is only read
   after the system has said that it isn't any of those before it.
+- No game is counted twice.
 - Each pair of rows below the header is read as the game that its cells show. The rows are refused
   just when they can't be a list of games, each with a name of its own, one first hammer, at most one
   scorer in an end, no gap before a played end, and totals that add up.
 
-Splitting the CSV into rows, skipping empty ones, reading the header and deciding which names are the
-same are only tested. So are the line and the wording of a refusal.
+Splitting the CSV into rows, skipping empty ones, reading the header and deciding which names and
+games are the same are only tested. So are the line and the wording of a refusal.
 
 **The chances and the advice.** It's proved that:
 

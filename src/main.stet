@@ -7,8 +7,9 @@ import ./card
 import ./evidence { Adviser }
 import ./game { Game }
 import ./grid { Gap }
+import ./repeats { Repeat, all_differ, first_repeat }
 import ./report
-import ./scoresheet
+import ./scoresheet { Record }
 import ./tally { Tally }
 import ./win_table { WinTable }
 
@@ -53,6 +54,7 @@ AdviseOptions is cli.Cli
 // Why the command has no answer, in words for the user.
 type Refusal = unreadable(Text) | bad_records(Text)
 
+// A game that was counted twice would make its ends look like twice the evidence.
 fn load_games(files: Files) -> List<Game> {
   // Each file is read once, in order, and only after it's compared with all of those before it.
   claim before read_new_file(file, earlier) {
@@ -64,23 +66,38 @@ fn load_games(files: Files) -> List<Game> {
     read_new_file.calls.size == files.size and read_new_file never failed
   }
 
-  // The games are all of those in the files, and no others.
-  claim before scoresheet.read_games(text) { last read_new_file returned read and read == text }
+  // The games are all of those in the files, and no others. No two of them are the same game.
+  claim before scoresheet.read_records(text) { last read_new_file returned read and read == text }
   claim if succeeds {
-    scoresheet.read_games never failed
-      and scoresheet.read_games.calls.size == files.size
-      and result == scoresheet.read_games.calls.flat_map(call => call.result else [])
+    records = scoresheet.read_records.calls.flat_map(call => call.result else [])
+    scoresheet.read_records never failed
+      and scoresheet.read_records.calls.size == files.size
+      and result == records.map(record => record.game)
+      and all_differ(records.map(record => record.key))
   }
 
-  var games = List<Game>()
+  var records = List<Record>(), file_of = List<Size>()
   for at, file in files {
+    invariant identical(
+      records,
+      scoresheet.read_records.calls.flat_map(call => call.result else []),
+    )
+
     text = read_new_file(file, files[..at])
-    games.append(scoresheet.read_games(text) catch e {
+    records.append(scoresheet.read_records(text) catch e {
       fail Refusal.bad_records("{file.text()}: line {e.line}: {e.problem.message()}")
     })
+
+    file_of.grow_to(records.size, at)
   }
 
-  games
+  if first_repeat(records.map(record => record.key)) is some(Repeat { first, again }) {
+    here = "{files[file_of[again]].text()}: line {records[again].line}"
+    there = "{files[file_of[first]].text()}, at line {records[first].line}"
+    fail Refusal.bad_records("{here}: this game is also in {there}")
+  }
+
+  records.map(record => record.game)
 }
 
 // A file that was named twice would make its ends look like twice the evidence.

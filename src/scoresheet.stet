@@ -5,7 +5,7 @@
 //     Final,Brodie,,0,0,1,X,1
 import csv
 import unicode
-import ./game { End, Game, Stones, Team }
+import ./game { End, Game, Points, Stones, Team }
 
 part proofs/scoresheet
 
@@ -22,6 +22,13 @@ pub type Problem =
   | half_played(end: Int)
   | after_gap(end: Int)
   | wrong_total(sum: Int)
+
+// A game, and the line of the scoresheet that it begins on.
+pub data Record { line: Int, game: Game, key: GameKey }
+
+// What every record of one game agrees on, whichever team is on top. The name alone won't do, since
+// each year's bonspiel has its own final.
+pub data GameKey { name: Text, first_hammer: Text, opponent: Text, results: List<Points> }
 
 pub data Mistake { line: Int, problem: Problem }
 
@@ -105,16 +112,31 @@ spec fn has_own_name(rows: [Row], game: Int) -> Bool {
 
 // ## Reading
 
-pub fn read_games(text: Str) -> List<Game> {
+pub fn read_records(text: Str) -> List<Record> {
   claim if succeeds {
     any read_rows(from) returned rows {
-      from == text and rows.size > 0 and is_sheet_of(rows[1..], read_layout(rows[0]), result)
+      from == text
+        and rows.size > 0
+        and is_sheet_of(rows[1..], read_layout(rows[0]), result.map(record => record.game))
     }
   }
 
   rows = read_rows(text)
   header = rows.first() else fail Mistake { line: 1, problem: :bad_header }
-  pair_up(rows[1..], read_layout(header))
+  games = pair_up(rows[1..], read_layout(header))
+  List.filled_by(games.size, at => record_of(games[at], rows[2 * at + 1], rows[2 * at + 2]))
+}
+
+fn record_of(game: Game, top: Row, bottom: Row) -> Record {
+  (with_hammer, without) = if game.first_hammer == :top { (top, bottom) } else { (bottom, top) }
+  key = GameKey {
+    name: top.game_name(),
+    first_hammer: with_hammer.team_name(),
+    opponent: without.team_name(),
+    results: game.results(),
+  }
+
+  Record { line: top.line, game, key }
 }
 
 fn pair_up(rows: [Row], layout: Layout) -> List<Game> {
@@ -164,6 +186,8 @@ fn read_rows(text: Str) -> List<Row> {
 fn Row.mistake(self, problem: Problem) -> Mistake { Mistake { line: @line, problem } }
 
 fn Row.game_name(self) -> Text { unicode.name_key(@cells[0]) }
+
+fn Row.team_name(self) -> Text { unicode.name_key(@cells[1]) }
 
 // An unknown column is refused and not skipped, since it might hold an extra end.
 fn read_layout(header: Row) -> Layout {

@@ -1,5 +1,7 @@
 const header = "game,team,hammer,1,2,3\n"
 
+fn read_games(text: Str) -> List<Game> { read_records(text).map(record => record.game) }
+
 fn mistake_in(text: Str) -> (Int, Problem)? {
   _ = read_games(text) catch e { return (e.line, e.problem) }
   none

@@ -159,6 +159,24 @@ def check(paths, rows, ends, gap, shot, min_ends, advise_leads):
         check_advice(paths, records, ends, extra_end, 0, shot, min_ends)
 
 
+def check_repeats(header, sheets):
+    """Checks that the first game that's in two sheets is refused, and renames it, until none is.
+    `sheets` has the games of each path, and a game's teams are always in the same order."""
+    listed = []
+    for path, games in sheets.items():
+        for number, game in enumerate(games):
+            line = 2 + 2 * number
+            for first in [place for place, earlier in listed if earlier == game]:
+                command = [os.environ["PROGRAM"], "tally", *sheets]
+                refusal = subprocess.run(command, capture_output=True, text=True)
+                message = f"take-one: {path}: line {line}: this game is also in {first}\n"
+                expect_equal((refusal.returncode, refusal.stdout, refusal.stderr), (1, "", message))
+                for row in game:
+                    row[0] = f"{row[0]} in {path}"
+                write_sheet(path, header, sum(games, []))
+            listed.append((f"{path}, at line {line}", game))
+
+
 def write_sheet(path, header, rows):
     with open(path, "w", newline="") as file:
         csv.writer(file).writerows([header, *rows])
@@ -182,13 +200,14 @@ def check_random_bonspiel(rng):
     results = rng.choices([*range(-8, 9), *[-2, -1, -1, 0, 0, 1, 1, 2, 2] * 3], k=rng.randint(1, 7))
     columns = rng.randint(1, 10)
     header = ["game", "team", "hammer", *range(1, columns + 1), "total"]
-    paths, rows = [f"sheet{number}.csv" for number in range(rng.randint(1, 3))], []
+    paths, sheets = [f"sheet{number}.csv" for number in range(rng.randint(1, 3))], {}
     for path in paths:
         games = [random_game(rng, name, results, columns) for name in range(rng.randint(1, 5))]
-        sheet = [row for game in games for row in game]
-        write_sheet(path, header, sheet)
-        rows += sheet
+        write_sheet(path, header, sum(games, []))
+        sheets[path] = games
 
+    check_repeats(header, sheets)
+    rows = [row for games in sheets.values() for game in games for row in game]
     records = Records(tally(rows))
     limits = [0, 0, records.decisive, records.decisive + 1, records.ends, records.ends + 1, 1000]
     check(
