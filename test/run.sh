@@ -27,6 +27,14 @@ ln -s sheet.csv link.csv
 expect_exit 1 "$PROGRAM" tally sheet.csv link.csv
 expect_text err 'already named'
 
+# A club may keep a file for each game. These take well under a second.
+mkdir games
+for game in $(seq 10000); do
+  printf 'game,team,hammer,1\n%s,Aitken,*,1\n%s,Brodie,,0\n' "$game" "$game" > "games/$game.csv"
+done
+expect_exit 0 timeout 20 sh -c 'exec "$PROGRAM" tally games/*.csv'
+expect_text out '10,000 ends in 10,000 games'
+
 expect_exit 2 "$PROGRAM" tally missing.csv
 expect_text err 'no such file or folder'
 
