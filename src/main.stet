@@ -66,6 +66,10 @@ fn load_games(files: Files) -> List<Game> {
     read_new_file.calls.size == files.size and read_new_file never failed
   }
 
+  // Each file costs one look and one read, however many others there are.
+  claim io.stat.calls.size <= files.size and io.read_text.calls.size <= files.size
+  claim never uses files except [io.stat, io.read_text]
+
   // The games are all of those in the files, and no others. No two of them are the same game.
   claim before scoresheet.read_records(text) { last read_new_file returned read and read == text }
   claim if succeeds {
