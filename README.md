@@ -62,8 +62,8 @@ running out of memory.
 
 **Reading the scoresheets.** It's proved that:
 
-- Every file that's named is read once, and the games are those of all the files. A file is only read
-  after the system has said that it isn't any of those before it.
+- Every file that's named is read once, and the games are those of all the files. No two of them are
+  the same file, as far as the system can tell.
 - No game is counted twice.
 - Each pair of rows below the header is read as the game that its cells show. The rows are refused
   just when they can't be a list of games, each with a name of its own, one first hammer, at most one

@@ -54,14 +54,24 @@ AdviseOptions is cli.Cli
 // Why the command has no answer, in words for the user.
 type Refusal = unreadable(Text) | bad_records(Text)
 
+// Which file a name leads to, whatever links are on the way.
+data FileId { device: Int, inode: Int }
+
+fn id_of(stat: io.Stat) -> FileId { FileId { device: stat.device, inode: stat.inode } }
+
+spec fn files_found() -> [FileId] {
+  io.stat.calls.filter_map(call => if call.result is some(some(stat)) { id_of(stat) } else { none })
+}
+
 // A game that was counted twice would make its ends look like twice the evidence.
 fn load_games(files: Files) -> List<Game> {
-  // Each file is read once, in order, and only after it's compared with all of those before it.
-  claim before read_new_file(file, earlier) {
+  // Each file is read once, in order, and the system says that no two are the same file.
+  claim before read_new_file(file, _) {
     at = read_new_file.calls.size
-    at < files.size and identical(file, files[at]) and identical(earlier, files[..at])
+    at < files.size and identical(file, files[at])
   }
 
+  claim if succeeds { all_differ(files_found()) }
   claim if succeeds {
     read_new_file.calls.size == files.size and read_new_file never failed
   }
@@ -80,14 +90,17 @@ fn load_games(files: Files) -> List<Game> {
       and all_differ(records.map(record => record.key))
   }
 
-  var records = List<Record>(), file_of = List<Size>()
+  var records = List<Record>(), file_of = List<Size>(), seen = Set<FileId>()
   for at, file in files {
     invariant identical(
       records,
       scoresheet.read_records.calls.flat_map(call => call.result else []),
     )
 
-    text = read_new_file(file, files[..at])
+    invariant all_differ(files_found())
+    invariant every id in files_found() { seen.has(id) }
+
+    text = read_new_file(file, edit seen)
     records.append(scoresheet.read_records(text) catch e {
       fail Refusal.bad_records("{file.text()}: line {e.line}: {e.problem.message()}")
     })
@@ -104,10 +117,10 @@ fn load_games(files: Files) -> List<Game> {
   records.map(record => record.game)
 }
 
-// A file that was named twice would make its ends look like twice the evidence.
-fn read_new_file(file: cli.File, earlier: [cli.File]) -> Text {
+// `seen` has the files that were read before. One that's missing is left for the read to report.
+fn read_new_file(file: cli.File, edit seen: Set<FileId>) -> Text {
   claim if succeeds {
-    every other in earlier { io.is_same_file(file.path(), other.path()) returned false }
+    any io.stat(path) returned _ { identical(path, file.path()) }
   }
 
   claim if succeeds {
@@ -115,10 +128,8 @@ fn read_new_file(file: cli.File, earlier: [cli.File]) -> Text {
   }
 
   {
-    for other in earlier {
-      if io.is_same_file(file.path(), other.path()) {
-        fail Refusal.bad_records("{file.text()}: this file was already named")
-      }
+    if io.stat(file.path()) is some(stat) and not seen.add(id_of(stat)) {
+      fail Refusal.bad_records("{file.text()}: this file was already named")
     }
 
     io.read_text(file.path())
