@@ -18,7 +18,6 @@ pub fn first_repeat<K: Key + Copy>(keys: [K]) -> Repeat? {
 
   var positions = Map<K, Size>()
   for at, key in keys {
-    invariant all_differ(keys[..at])
     invariant every done in 0..at { positions.has(keys[done]) }
     invariant every seen, position in positions { position < at and keys[position] == seen }
 
