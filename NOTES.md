@@ -4,6 +4,9 @@
 - **How likely is the shot for two, and what does a miss cost?** A scoresheet doesn't record shots. The user gives the chance (`--shot`, 50% unless told), and a miss gives up a steal of one. Taking one and blanking are taken to be certain.
 - **Which ends are tallied together?** All of them, whatever the end and the score, because one bonspiel has too few to split up. So the tables assume that both teams play every later end as the club does on average.
 - **How few ends are "too few"?** Advice is marked if fewer than 100 ends are behind it (`--min-ends`), or if striking out one recorded end would change it. Last-end advice isn't marked, since the scoreboard settles it, unless you're one down and weighing the two, or the records have no steal or no score by the hammer. Earlier ends get no such exception, even with a lead that can't be lost.
+- **Should the number on the back of the card be marked when one end would shift it?** It isn't, because one end shifts most of them a little, so nearly every cell would have a ?. But the shift can be large. On the example's first 14 games, four down in end 7 reads `1  40`, and would be 31 with one end fewer. The alternative is to mark a shift of more than a few points.
+- **Should advice be marked when it rests on something never having happened?** A result that isn't on record has no chance at all. So on the example, six up in end 7, every call shows 100.0 and going for two is called as good as the others, with no mark.
+- **Should there be a call for three or more?** The spec names three calls. So three down in the last end, they all lose, and the card says that they're all the same.
 - **What does a scoresheet look like?** The spec gives no format. It's a CSV file with a row for each team, laid out like a line score.
 
 ## Rules that must always hold
@@ -20,12 +23,12 @@
 - Scoresheets in which nobody scores give no table, since a tie could never be settled.
 - One mistake stops the command, and names its file and line. That includes an unknown column, a total that doesn't add up, and a played end after an unplayed one.
 - A game with no played ends counts as a game. Team names are only used to tell games apart, so they may be empty, or the same on both rows.
-- An empty cell is 0 if the other team has a number in that end. Empty rows are skipped.
+- An empty cell is 0 if the other team has a number in that end. Empty rows are skipped. So a file that's cut short isn't noticed if the cut falls between games or just before a row's last cell.
 - A game's name can't repeat within a file, whatever its case, and a file can't be named twice. Names may repeat across files, but a game may not.
-- Two games are the same if they have the same name, teams, first hammer and score in every end, whichever team is on top and whatever the case.
+- Two games are the same if they have the same name, teams, first hammer and score in every end, whichever team is on top and whatever the case. A game that's entered again with any of those changed is counted again.
 - Every score is covered, even a lead in the first end, since a bonspiel may have handicaps. `table --exact` leaves out gaps of more than eight points for each end left, which can't be closed.
 - For `advise`, any end after the last is an extra end, and needs a lead of 0.
 - Percentages are rounded half to even, so the two teams' total 100.0. A chance that isn't certain on the records is never shown as 0.0 or 100.0, but as <0.1 or >99.9.
 - Only extra ends can follow the last end, so its advice counts only the ends that weren't blank toward `--min-ends`.
-- On the back of the card, ? means that the safe call is in doubt, or that the number rests on fewer ends than `--min-ends`. The number isn't marked just because one end would shift it.
+- On the back of the card, ? means that the safe call is in doubt, or that the number rests on fewer ends than `--min-ends`.
 - `--ends` has no limit of its own, but memory grows with its cube: a card for 100 ends takes about 100 MB.

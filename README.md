@@ -33,7 +33,8 @@ Its back has the better of the two safe calls, and how sure of the two you need 
 | `--gap N` | card, table | The widest gap in the score to show | 4, and 8 for table |
 
 Advice is also marked if striking out one recorded end would change it. Most last-end advice is
-settled by the scoreboard, and then it isn't marked for either reason.
+settled by the scoreboard, and then it isn't marked for either reason. The number on the back isn't
+marked when one end would shift it, so take it as rough if the club has only a hundred ends or so.
 
 It exits with 1 for a mistake in the scoresheets, 2 for a wrong option or a file that can't be read,
 and 3 if the output couldn't be written.
@@ -57,7 +58,8 @@ If two different games really do share their name, teams and every score, rename
 ## What's proved, and what's tested
 
 The chances are exact for a game in which every end goes like one drawn at random from the club's
-records. The proofs say what's true when the command finishes. They don't rule out a panic, or
+records, so a result that was never recorded has no chance. Taking one and blanking are assumed
+never to miss. The proofs say what's true when the command finishes. They don't rule out a panic, or
 running out of memory.
 
 **Reading the scoresheets.** It's proved that:
@@ -83,12 +85,12 @@ games are the same are only tested. So are the line and the wording of a refusal
   winning point when level in the last end, and never blanks that end from behind if there's any hope.
 - Going for two beats both safe calls at every whole percentage from the number on the back of the
   card, and at none below it. Where there's no number, it never does.
-- Advice is marked just when it rests on fewer ends than `--min-ends`, not counting blanks in the last
-  end, or when striking out one end would change it or leave no table. The exception is last-end
-  advice that the scoreboard settles, which is the same for all records in which both the hammer and
-  the other team have scored.
+- Advice is marked just when it rests on fewer ends than `--min-ends`, or when striking out one end
+  would change it or leave no table. Advice for the last end rests only on ends that weren't blank.
+- The one exception is last-end advice that the scoreboard settles. It's only left unmarked if it would
+  be the same for any records in which both the hammer and the other team have scored.
 
-That this exception is made everywhere that NOTES.md says is only tested.
+Which last-end scores get that exception is only tested.
 
 **What's printed.** It's proved that:
 
@@ -98,7 +100,7 @@ That this exception is made everywhere that NOTES.md says is only tested.
 - Each cell on either side of the card has the calls, the ? and the number for its end and its lead.
   The back is marked if its safe call is in doubt, or if its number rests on too few ends.
 - Each cell of `table` has the chance for its end and its lead, rounded to a tenth of a percent, and
-  only a certainty is 0.0 or 100.0.
+  only what's certain on the records is 0.0 or 100.0.
 - `advise` gives each call its own chance and names the best, with a ? just when the advice is marked.
 
 Those proofs stop at the cells, so lining them up in columns is only tested. So are parsing the options
