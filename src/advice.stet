@@ -84,6 +84,11 @@ fn beats(chances: WinTable, situation: Situation, call: Call, other: Call) -> Bo
     > 0
 }
 
+// The lowest whole percentage at which the two is worth the risk. No number counts as 101.
+pub spec fn number_needed(tally: Tally, situation: Situation) -> Int {
+  range_list(0, 101).find_where(shot => is_worth_the_risk(tally, situation, shot)) else 101
+}
+
 // Returns the lowest chance of making the two from which it's the one best call, whatever
 // `situation.shot` is. It's none if even a certain two isn't.
 pub fn shot_needed(chances: WinTable, situation: Situation) -> Percent? {

@@ -1,10 +1,12 @@
 // The pocket card. Its front has the best call at each score. Its back is for when the shot for two
 // is harder or easier than usual, or isn't there at all.
 import ./advice { Call, Percent, Situation, is_best, safe_calls, shot_needed }
-import ./evidence { Adviser, is_in_doubt, rests_on_few_ends }
+import ./evidence { Adviser, is_in_doubt, number_hangs_on, rests_on_few_ends }
+import ./game { Points }
 import ./grid { Gap, Grid, format_grid, is_grid_of, score_grid }
 import ./report { recorded_ends, shot_assumption }
 import ./tally { Tally }
+import ./win_table { WinTable }
 
 // ## What a cell has to say
 
@@ -21,10 +23,12 @@ spec fn front_text(adviser: Adviser, situation: Situation) -> [u8] {
     + if is_in_doubt(adviser, situation, Call.all) { "?" } else { "" }
 }
 
-// The back is marked if its safe call is in doubt, or if its number rests on too few ends.
+// The back is marked if its safe call is in doubt, or if its number rests on too few ends or hangs
+// on one of them.
 spec fn safe_text(adviser: Adviser, situation: Situation) -> [u8] {
   is_marked = is_in_doubt(adviser, situation, [:take_one, :blank])
     or rests_on_few_ends(adviser, situation, Call.all)
+    or any struck: Points { number_hangs_on(adviser.chances.tally, situation, struck) }
   best_symbols(adviser.chances.tally, situation, [:take_one, :blank])
     + if is_marked { "?" } else { "" }
 }
@@ -105,4 +109,24 @@ fn back_cell(adviser: Adviser, situation: Situation) -> Text {
 fn symbols(calls: [Call], choices: [Call], is_marked: Bool) -> Text {
   written = if calls == choices { "=" } else { calls.map(call => call.symbol).join("") }
   if is_marked { written + "?" } else { written }
+}
+
+// ## What a skip can rely on
+
+// An unmarked number is within 5 of the one that the club would have had with any one end fewer.
+pub proof fn unmarked_number_is_steady(
+  adviser: Adviser,
+  situation: Situation,
+  struck: Points,
+  recount: WinTable,
+) {
+  require situation.ends_left - 1 <= min(adviser.chances.ends(), recount.ends())
+  require situation.ends_left > 1 or situation.lead == -1
+  require adviser.chances.tally.count(struck) > 0
+  require recount.tally == adviser.chances.tally.without_one(struck)
+  claim if not back_cell(adviser, situation).has('?') {
+    printed = shot_needed(adviser.chances, situation) else 101
+    recounted = shot_needed(recount, situation) else 101
+    printed - 5 <= recounted <= printed + 5
+  }
 }

@@ -1,5 +1,5 @@
 // Whether the club has recorded enough ends for a piece of advice to be trusted.
-import ./advice { Call, Situation, best_calls, best_of, is_best }
+import ./advice { Call, Situation, best_calls, best_of, is_best, number_needed }
 import ./game { Points, stones_per_team }
 import ./tally { Tally }
 import ./win_table { WinTable }
@@ -41,6 +41,18 @@ pub spec fn hangs_on(tally: Tally, situation: Situation, choices: [Call], struck
 pub spec fn is_in_doubt(adviser: Adviser, situation: Situation, choices: [Call]) -> Bool {
   rests_on_few_ends(adviser, situation, choices)
     or any struck: Points { hangs_on(adviser.chances.tally, situation, choices, struck) }
+}
+
+// Whether striking out one end with this result would move the number that's needed for the two by
+// more than 5, or leave no table at all.
+pub spec fn number_hangs_on(tally: Tally, situation: Situation, struck: Points) -> Bool {
+  if is_settled_by_scoreboard(tally, situation, Call.all) or tally.count(struck) == 0 {
+    return false
+  }
+
+  rest = tally.without_one(struck)
+  rest.decisive_ends() == 0
+    or not -5 <= number_needed(rest, situation) - number_needed(tally, situation) <= 5
 }
 
 // ## The adviser

@@ -100,14 +100,15 @@ def check_percent_tables(paths, records, ends, gap):
 
 
 def check_card(paths, records, ends, gap, shot, min_ends):
-    def cell(ends_left, lead, choices):
+    def cell(ends_left, lead, choices, is_shaky=False):
         calls = records.best(ends_left, lead, shot, choices)
         is_thin = records.is_thin(ends_left, lead, ALL_CALLS, min_ends)
-        is_marked = is_thin or bool(records.hangs_on(ends_left, lead, shot, choices))
+        is_marked = is_thin or is_shaky or bool(records.hangs_on(ends_left, lead, shot, choices))
         return ("=" if calls == choices else calls) + "?" * is_marked
 
     def back_cell(ends_left, lead):
-        safe, needed = cell(ends_left, lead, SAFE_CALLS), records.shot_needed(ends_left, lead)
+        safe = cell(ends_left, lead, SAFE_CALLS, records.is_number_shaky(ends_left, lead))
+        needed = records.shot_needed(ends_left, lead)
         return safe if needed is None else f"{safe:<2}{needed:>3}"
 
     heading, front, key, _, back, footnote = run(

@@ -37,6 +37,7 @@ class Records:
         chances = (n * self.after(ends_left, lead, points) for points, n in self.results.items())
         return sum(chances) / self.ends
 
+    @cache
     def after(self, ends_left, lead, points):
         if points > 0:
             return 1 - self.wins(ends_left - 1, -lead - points)
@@ -51,6 +52,7 @@ class Records:
         highest = max(chances[call] for call in choices)
         return "".join(call for call in choices if chances[call] == highest)
 
+    @cache
     def shot_needed(self, ends_left, lead):
         shots = (shot for shot in range(101) if self.best(ends_left, lead, shot, ALL_CALLS) == "2")
         return next(shots, None)
@@ -81,3 +83,13 @@ class Records:
             if self.without(struck).decisive == 0
             or self.without(struck).best(ends_left, lead, shot, choices) != calls
         ]
+
+    def is_number_shaky(self, ends_left, lead):
+        """Whether one end fewer would move the number on the back by more than 5."""
+
+        def number(records):
+            needed = records.shot_needed(ends_left, lead) if records.decisive else None
+            return 101 if needed is None else needed
+
+        moves = (number(self.without(struck)) - number(self) for struck in self.results)
+        return not self.is_settled(ends_left, lead, ALL_CALLS) and max(map(abs, moves)) > 5
