@@ -4,7 +4,6 @@
 - **How likely is the shot for two, and what does a miss cost?** A scoresheet doesn't record shots. The user gives the chance (`--shot`, 50% unless told), and a miss gives up a steal of one. Taking one and blanking are taken to be certain.
 - **Which ends are tallied together?** All of them, whatever the end and the score, because one bonspiel has too few to split up. So the tables assume that both teams play every later end as the club does on average.
 - **How few ends are "too few"?** Advice is marked if fewer than 100 ends are behind it (`--min-ends`), or if striking out one recorded end would change it. Last-end advice isn't marked, since the scoreboard settles it, unless you're one down and weighing the two, or the records have no steal or no score by the hammer. Earlier ends get no such exception, even with a lead that can't be lost.
-- **Should the number on the back of the card be marked when one end would shift it?** It isn't, because one end shifts most of them a little, so nearly every cell would have a ?. But the shift can be large. On the example's first 14 games, four down in end 7 reads `1  40`, and would be 31 with one end fewer. The alternative is to mark a shift of more than a few points.
 - **Should advice be marked when it rests on something never having happened?** A result that isn't on record has no chance at all. So on the example, six up in end 7, every call shows 100.0 and going for two is called as good as the others, with no mark.
 - **Should there be a call for three or more?** The spec names three calls. So three down in the last end, they all lose, and the card says that they're all the same.
 - **What does a scoresheet look like?** The spec gives no format. It's a CSV file with a row for each team, laid out like a line score.
@@ -17,6 +16,8 @@
 5. A bigger lead never makes our chance worse.
 6. I'm never advised to play a shot when another has a higher exact chance.
 7. Advice that rests on too few recorded ends is marked.
+8. Unless the scoreboard settles it, an unmarked number on the back of the card moves by 5 at most, whichever recorded end is struck out.
+9. No cell is marked without one of the reasons that README.md states.
 
 ## Other rules
 - Recorded extra ends are tallied like any others, and games of different lengths can be mixed. `--ends` only sets the game that's advised on.
@@ -30,5 +31,4 @@
 - For `advise`, any end after the last is an extra end, and needs a lead of 0.
 - Percentages are rounded half to even, so the two teams' total 100.0. A chance that isn't certain on the records is never shown as 0.0 or 100.0, but as <0.1 or >99.9.
 - Only extra ends can follow the last end, so its advice counts only the ends that weren't blank toward `--min-ends`.
-- On the back of the card, ? means that the safe call is in doubt, or that the number rests on fewer ends than `--min-ends`.
 - `--ends` has no limit of its own, but memory grows with its cube: a card for 100 ends takes about 100 MB.

@@ -32,9 +32,10 @@ Its back has the better of the two safe calls, and how sure of the two you need 
 | `--min-ends N` | card, advise | Mark advice that rests on fewer recorded ends than this | 100 |
 | `--gap N` | card, table | The widest gap in the score to show | 4, and 8 for table |
 
-Advice is also marked if striking out one recorded end would change it. Most last-end advice is
-settled by the scoreboard, and then it isn't marked for either reason. The number on the back isn't
-marked when one end would shift it, so take it as rough if the club has only a hundred ends or so.
+Advice is marked if it rests on fewer ends than `--min-ends`, or if striking out one recorded end
+would change the call. A cell on the back is also marked if that would move its number by more than
+5, up or down. No number counts as 101, so a cell without one can be marked too. Most advice for the
+last end or an extra end is settled by the scoreboard, and then neither side is marked.
 
 It exits with 1 for a mistake in the scoresheets, 2 for a wrong option or a file that can't be read,
 and 3 if the output couldn't be written.

@@ -110,6 +110,10 @@ pub fn shot_needed(chances: WinTable, situation: Situation) -> Percent? {
     }
   }
 
+  claim (result else 101) == number_needed(chances.tally, situation) by {
+    if result is some(needed) { prove range_list(0, 101)[needed] == needed }
+  }
+
   var needed: Percent? = none
   for shot in reverse 0..101 {
     invariant needed == if shot == 101 { none } else { shot }

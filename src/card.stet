@@ -1,7 +1,7 @@
 // The pocket card. Its front has the best call at each score. Its back is for when the shot for two
 // is harder or easier than usual, or isn't there at all.
 import ./advice { Call, Percent, Situation, is_best, safe_calls, shot_needed }
-import ./evidence { Adviser, is_in_doubt, number_hangs_on, rests_on_few_ends }
+import ./evidence { Adviser, is_in_doubt, max_steady_move, number_hangs_on, rests_on_few_ends }
 import ./game { Points }
 import ./grid { Gap, Grid, format_grid, is_grid_of, score_grid }
 import ./report { recorded_ends, shot_assumption }
@@ -57,6 +57,7 @@ pub fn pocket_card(adviser: Adviser, shot: Percent, widest_gap: Gap) -> Text {
     {back}
     ? Too few recorded ends: the call rests on fewer than {adviser.min_ends.with_commas()},
       or would change if one of them were struck out.
+      On the back, it also marks a number that would then move by more than {max_steady_move}.
 
     """
 }
@@ -101,7 +102,8 @@ fn back_cell(adviser: Adviser, situation: Situation) -> Text {
 
   // The number can rest on a thin record even where the safe call is plain from the scoreboard.
   is_thin = adviser.advise(situation, Call.all).doubt is :few_ends(_)
-  safe = symbols(advice.calls, safe_calls, is_marked: is_thin or advice.doubt is not none)
+  is_marked = advice.doubt is not none or is_thin or adviser.is_number_shaky(situation)
+  safe = symbols(advice.calls, safe_calls, is_marked)
   needed = shot_needed(adviser.chances, situation) else return safe
   safe.pad_end(2) + "{needed}".pad_start(3)
 }

@@ -1,10 +1,13 @@
 // Whether the club has recorded enough ends for a piece of advice to be trusted.
-import ./advice { Call, Situation, best_calls, best_of, is_best, number_needed }
+import ./advice { Call, Situation, best_calls, best_of, is_best, number_needed, shot_needed }
 import ./game { Points, stones_per_team }
 import ./tally { Tally }
 import ./win_table { WinTable }
 
 part proofs/evidence
+
+// How far striking out one end may move the number on the back of the card, and leave it unmarked.
+pub const max_steady_move = 5
 
 pub type Doubt =
   | few_ends(Int)    // only this many recorded ends are behind the advice
@@ -149,6 +152,27 @@ fn Adviser.doubt(self, situation: Situation, choices: [Call], calls: [Call]) -> 
   }
 
   none
+}
+
+// Whether the number that's needed for the two hangs on one recorded end.
+pub fn Adviser.is_number_shaky(self, situation: Situation) -> Bool {
+  require situation.ends_left - 1 <= @chances.ends()
+  claim result == any struck: Points { number_hangs_on(@chances.tally, situation, struck) }
+
+  if is_settled_by_scoreboard(@chances.tally, situation, Call.all) { return false }
+
+  number = comparable_number(@chances, situation)
+  for recount in @recounts {
+    chances = recount.chances else return true
+    if (comparable_number(chances, situation) - number).abs() > max_steady_move { return true }
+  }
+
+  false
+}
+
+// No number counts as one more than the highest.
+fn comparable_number(chances: WinTable, situation: Situation) -> Int {
+  shot_needed(chances, situation) else 101
 }
 
 // In the last end, the records only matter when one down and weighing the two against an extra end.

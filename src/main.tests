@@ -311,6 +311,7 @@ test "the card has the best call on its front, and the safe call on its back" wi
 
       ? Too few recorded ends: the call rests on fewer than 100,
         or would change if one of them were struck out.
+        On the back, it also marks a number that would then move by more than 5.
       """)
   })
 }
@@ -332,10 +333,21 @@ test "the back of the card marks a safe call that hangs on one end" with scenari
       End     1      2      Extra
       up 2    =      =
       up 1    B? 84  =
-      level   B  76  1      1
-      down 1  B  63  1  21
+      level   B? 76  1      1
+      down 1  B? 63  1? 21
       down 2  B? 34  =   1
       """)
+
+    // Here the 41 stays from 37 to 46, so its mark is for the safe call alone.
+    write_file(
+      "club.csv",
+      """
+        game,team,hammer,1,2,3,4,5,6,7
+        Final,Aitken,*,2,0,1,0,1,1,1
+        Final,Brodie,,0,1,0,1,0,0,0
+        """,
+    )
+    expect run_command("card club.csv --ends 2 --min-ends 0").stdout.contains("down 1  B? 41  ")
   })
 }
 

@@ -119,6 +119,8 @@ def check_card(paths, records, ends, gap, shot, min_ends):
     expect_equal(key[2], shot_assumption(shot))
     check_grid(back, ends, gap, back_cell)
     assert footnote[0].endswith(f"fewer than {min_ends:,},"), footnote
+    last_line = "  On the back, it also marks a number that would then move by more than 5."
+    expect_equal(footnote[2:], [last_line])
 
 
 def check_advice(paths, records, ends, end, lead, shot, min_ends):
