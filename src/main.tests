@@ -502,6 +502,27 @@ test "the back stays unmarked where the scoreboard settles the advice" with scen
   })
 }
 
+test "a marked 100 has a space before it, in a wider column" with scenarios {
+  with_tool(() => {
+    write_file(
+      "club.csv",
+      """
+        game,team,hammer,1,2,3,4,5,6,7,8
+        G1,A,*,1,2,2,2,2,2,2,2
+        G1,B,,0,0,0,0,0,0,0,0
+        G2,A,*,0,0,0,0,0,0,X,X
+        G2,B,,2,3,3,3,3,3,X,X
+        """,
+    )
+    expect back_of(run_command("card club.csv --ends 2 --gap 1 --min-ends 100").stdout) == """
+      End     1       2      Extra
+      up 1    1?      =
+      level   1? 93   1      1
+      down 1  1? 100  1? 93
+      """
+  })
+}
+
 test "a reader that goes away ends the tool with 141" with scenarios {
   with_tool(() => {
     process = start_command("tally small.csv")
