@@ -33,6 +33,11 @@ spec fn safe_text(adviser: Adviser, situation: Situation) -> [u8] {
     + if is_marked { "?" } else { "" }
 }
 
+// A call and its number always have a space between them, and more if it takes more to fill five.
+spec fn set_apart(call: [u8], number: [u8]) -> [u8] {
+  call + " ".bytes.pad_end(5 - call.size - number.size, ' ') + number
+}
+
 // ## The card
 
 pub fn pocket_card(adviser: Adviser, shot: Percent, widest_gap: Gap) -> Text {
@@ -94,8 +99,7 @@ fn back_cell(adviser: Adviser, situation: Situation) -> Text {
   require situation.ends_left - 1 <= adviser.chances.ends()
   claim result == match shot_needed(adviser.chances, situation) {
     none => safe_text(adviser, situation)
-    some(needed) =>
-      safe_text(adviser, situation).pad_end(2, ' ') + signed_decimal(needed).pad_start(3, ' ')
+    some(needed) => set_apart(safe_text(adviser, situation), signed_decimal(needed))
   }
 
   advice = adviser.advise(situation, safe_calls)

@@ -109,7 +109,9 @@ def check_card(paths, records, ends, gap, shot, min_ends):
     def back_cell(ends_left, lead):
         safe = cell(ends_left, lead, SAFE_CALLS, records.is_number_shaky(ends_left, lead))
         needed = records.shot_needed(ends_left, lead)
-        return safe if needed is None else f"{safe:<2}{needed:>3}"
+        if needed is None:
+            return safe
+        return f"{safe} 100" if needed == 100 else f"{safe:<2}{needed:>3}"
 
     heading, front, key, _, back, footnote = run(
         "card", *paths, ends=ends, gap=gap, shot=shot, min_ends=min_ends
