@@ -109,7 +109,8 @@ fn back_cell(adviser: Adviser, situation: Situation) -> Text {
   is_marked = advice.doubt is not none or is_thin or adviser.is_number_shaky(situation)
   safe = symbols(advice.calls, safe_calls, is_marked)
   needed = shot_needed(adviser.chances, situation) else return safe
-  safe.pad_end(2) + "{needed}".pad_start(3)
+  number = "{needed}"
+  "{safe} ".pad_end(5 - number.size) + number
 }
 
 fn symbols(calls: [Call], choices: [Call], is_marked: Bool) -> Text {
