@@ -11,6 +11,7 @@ const small_sheet = """
   Final,Cowan,*,2,0,X,X
   """
 
+const one_final = "game,team,hammer,1,2,3\nFinal,Aitken,*,2,1,0\nFinal,Brodie,,0,0,1\n"
 const one_steal = "game,team,hammer,1\nFinal,Aitken,*,0\nFinal,Brodie,,3\n"
 const only_blanks = "game,team,hammer,1\nFinal,Aitken,*,0\nFinal,Brodie,,0\n"
 const both_score = "game,team,hammer,1\nFinal,Aitken,*,1\nFinal,Brodie,,3\n"
@@ -223,6 +224,38 @@ test "a table needs a score on record, and a game with ends" with scenarios {
       == refused(1, "nobody scores in these scoresheets, so a tie could never be settled")
     expect run_command("table small.csv --ends 0").exit_code == 2
     expect run_command("table small.csv --gap -1").exit_code == 2
+  })
+}
+
+test "--ends and --gap stop at their limits, in every command" with scenarios {
+  (command, option, lowest, limit) = each(
+    ("card", "--ends", 1, 30),
+    ("table", "--ends", 1, 30),
+    ("table --exact", "--ends", 1, 30),
+    ("advise --end 1 --lead 0", "--ends", 1, 30),
+    ("card", "--gap", 0, 240),
+    ("table", "--gap", 0, 240),
+    ("table --exact", "--gap", 0, 240),
+  )
+  with_tool(() => {
+    write_file("club.csv", one_final)
+    expect run_command("{command} club.csv {option} {limit}").exit_code == 0
+    for value in ["{limit + 1}", "888", "2147483647", "2147483648", "8".repeat(25)] {
+      expect run_command("{command} club.csv {option} {value}")
+        == refused(2, "{option} must be {lowest} to {limit} (see --help)")
+    }
+  })
+}
+
+test "--end and --lead aren't held to those limits" with scenarios {
+  options = each(
+    "--end 31 --lead 0",
+    "--end 2147483647 --lead 0",
+    "--end 1 --lead 2147483647",
+    "--end 1 --lead -2147483648",
+  )
+  with_tool(() => {
+    expect run_command("advise small.csv {options}").exit_code == 0
   })
 }
 
