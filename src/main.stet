@@ -217,6 +217,10 @@ fn answer(command: Command) -> Text {
     }
   }
 
+  // Whatever the options are, no command builds a table or a grid that could run away.
+  claim before WinTable.new(_, ends) { ends <= 30 }
+  claim before grid.score_grid(ends, widest_gap, _) { ends <= 30 and widest_gap <= 240 }
+
   match command {
     :card(files, options) => {
       adviser = Adviser.new(load_table(files, options.ends), options.min_ends)
