@@ -31,4 +31,3 @@
 - For `advise`, any end after the last is an extra end, and needs a lead of 0.
 - Percentages are rounded half to even, so the two teams' total 100.0. A chance that isn't certain on the records is never shown as 0.0 or 100.0, but as <0.1 or >99.9.
 - Only extra ends can follow the last end, so its advice counts only the ends that weren't blank toward `--min-ends`.
-- `--ends` has no limit of its own, but memory grows with its cube: a card for 100 ends takes about 100 MB.

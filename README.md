@@ -25,12 +25,14 @@ makes no difference, and ? marks a call that rests on too few recorded ends.
 
 Its back has the better of the two safe calls, and how sure of the two you need to be to risk it.
 
-| Option | For | Meaning | Default |
-|-|-|-|-|
-| `--ends N` | card, advise, table | The length of a game | 8 |
-| `--shot N` | card, advise | How often you make the shot for two, in percent. A miss gives up one | 50 |
-| `--min-ends N` | card, advise | Mark advice that rests on fewer recorded ends than this | 100 |
-| `--gap N` | card, table | The widest gap in the score to show | 4, and 8 for table |
+| Option | For | Meaning | Range | Default |
+|-|-|-|-|-|
+| `--ends N` | card, advise, table | The length of a game | 1 to 30 | 8 |
+| `--shot N` | card, advise | How often you make the shot for two, in percent. A miss gives up one | 0 to 100 | 50 |
+| `--min-ends N` | card, advise | Mark advice that rests on fewer recorded ends than this | 0 to 2^56 | 100 |
+| `--gap N` | card, table | The widest gap in the score to show | 0 to 240 | 4, and 8 for table |
+| `--end N` | advise | The end that's being played. Any after the last is an extra end, and has to be level | 1 to 2^31 - 1 | |
+| `--lead N` | advise | Your score less theirs, before this end | -2^31 to 2^31 - 1 | |
 
 Advice is marked if it rests on fewer ends than `--min-ends`, or if striking out one recorded end
 would change the call. A cell on the back is also marked if that would move its number by more than

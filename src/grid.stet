@@ -1,7 +1,9 @@
 // Lays out a game's scores, with a column for each end and a row for each lead.
 import unicode
 
-pub type Gap = i32 where it >= 0
+pub const max_gap = 240
+
+pub type Gap = Int where 0 <= it <= max_gap
 pub type Grid = List<List<Text>>
 
 // Whether each cell is what `cell` gives for the end above it and the lead beside it. `cell` is
@@ -36,10 +38,10 @@ pub fn score_grid(ends: Size, widest_gap: Gap, cell: fn(Size, i32) -> Text) -> G
   claim is_grid_of(result, ends, widest_gap, cell)
 
   var rows: Grid = [header_row(ends)]
-  for at in 1..2 * Int(widest_gap) + 2 {
+  for at in 1..2 * widest_gap + 2 {
     invariant rows.size == at and is_header(rows[0], ends)
 
-    rows.push(score_row(ends, i32(Int(widest_gap) + 1 - at), cell))
+    rows.push(score_row(ends, i32(widest_gap + 1 - at), cell))
   }
 
   rows

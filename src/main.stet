@@ -6,7 +6,7 @@ import ./advice { Percent, Situation }
 import ./card
 import ./evidence { Adviser }
 import ./game { Game }
-import ./grid { Gap }
+import ./grid { Gap, max_gap }
 import ./repeats { Repeat, all_differ, first_repeat }
 import ./report
 import ./scoresheet { Record }
@@ -14,6 +14,7 @@ import ./tally { Tally }
 import ./win_table { WinTable }
 
 const program = "take-one"
+const max_ends = 30
 
 // Builds exact curling win tables from a club's scoresheets, and advises on the last stone.
 type Command =
@@ -36,14 +37,15 @@ data TableOptions {
 }
 
 data AdviseOptions {
-  end: Ends,             // the end that's being played
+  end: EndNumber,        // the end that's being played
   lead: i32,             // your score less theirs, before this end
   ends: Ends = 8,        // the length of a game
   shot: Percent = 50,    // how often you make the shot for two, in percent
   min_ends: Size = 100,  // mark advice that rests on fewer recorded ends than this
 } where end <= ends or lead == 0, "an extra end is only played when the score is level"
 
-type Ends = i32 where it >= 1
+type Ends = Int where 1 <= it <= max_ends
+type EndNumber = i32 where it >= 1  // Extra ends can go on past max_ends.
 type Files = List<cli.File> where it.size > 0
 
 Command is cli.Cli
@@ -174,7 +176,7 @@ fn advise(files: Files, options: AdviseOptions) -> Text {
   (ends_left, end_name) = if options.end > options.ends {
     (1, "An extra end")
   } else {
-    (Int(options.ends) - options.end + 1, "End {options.end} of {options.ends}")
+    (options.ends - options.end + 1, "End {options.end} of {options.ends}")
   }
 
   situation = Situation { ends_left, lead: options.lead, shot: options.shot }
@@ -239,6 +241,17 @@ fn answer(command: Command) -> Text {
   }
 }
 
+// cli leaves out an option's range if the number is too long for an Int, as when a key is held
+// down.
+fn with_limit(e: cli.Error) -> cli.Error {
+  if e.reason is not :invalid { return e }
+  match "{e.name}" {
+    "--ends" => cli.invalid(program, "--ends must be 1 to {max_ends}")
+    "--gap" => cli.invalid(program, "--gap must be 0 to {max_gap}")
+    else => e
+  }
+}
+
 fn complain(exit_code: u8, message: Str) -> u8 {
   io.report(exit_code, system.unquoted_line("{program}: {message}"))
 }
@@ -255,7 +268,7 @@ fn main() -> u8 {
 
   claim if answer failed _ { result != 0 and io.with_stdout never called }
 
-  command = cli.read<Command>(program) catch e { return cli.report(e) }
+  command = cli.read<Command>(program) catch e { return cli.report(with_limit(e)) }
   output = answer(command) catch refusal {
     return match refusal {
       :bad_records(message) => complain(1, message)
