@@ -1,4 +1,5 @@
 // These tests run the real main on a simulated machine.
+import unicode
 import server/scenarios { CommandResult, run_command, start_command, write_file }
 import ./game { Points }
 
@@ -91,6 +92,15 @@ test "a copy of a scoresheet can't pass for more evidence" with scenarios {
   })
 }
 
+test "a game in two files is refused, whatever the case of an accented name" with scenarios {
+  with_tool(() => {
+    write_file("a.csv", one_final.replace("Aitken", "Mòrag"))
+    write_file("b.csv", one_final.replace("Aitken", "MÒRAG"))
+    expect run_command("tally a.csv b.csv")
+      == refused(1, "b.csv: line 2: this game is also in a.csv, at line 2")
+  })
+}
+
 // Games that differ in just one thing, so that no two of them are the same game.
 table Fixture  | title: Str | hammer: Str | other: Str | last_ends: List<Points> {
   final        | "Final"    | "Aitken"    | "Brodie"   | [1]
@@ -101,6 +111,7 @@ table Fixture  | title: Str | hammer: Str | other: Str | last_ends: List<Points>
   other_score  | "Final"    | "Aitken"    | "Brodie"   | [2]
   other_scorer | "Final"    | "Aitken"    | "Brodie"   | [-1]
   longer       | "Final"    | "Aitken"    | "Brodie"   | [1, 0]
+  accented     | "Òban"     | "Mòrag"     | "Sìne"     | [1]
 }
 
 // A game, and one of the ways that someone might write it down.
@@ -127,7 +138,7 @@ fn sheet_with(listing: Listing, ends: [Points], own_game: Int) -> Text {
   rest = ",X".repeat(columns - 1)
   sheet = "{header}\n{own_game},A,*,1{rest}\n{own_game},B,,0{rest}\n"
     + rows.map(row => "{row}{unplayed}\n").join("")
-  if listing.is_in_capitals { sheet.upper_ascii() } else { sheet }
+  if listing.is_in_capitals { unicode.upper(sheet) } else { sheet }
 }
 
 test "no game is counted twice, however it's written, and no other is refused" (
