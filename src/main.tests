@@ -101,7 +101,27 @@ test "a game in two files is refused, whatever the case of an accented name" wit
   })
 }
 
-// Games that differ in just one thing, so that no two of them are the same game.
+test "a game in two files is refused with each file's own line" with scenarios {
+  with_tool(() => {
+    write_file(
+      "a.csv",
+      """
+        game,team,hammer,1,2,3
+        Semi,Aitken,*,1,0,0
+        Semi,Cowan,,0,0,0
+        Final,Aitken,*,2,1,0
+        Final,Brodie,,0,0,1
+        """,
+    )
+    write_file("b.csv", one_final)
+    expect run_command("tally a.csv b.csv")
+      == refused(1, "b.csv: line 2: this game is also in a.csv, at line 4")
+    expect run_command("tally small.csv b.csv steal.csv a.csv blanks.csv")
+      == refused(1, "a.csv: line 4: this game is also in b.csv, at line 2")
+  })
+}
+
+// Games that mostly differ in just one thing. No two of them are the same game.
 table Fixture  | title: Str | hammer: Str | other: Str | last_ends: List<Points> {
   final        | "Final"    | "Aitken"    | "Brodie"   | [1]
   semi         | "Semi"     | "Aitken"    | "Brodie"   | [1]
