@@ -137,3 +137,11 @@ pub proof fn unmarked_number_is_steady(
     printed - 5 <= recounted <= printed + 5
   }
 }
+
+// The last end is only ever marked when we're one down, so long as both sides have scored.
+pub proof fn settled_cell_is_unmarked(adviser: Adviser, situation: Situation) {
+  require situation.ends_left == 1, situation.lead != -1
+  require adviser.chances.tally.scored_ends() > 0, adviser.chances.tally.stolen_ends() > 0
+  claim not front_cell(adviser, situation).has('?')
+  claim not back_cell(adviser, situation).has('?')
+}
