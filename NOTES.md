@@ -1,12 +1,7 @@
 # Notes
 
 ## Open questions about the spec
-- **How likely is the shot for two, and what does a miss cost?** A scoresheet doesn't record shots. The user gives the chance (`--shot`, 50% unless told), and a miss gives up a steal of one. Taking one and blanking are taken to be certain.
-- **Which ends are tallied together?** All of them, whatever the end and the score, because one bonspiel has too few to split up. So the tables assume that both teams play every later end as the club does on average.
-- **How few ends are "too few"?** Advice is marked if fewer than 100 ends are behind it (`--min-ends`), or if striking out one recorded end would change it. Last-end advice isn't marked, since the scoreboard settles it, unless you're one down and weighing the two, or the records have no steal or no score by the hammer. Earlier ends get no such exception, even with a lead that can't be lost.
-- **Should advice be marked when it rests on something never having happened?** A result that isn't on record has no chance at all. So on the example, six up in end 7, every call shows 100.0 and going for two is called as good as the others, with no mark.
-- **Should there be a call for three or more?** The spec names three calls. So three down in the last end, they all lose, and the card says that they're all the same.
-- **What does a scoresheet look like?** The spec gives no format. It's a CSV file with a row for each team, laid out like a line score.
+None.
 
 ## Rules that must always hold
 1. The last stone goes to the team that conceded, and stays put after a scoreless end.
@@ -17,9 +12,16 @@
 6. I'm never advised to play a shot when another has a higher exact chance.
 7. Advice that rests on too few recorded ends is marked.
 8. Unless the scoreboard settles it, an unmarked number on the back of the card moves by 5 at most, whichever recorded end is struck out.
-9. No cell is marked without one of the reasons that README.md states.
+9. No cell is marked without one of the reasons below.
 
 ## Other rules
+- "Too few" means that fewer ends than `--min-ends` are behind the advice, or that striking out one recorded end would change the call or leave nobody scoring. That goes even for a lead that can't be lost.
+- A cell on the back is marked if its safe call is in doubt in that way, if its number rests on fewer ends than `--min-ends`, or if striking out one end would move the number by more than 5. No number counts as 101, before or after.
+- The scoreboard settles the last end and an extra end, and they stay unmarked on both sides, unless you're one down or the records have no steal or no score by the hammer.
+- A result that was never recorded has no chance, and that alone earns no mark.
+- All ends are tallied together, whatever the end and the score.
+- There are three calls, and none for three points. Taking one and blanking are certain. The two is made as often as `--shot` says, and a miss gives up one.
+- A scoresheet is a CSV file with a row for each team, as README.md shows.
 - Recorded extra ends are tallied like any others, and games of different lengths can be mixed. `--ends` only sets the game that's advised on.
 - Scoresheets in which nobody scores give no table, since a tie could never be settled.
 - One mistake stops the command, and names its file and line. That includes an unknown column, a total that doesn't add up, and a played end after an unplayed one.

@@ -58,11 +58,27 @@ that wasn't played is X or empty. Number as many ends as the longest game needs.
 A game that's in two files is refused, so that a stray copy of a sheet can't pass for more evidence.
 If two different games really do share their name, teams and every score, rename one.
 
+## Limits
+
+- All ends are tallied together, whatever the end and the score. So the chances assume that both
+  teams play every later end as the club does on average.
+- A result that was never recorded has no chance, and that alone earns no mark. So 100.0 only means
+  certain on these records. On the example, six up in end 7, every call shows an unmarked 100.0.
+- Before the last end, too few recorded ends earn a mark even with a lead that can't be lost.
+- Taking one and blanking never miss, and a missed two always gives up one.
+- There's no call for three. Three down in the last end, every call loses, and the card shows =.
+- Scoresheets in which nobody scores give no table, card or advice.
+- Only the format above is read. Any other column, or a score above 8 in one end, is refused.
+- A game that's entered again with a changed name, spelling, hammer or score counts again.
+- A file that's cut short may go unnoticed, if the cut is between games or just before a row's last
+  cell. Without totals, that can turn a score into a blank.
+- Both rows of a game may name the same team, and an unplayed game counts as a game. Neither changes
+  a chance.
+
 ## What's proved, and what's tested
 
 The chances are exact for a game in which every end goes like one drawn at random from the club's
-records, so a result that was never recorded has no chance. Taking one and blanking are assumed
-never to miss. The proofs say what's true when the command finishes. They don't rule out a panic, or
+records. The proofs say what's true when the command finishes. They don't rule out a panic, or
 running out of memory.
 
 **Reading the scoresheets.** It's proved that:
@@ -92,23 +108,26 @@ games are the same are only tested. So are the line and the wording of a refusal
   would change it or leave no table. Advice for the last end rests only on ends that weren't blank.
 - The one exception is last-end advice that the scoreboard settles. It's only left unmarked if it would
   be the same for any records in which both the hammer and the other team have scored.
-
-Which last-end scores get that exception is only tested.
+- With such records, neither side of the card marks the last end or an extra end, unless you're one down.
+- Everywhere else, an unmarked number on the back moves by 5 at most, whichever end is struck out.
 
 **What's printed.** It's proved that:
 
 - Each command answers from all of its files, with its options as they were parsed. `advise` counts
   the ends that are left from `--end` and `--ends`. An answer only ends with exit code 0 if it was
   printed in full, and a refusal prints no answer.
+- No command works out a table for more than 30 ends, or lays out a gap of more than 240.
 - Each cell on either side of the card has the calls, the ? and the number for its end and its lead.
-  The back is marked if its safe call is in doubt, or if its number rests on too few ends.
+  The back is marked if its safe call is in doubt, if its number rests on too few ends, or if
+  striking out one end would move the number by more than 5, and never otherwise. A number always has
+  a space before it.
 - Each cell of `table` has the chance for its end and its lead, rounded to a tenth of a percent, and
   only what's certain on the records is 0.0 or 100.0.
 - `advise` gives each call its own chance and names the best, with a ? just when the advice is marked.
 
-Those proofs stop at the cells, so lining them up in columns is only tested. So are parsing the options
-and their defaults, reducing fractions, printing `tally` and `table --exact`, the keys and the other
-wording, and which exit code a failure gets.
+Those proofs stop at the cells, so lining them up in columns is only tested. So are parsing the options,
+their defaults and their refusals, reducing fractions, printing `tally` and `table --exact`, the keys
+and the other wording, and which exit code a failure gets.
 
 **The tests** play out short games in full, and run the real command on a simulated machine.
 test/cross_check.py compares the numbers, calls and marks of all four commands with a separate model,
