@@ -117,6 +117,8 @@ pub fn shot_needed(chances: WinTable, situation: Situation) -> Percent? {
   var needed: Percent? = none
   for shot in reverse 0..101 {
     invariant needed == if shot == 101 { none } else { shot }
+
+    // The search stops at the first shot that doesn't pay, so all those above it do.
     invariant every surer in shot..101 { is_worth_the_risk(chances.tally, situation, surer) }
 
     trial = Situation { ..situation, shot }

@@ -241,8 +241,7 @@ fn answer(command: Command) -> Text {
   }
 }
 
-// cli leaves out an option's range if the number is too long for an Int, as when a key is held
-// down.
+// cli leaves out an option's range if its number is too long for an Int, as from a stuck key.
 fn with_limit(e: cli.Error) -> cli.Error {
   if e.reason is not :invalid { return e }
   match "{e.name}" {

@@ -18,6 +18,7 @@ pub fn first_repeat<K: Key + Copy>(keys: [K]) -> Repeat? {
 
   var positions = Map<K, Size>()
   for at, key in keys {
+    // No earlier key is missing, so a key that isn't found is new.
     invariant every done in 0..at { positions.has(keys[done]) }
     invariant every seen, position in positions { position < at and keys[position] == seen }
 

@@ -281,8 +281,10 @@ fn join_line_scores(top: LineScore, bottom: LineScore) -> Game {
 
   var ends = List<End>()
   for at, entry in top.entries {
-    // The ends that were played come first, and every column since was unplayed.
+    // The ends that were played come first.
     invariant every done, end in ends { is_end_of(top.entries[done], bottom.entries[done], end) }
+
+    // Every column since was unplayed.
     invariant every done in ends.size..at {
       top.entries[done].is_unplayed() and bottom.entries[done].is_unplayed()
     }
