@@ -1,7 +1,7 @@
 # Notes
 
 ## Open questions about the spec
-None.
+- With `--shots`, should `--min-ends` mark a cell on the back whose front is settled, but whose own keys or cost turn on the extra end? The ticket's reasons for the back don't include that, so only striking out an end marks it, however few ends there are. Without `--shots`, a number that rests on too few ends is marked.
 
 ## Rules that must always hold
 1. The last stone goes to the team that conceded, and stays put after a scoreless end.
@@ -13,14 +13,23 @@ None.
 7. Advice that rests on too few recorded ends is marked.
 8. Unless the scoreboard settles it, an unmarked number on the back of the card moves by 5 at most, whichever recorded end is struck out.
 9. No cell is marked without one of the reasons below.
+10. A shot's chance is exactly the average of my chances after its results, weighted by its percentages, whatever else is in the file and in whatever order.
+11. No shot lies between the advised one and the next best.
+12. Advice that's let off its mark as settled is right on any records with a steal and a score by the hammer.
 
 ## Other rules
 - "Too few" means that fewer ends than `--min-ends` are behind the advice, or that striking out one recorded end would change the call or leave nobody scoring. That goes even for a lead that can't be lost.
-- A cell on the back is marked if its safe call is in doubt in that way, if its number rests on fewer ends than `--min-ends`, or if striking out one end would move the number by more than 5. No number counts as 101, before or after.
-- The scoreboard settles the last end and an extra end, and they stay unmarked on both sides, unless you're one down or the records have no steal or no score by the hammer.
+- Without `--shots`, a cell on the back is marked if its safe call is in doubt in that way, if its number rests on fewer ends than `--min-ends`, or if striking out one end would move the number by more than 5. No number counts as 101, before or after.
+- With `--shots`, a cell on the back is marked if its front is, or if striking out one end would change its keys or move its exact cost by more than 5. Going to or from = is a change of keys.
+- What the scoreboard settles stays unmarked. That takes the last end or an extra end, and records with both a steal and a score by the hammer. Without `--shots`, both sides are then settled unless you're one down.
+- With `--shots`, advice and the front are then settled just when their shots would be the same on any such records. The back is settled just when the front is, and its own keys and exact cost would be the same too.
 - A result that was never recorded has no chance, and that alone earns no mark.
 - All ends are tallied together, whatever the end and the score.
-- There are three calls, and none for three points. Taking one and blanking are certain. The two is made as often as `--shot` says, and a miss gives up one.
+- Without `--shots` there are three calls, and none for three points. Taking one and blanking are certain. The two is made as often as `--shot` says, and a miss gives up one.
+- `--shots` replaces the three calls with a file's shots, which are always listed in the file's order. Later ends still go by the club's records.
+- In a shot file, a result may have a plus sign, so +1 and 1 are the same column. A percentage is only digits, and a key in lower case is refused.
+- A shot's name can't have any of Unicode's line breaks inside it. Other control characters are printed as they are, except that the table in `advise` replaces them.
+- A shot file with too many shots is refused at the tenth, and one with too few at its last row. The scoresheets are read first, so their mistakes are reported first.
 - A scoresheet is a CSV file with a row for each team, as README.md shows.
 - Recorded extra ends are tallied like any others, and games of different lengths can be mixed. `--ends` only sets the game that's advised on.
 - Scoresheets in which nobody scores give no table, since a tie could never be settled.
