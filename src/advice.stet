@@ -3,19 +3,39 @@ import ./chance { Chance }
 import ./tally { Tally }
 import ./win_table { Position, WinTable, all_ways, ways_grow, winning_ways }
 
-pub table Call | symbol: Str | wording: Str {
-  take_one     | "1"         | "take one"
-  blank        | "B"         | "blank"
-  go_for_two   | "2"         | "go for two"
+pub type Percent = Int where 0 <= it <= 100
+
+pub type Call =
+  | take_one
+  | blank
+  | go_for_two(shot: Percent)  // how often we make it
+
+pub fn Call.symbol(self) -> Text {
+  match self {
+    :take_one => "1"
+    :blank => "B"
+    :go_for_two(_) => "2"
+  }
 }
+
+pub fn Call.wording(self) -> Text {
+  match self {
+    :take_one => "take one"
+    :blank => "blank"
+    :go_for_two(_) => "go for two"
+  }
+}
+
+pub fn three_calls(shot: Percent) -> List<Call> { [:take_one, :blank, :go_for_two(shot)] }
 
 pub const safe_calls: List<Call> = [:take_one, :blank]
 
-pub type Percent = Int where 0 <= it <= 100
+// The calls that the number on the back of the card weighs. The two's own percentage has no bearing
+// on that number.
+pub const weighed_calls: List<Call> = [:take_one, :blank, :go_for_two(50)]
 
-// We're about to throw the last stone. `ends_left` counts this end, `lead` is from before it, and
-// `shot` is how often we make the shot for two.
-pub data Situation { ends_left: Size, lead: i32, shot: Percent } where ends_left >= 1
+// We're about to throw the last stone. `ends_left` counts this end, and `lead` is from before it.
+pub data Situation { ends_left: Size, lead: i32 } where ends_left >= 1
 
 // The ways to win after a call, out of 100 times all the ways that the later ends can go.
 pub spec fn call_ways(tally: Tally, situation: Situation, call: Call) -> Int {
@@ -23,8 +43,8 @@ pub spec fn call_ways(tally: Tally, situation: Situation, call: Call) -> Int {
   match call {
     :take_one => 100 * winning_ways(tally, later, situation.lead + 1, false)
     :blank => 100 * winning_ways(tally, later, situation.lead, true)
-    :go_for_two => situation.shot * winning_ways(tally, later, situation.lead + 2, false)
-      + (100 - situation.shot) * winning_ways(tally, later, situation.lead - 1, true)
+    :go_for_two(shot) => shot * winning_ways(tally, later, situation.lead + 2, false)
+      + (100 - shot) * winning_ways(tally, later, situation.lead - 1, true)
   }
 }
 
@@ -37,7 +57,7 @@ pub fn call_chance(chances: WinTable, situation: Situation, call: Call) -> Chanc
   (made, missed, shot) = match call {
     :take_one => (1, 1, 100)
     :blank => (0, 0, 100)
-    :go_for_two => (2, -1, Int(situation.shot))
+    :go_for_two(percent) => (2, -1, Int(percent))
   }
 
   if_made = chances.chance(situation.after(made))
@@ -89,8 +109,8 @@ pub spec fn number_needed(tally: Tally, situation: Situation) -> Int {
   range_list(0, 101).find_where(shot => is_worth_the_risk(tally, situation, shot)) else 101
 }
 
-// Returns the lowest chance of making the two from which it's the one best call, whatever
-// `situation.shot` is. It's none if even a certain two isn't.
+// Returns the lowest chance of making the two from which it's the one best call. It's none if even
+// a certain two isn't.
 pub fn shot_needed(chances: WinTable, situation: Situation) -> Percent? {
   require situation.ends_left - 1 <= chances.ends()
   claim match result {
@@ -121,8 +141,7 @@ pub fn shot_needed(chances: WinTable, situation: Situation) -> Percent? {
     // The search stops at the first shot that doesn't pay, so all those above it do.
     invariant every surer in shot..101 { is_worth_the_risk(chances.tally, situation, surer) }
 
-    trial = Situation { ..situation, shot }
-    if not safe_calls.all(safe => beats(chances, trial, :go_for_two, safe)) { break }
+    if not safe_calls.all(safe => beats(chances, situation, :go_for_two(shot), safe)) { break }
     needed = shot
   }
 
@@ -130,7 +149,7 @@ pub fn shot_needed(chances: WinTable, situation: Situation) -> Percent? {
 }
 
 pub spec fn is_worth_the_risk(tally: Tally, situation: Situation, shot: Percent) -> Bool {
-  two = call_ways(tally, Situation { ..situation, shot }, :go_for_two)
+  two = call_ways(tally, situation, :go_for_two(shot))
   two > call_ways(tally, situation, :take_one) and two > call_ways(tally, situation, :blank)
 }
 
@@ -145,19 +164,24 @@ proof fn surer_shot_is_worth_it(tally: Tally, situation: Situation, shot: Percen
 // ## Advice that would throw a game away
 
 pub proof fn takes_the_winning_point(chances: WinTable, shot: Percent) {
-  claim best_calls(chances, Situation { ends_left: 1, lead: 0, shot }, Call.all).has(:take_one)
+  claim best_calls(chances, Situation { ends_left: 1, lead: 0 }, three_calls(shot)).has(:take_one)
 
   // Taking one is certain to win, and no call can do better.
-  level = Situation { ends_left: 1, lead: 0, shot }
+  level = Situation { ends_left: 1, lead: 0 }
   prove every other: Call {
     call_ways(chances.tally, level, other) <= 100 * all_ways(chances.tally, 0)
   }
 }
 
 // Blanking the last end from behind loses, so it's only listed when every call does.
-pub proof fn never_blanks_the_game_away(chances: WinTable, situation: Situation, other: Call) {
-  require situation.ends_left == 1, situation.lead < 0
-  claim if best_calls(chances, situation, Call.all).has(:blank) {
+pub proof fn never_blanks_the_game_away(
+  chances: WinTable,
+  situation: Situation,
+  shot: Percent,
+  other: Call,
+) {
+  require situation.ends_left == 1, situation.lead < 0, three_calls(shot).has(other)
+  claim if best_calls(chances, situation, three_calls(shot)).has(:blank) {
     call_chance(chances, situation, other).part.value() == 0
   }
 }

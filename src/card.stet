@@ -1,6 +1,8 @@
 // The pocket card. Its front has the best call at each score. Its back is for when the shot for two
 // is harder or easier than usual, or isn't there at all.
-import ./advice { Call, Percent, Situation, is_best, safe_calls, shot_needed }
+import ./advice {
+  Call, Percent, Situation, is_best, safe_calls, shot_needed, three_calls, weighed_calls,
+}
 import ./evidence { Adviser, is_in_doubt, max_steady_move, number_hangs_on, rests_on_few_ends }
 import ./game { Points }
 import ./grid { Gap, Grid, format_grid, is_grid_of, score_grid }
@@ -15,19 +17,25 @@ spec fn best_symbols(tally: Tally, situation: Situation, choices: [Call]) -> [u8
   if every call in choices { is_best(tally, situation, choices, call) } { return "=" }
   (if is_best(tally, situation, choices, :take_one) { "1" } else { "" })
     + (if is_best(tally, situation, choices, :blank) { "B" } else { "" })
-    + (if is_best(tally, situation, choices, :go_for_two) { "2" } else { "" })
+    + (if any call in choices {
+      call is :go_for_two(_) and is_best(tally, situation, choices, call)
+    } {
+      "2"
+    } else {
+      ""
+    })
 }
 
-spec fn front_text(adviser: Adviser, situation: Situation) -> [u8] {
-  best_symbols(adviser.chances.tally, situation, Call.all)
-    + if is_in_doubt(adviser, situation, Call.all) { "?" } else { "" }
+spec fn front_text(adviser: Adviser, situation: Situation, shot: Percent) -> [u8] {
+  best_symbols(adviser.chances.tally, situation, three_calls(shot))
+    + if is_in_doubt(adviser, situation, three_calls(shot)) { "?" } else { "" }
 }
 
 // The back is marked if its safe call is in doubt, or if its number rests on too few ends or hangs
 // on one of them.
 spec fn safe_text(adviser: Adviser, situation: Situation) -> [u8] {
   is_marked = is_in_doubt(adviser, situation, [:take_one, :blank])
-    or rests_on_few_ends(adviser, situation, Call.all)
+    or rests_on_few_ends(adviser, situation, weighed_calls)
     or any struck: Points { number_hangs_on(adviser.chances.tally, situation, struck) }
   best_symbols(adviser.chances.tally, situation, [:take_one, :blank])
     + if is_marked { "?" } else { "" }
@@ -43,10 +51,10 @@ spec fn set_apart(call: [u8], number: [u8]) -> [u8] {
 pub fn pocket_card(adviser: Adviser, shot: Percent, widest_gap: Gap) -> Text {
   // Each side is next to its own key.
   claim result.contains(format_grid(front_grid(adviser, shot, widest_gap), :left) + "\n1 take one")
-  claim result.contains("or more.\n\n" + format_grid(back_grid(adviser, shot, widest_gap), :left))
+  claim result.contains("or more.\n\n" + format_grid(back_grid(adviser, widest_gap), :left))
 
   front = format_grid(front_grid(adviser, shot, widest_gap), :left)
-  back = format_grid(back_grid(adviser, shot, widest_gap), :left)
+  back = format_grid(back_grid(adviser, widest_gap), :left)
   """
     TAKE ONE OR BLANK
     Your call with the last stone, from {recorded_ends(adviser.chances.tally.ends())}
@@ -69,30 +77,30 @@ pub fn pocket_card(adviser: Adviser, shot: Percent, widest_gap: Gap) -> Text {
 
 fn front_grid(adviser: Adviser, shot: Percent, widest_gap: Gap) -> Grid {
   claim is_grid_of(result, adviser.chances.ends(), widest_gap, (ends_left, lead) => {
-    front_cell(adviser, Situation { ends_left, lead, shot })
+    front_cell(adviser, Situation { ends_left, lead }, shot)
   })
 
   score_grid(adviser.chances.ends(), widest_gap, (ends_left, lead) => {
-    front_cell(adviser, Situation { ends_left, lead, shot })
+    front_cell(adviser, Situation { ends_left, lead }, shot)
   })
 }
 
-fn back_grid(adviser: Adviser, shot: Percent, widest_gap: Gap) -> Grid {
+fn back_grid(adviser: Adviser, widest_gap: Gap) -> Grid {
   claim is_grid_of(result, adviser.chances.ends(), widest_gap, (ends_left, lead) => {
-    back_cell(adviser, Situation { ends_left, lead, shot })
+    back_cell(adviser, Situation { ends_left, lead })
   })
 
   score_grid(adviser.chances.ends(), widest_gap, (ends_left, lead) => {
-    back_cell(adviser, Situation { ends_left, lead, shot })
+    back_cell(adviser, Situation { ends_left, lead })
   })
 }
 
-fn front_cell(adviser: Adviser, situation: Situation) -> Text {
+fn front_cell(adviser: Adviser, situation: Situation, shot: Percent) -> Text {
   require situation.ends_left - 1 <= adviser.chances.ends()
-  claim result == front_text(adviser, situation)
+  claim result == front_text(adviser, situation, shot)
 
-  advice = adviser.advise(situation, Call.all)
-  symbols(advice.calls, Call.all, is_marked: advice.doubt is not none)
+  advice = adviser.advise(situation, three_calls(shot))
+  symbols(advice.calls, three_calls(shot), is_marked: advice.doubt is not none)
 }
 
 fn back_cell(adviser: Adviser, situation: Situation) -> Text {
@@ -105,7 +113,7 @@ fn back_cell(adviser: Adviser, situation: Situation) -> Text {
   advice = adviser.advise(situation, safe_calls)
 
   // The number can rest on a thin record even where the safe call is plain from the scoreboard.
-  is_thin = adviser.advise(situation, Call.all).doubt is :few_ends(_)
+  is_thin = adviser.advise(situation, weighed_calls).doubt is :few_ends(_)
   is_marked = advice.doubt is not none or is_thin or adviser.is_number_shaky(situation)
   safe = symbols(advice.calls, safe_calls, is_marked)
   needed = shot_needed(adviser.chances, situation) else return safe
@@ -114,7 +122,7 @@ fn back_cell(adviser: Adviser, situation: Situation) -> Text {
 }
 
 fn symbols(calls: [Call], choices: [Call], is_marked: Bool) -> Text {
-  written = if calls == choices { "=" } else { calls.map(call => call.symbol).join("") }
+  written = if calls == choices { "=" } else { calls.map(call => call.symbol()).join("") }
   if is_marked { written + "?" } else { written }
 }
 
@@ -139,9 +147,9 @@ pub proof fn unmarked_number_is_steady(
 }
 
 // The last end is only ever marked when we're one down, so long as both sides have scored.
-pub proof fn settled_cell_is_unmarked(adviser: Adviser, situation: Situation) {
+pub proof fn settled_cell_is_unmarked(adviser: Adviser, situation: Situation, shot: Percent) {
   require situation.ends_left == 1, situation.lead != -1
   require adviser.chances.tally.scored_ends() > 0, adviser.chances.tally.stolen_ends() > 0
-  claim not front_cell(adviser, situation).has('?')
+  claim not front_cell(adviser, situation, shot).has('?')
   claim not back_cell(adviser, situation).has('?')
 }

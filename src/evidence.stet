@@ -1,5 +1,7 @@
 // Whether the club has recorded enough ends for a piece of advice to be trusted.
-import ./advice { Call, Situation, best_calls, best_of, is_best, number_needed, shot_needed }
+import ./advice {
+  Call, Situation, best_calls, best_of, is_best, number_needed, shot_needed, weighed_calls,
+}
 import ./game { Points, stones_per_team }
 import ./tally { Tally }
 import ./win_table { WinTable }
@@ -49,7 +51,7 @@ pub spec fn is_in_doubt(adviser: Adviser, situation: Situation, choices: [Call])
 // Whether striking out one end with this result would move the number that's needed for the two by
 // more than 5, or leave no table at all.
 pub spec fn number_hangs_on(tally: Tally, situation: Situation, struck: Points) -> Bool {
-  if is_settled_by_scoreboard(tally, situation, Call.all) or tally.count(struck) == 0 {
+  if is_settled_by_scoreboard(tally, situation, weighed_calls) or tally.count(struck) == 0 {
     return false
   }
 
@@ -159,7 +161,7 @@ pub fn Adviser.is_number_shaky(self, situation: Situation) -> Bool {
   require situation.ends_left - 1 <= @chances.ends()
   claim result == any struck: Points { number_hangs_on(@chances.tally, situation, struck) }
 
-  if is_settled_by_scoreboard(@chances.tally, situation, Call.all) { return false }
+  if is_settled_by_scoreboard(@chances.tally, situation, weighed_calls) { return false }
 
   number = comparable_number(@chances, situation)
   for recount in @recounts {
@@ -182,7 +184,7 @@ fn is_settled_by_scoreboard(tally: Tally, situation: Situation, choices: [Call])
     and tally.scored_ends() > 0
     and tally.stolen_ends() > 0
     and choices.has(:take_one)
-    and not (situation.lead == -1 and choices.has(:go_for_two))
+    and not (situation.lead == -1 and choices.any(call => call is :go_for_two(_)))
 }
 
 // The advice that's let off as settled is for the last end, and is the same for any other records

@@ -1,8 +1,9 @@
+import ./advice { three_calls }
 import ./samples { small_tally, tally_of }
 
 fn doubt_about(tally: Tally, ends_left: Size, lead: i32, min_ends: Size = 100) -> Doubt? {
   adviser = Adviser.new(WinTable.new(tally, ends_left - 1), min_ends)
-  adviser.advise(Situation { ends_left, lead, shot: 50 }, Call.all).doubt
+  adviser.advise(Situation { ends_left, lead }, three_calls(50)).doubt
 }
 
 // 100 ends, of which 80 are decisive.

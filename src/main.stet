@@ -157,12 +157,12 @@ fn load_table(files: Files, ends: Size) -> WinTable {
 
 fn advise(files: Files, options: AdviseOptions) -> Text {
   claim if succeeds {
-    any report.advice_report(adviser, situation, end_name) returned text {
+    any report.advice_report(adviser, situation, shot, end_name) returned text {
       text == result
         and is_from(adviser.chances.tally, files)
         and adviser.min_ends == options.min_ends
         and situation.lead == options.lead
-        and situation.shot == options.shot
+        and shot == options.shot
         and situation.ends_left == 1 + max(options.ends - options.end, 0)
         and end_name
           == if options.end <= options.ends {
@@ -179,9 +179,9 @@ fn advise(files: Files, options: AdviseOptions) -> Text {
     (options.ends - options.end + 1, "End {options.end} of {options.ends}")
   }
 
-  situation = Situation { ends_left, lead: options.lead, shot: options.shot }
+  situation = Situation { ends_left, lead: options.lead }
   adviser = Adviser.new(load_table(files, ends_left - 1), options.min_ends)
-  report.advice_report(adviser, situation, end_name)
+  report.advice_report(adviser, situation, options.shot, end_name)
 }
 
 fn answer(command: Command) -> Text {

@@ -1,6 +1,6 @@
 // What the commands print.
 import unicode
-import ./advice { Call, Situation, best_of, call_chance }
+import ./advice { Call, Percent, Situation, best_of, call_chance, three_calls }
 import ./evidence { Adviser, Doubt, is_in_doubt }
 import ./game { Points, stones_per_team }
 import ./grid { Gap, Grid, format_grid, is_grid_of, lead_name, score_grid }
@@ -75,33 +75,33 @@ fn both_fractions(chances: WinTable, ends_left: Size, lead: Int) -> Text {
 }
 
 // `end_name` is how the heading begins, such as "End 7 of 8".
-pub fn advice_report(adviser: Adviser, situation: Situation, end_name: Str) -> Text {
+pub fn advice_report(adviser: Adviser, situation: Situation, shot: Percent, end_name: Str) -> Text {
   require situation.ends_left - 1 <= adviser.chances.ends()
   claim result.starts_with("{end_name}, {lead_name(situation.lead)}, ")
-  claim result.contains(format_calls(call_rows(adviser.chances, situation)))
-  claim result.ends_with(verdict(adviser, situation))
+  claim result.contains(format_calls(call_rows(adviser.chances, situation, three_calls(shot))))
+  claim result.ends_with(verdict(adviser, situation, three_calls(shot)))
 
   """
     {end_name}, {lead_name(situation.lead)}, with the last stone
-    {shot_assumption(situation.shot)}
+    {shot_assumption(shot)}
 
-    {format_calls(call_rows(adviser.chances, situation))}
-    {verdict(adviser, situation)}
+    {format_calls(call_rows(adviser.chances, situation, three_calls(shot)))}
+    {verdict(adviser, situation, three_calls(shot))}
     """
 }
 
-fn call_rows(chances: WinTable, situation: Situation) -> List<List<Text>> {
+fn call_rows(chances: WinTable, situation: Situation, choices: [Call]) -> List<List<Text>> {
   require situation.ends_left - 1 <= chances.ends()
-  claim result.size == 1 + Call.all.size
-  claim every at, call in Call.all {
+  claim result.size == 1 + choices.size
+  claim every at, call in choices {
     chance = call_chance(chances, situation, call)
-    result[1 + at] == [call.wording, chance.percent(), chance.fraction()]
+    result[1 + at] == [call.wording(), chance.percent(), chance.fraction()]
   }
 
   var rows: List<List<Text>> = [["Call", "Win %", "Exactly"]]
-  for call in Call.all {
+  for call in choices {
     chance = call_chance(chances, situation, call)
-    rows.push([call.wording, chance.percent(), chance.fraction()])
+    rows.push([call.wording(), chance.percent(), chance.fraction()])
   }
 
   rows
@@ -110,27 +110,27 @@ fn call_rows(chances: WinTable, situation: Situation) -> List<List<Text>> {
 fn format_calls(rows: [List<Text>]) -> Text { unicode.format_table(rows, [:left, :right, :left]) }
 
 // Names the calls with the highest exact chance.
-spec fn advice_line(tally: Tally, situation: Situation) -> [u8] {
-  wordings = best_of(tally, situation, Call.all).map(call => match call {
+spec fn advice_line(tally: Tally, situation: Situation, choices: [Call]) -> [u8] {
+  wordings = best_of(tally, situation, choices).map(call => match call {
     :take_one => "take one".bytes
     :blank => "blank".bytes
-    :go_for_two => "go for two".bytes
+    :go_for_two(_) => "go for two".bytes
   })
 
   "Advice: " + wordings.join(" or ") + "\n"
 }
 
-fn verdict(adviser: Adviser, situation: Situation) -> Text {
+fn verdict(adviser: Adviser, situation: Situation, choices: [Call]) -> Text {
   require situation.ends_left - 1 <= adviser.chances.ends()
-  spec line = advice_line(adviser.chances.tally, situation)
-  claim if is_in_doubt(adviser, situation, Call.all) {
+  spec line = advice_line(adviser.chances.tally, situation, choices)
+  claim if is_in_doubt(adviser, situation, choices) {
     result.starts_with(line + "? Too few recorded ends")
   } else {
     result == line
   }
 
-  advice = adviser.advise(situation, Call.all)
-  var text = "Advice: {advice.calls.map(call => call.wording).join(" or ")}\n"
+  advice = adviser.advise(situation, choices)
+  var text = "Advice: {advice.calls.map(call => call.wording()).join(" or ")}\n"
   if advice.doubt is some(doubt) {
     text.add("? Too few recorded ends: {explain(doubt, adviser.min_ends)}.\n")
   }
