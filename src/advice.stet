@@ -1,9 +1,8 @@
 // What to do with the last stone of an end.
 import ./chance { Chance }
+import ./shots { Percent }
 import ./tally { Tally }
 import ./win_table { Position, WinTable, all_ways, ways_grow, winning_ways }
-
-pub type Percent = Int where 0 <= it <= 100
 
 pub type Call =
   | take_one

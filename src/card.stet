@@ -1,12 +1,11 @@
 // The pocket card. Its front has the best call at each score. Its back is for when the shot for two
 // is harder or easier than usual, or isn't there at all.
-import ./advice {
-  Call, Percent, Situation, is_best, safe_calls, shot_needed, three_calls, weighed_calls,
-}
+import ./advice { Call, Situation, is_best, safe_calls, shot_needed, three_calls, weighed_calls }
 import ./evidence { Adviser, is_in_doubt, max_steady_move, number_hangs_on, rests_on_few_ends }
 import ./game { Points }
 import ./grid { Gap, Grid, format_grid, is_grid_of, score_grid }
 import ./report { recorded_ends, shot_assumption }
+import ./shots { Percent }
 import ./tally { Tally }
 import ./win_table { WinTable }
 

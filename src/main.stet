@@ -2,7 +2,7 @@
 import cli
 import io
 import system
-import ./advice { Percent, Situation }
+import ./advice { Situation }
 import ./card
 import ./evidence { Adviser }
 import ./game { Game }
@@ -10,6 +10,7 @@ import ./grid { Gap, max_gap }
 import ./repeats { Repeat, all_differ, first_repeat }
 import ./report
 import ./scoresheet { Record }
+import ./shots { Percent }
 import ./tally { Tally }
 import ./win_table { WinTable }
 

@@ -1,9 +1,10 @@
 // What the commands print.
 import unicode
-import ./advice { Call, Percent, Situation, best_of, call_chance, three_calls }
+import ./advice { Call, Situation, best_of, call_chance, three_calls }
 import ./evidence { Adviser, Doubt, is_in_doubt }
 import ./game { Points, stones_per_team }
 import ./grid { Gap, Grid, format_grid, is_grid_of, lead_name, score_grid }
+import ./shots { Percent }
 import ./tally { Tally }
 import ./win_table { Position, WinTable }
 

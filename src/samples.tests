@@ -1,5 +1,6 @@
-// Tallies for the tests of several modules.
+// Tallies and shots for the tests of several modules.
 import ./game { Points }
+import ./shots { Percent, Shot }
 import ./tally { Tally }
 
 pub fn tally_of(counts: [(Points, Size)]) -> Tally {
@@ -10,3 +11,9 @@ pub fn tally_of(counts: [(Points, Size)]) -> Tally {
 
 // Six ends, few enough to work out by hand. The hammer wins 4 in 5 extra ends.
 pub fn small_tally() -> Tally { tally_of([(2, 2), (1, 2), (0, 1), (-1, 1)]) }
+
+pub fn shot_of(key: Str, name: Str, results: [(Points, Percent)]) -> Shot {
+  var percents: [Percent; 17] = [0; 17]
+  for (points, percent) in results { percents[points + 8] += percent }
+  Shot { key, name, percents }
+}

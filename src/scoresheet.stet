@@ -52,7 +52,7 @@ pub fn Problem.message(self) -> Text {
 // The game, the team and the hammer come before the first end.
 const leading_columns = 3
 
-type Row { line: Int, cells: List<Text> } where cells.size > 0
+pub data Row { line: Int, cells: List<Text> } where cells.size > 0
 type Layout { ends: Size, has_total: Bool }
 
 // What's written for one team in one end.
@@ -172,7 +172,7 @@ fn pair_up(rows: [Row], layout: Layout) -> List<Game> {
 }
 
 // Leaves out rows with nothing in them, which a spreadsheet may have between games.
-fn read_rows(text: Str) -> List<Row> {
+pub fn read_rows(text: Str) -> List<Row> {
   var reader = csv.reader(text, ','), rows = List<Row>()
   loop {
     has_row = reader.next() catch e { fail Mistake { line: e.line, problem: :not_csv(e.kind) } }

@@ -1,0 +1,119 @@
+// Reads a skip's shots from CSV, with a row for each shot and a column for each result:
+//
+//     key,shot,1,0,-1
+//     D,draw for one,80,,20
+//     B,hit to blank,15,75,10
+import unicode
+import ./game { Points, stones_per_team }
+import ./repeats { first_repeat }
+import ./scoresheet { Row }
+import ./shots { Percent, Shot, is_key }
+import ./tally { result_count }
+
+const min_shots = 2
+const max_shots = 9
+
+pub type Problem =
+  | bad_row(scoresheet.Problem)  // it would be refused in a scoresheet too
+  | bad_header
+  | repeated_result(Points)
+  | bad_key
+  | bad_name
+  | bad_percent(Points)
+  | wrong_total(sum: Int)
+  | repeated_key(first_line: Int)
+  | repeated_name(first_line: Int)
+  | wrong_count
+
+pub data Mistake { line: Int, problem: Problem }
+
+pub fn Problem.message(self) -> Text {
+  match self {
+    :bad_row(problem) => problem.message()
+    :bad_header => "the header has to be key,shot and then results from -8 to 8"
+    :repeated_result(points) => "there's already a column for {points}"
+    :bad_key => "a key has to be one of A to Z or 0 to 9"
+    :bad_name => "this shot needs a name, on one line"
+    :bad_percent(points) => "the cell under {points} has to be a whole percentage from 0 to 100"
+    :wrong_total(sum) => "these percentages have to total 100, and not {sum}"
+    :repeated_key(first_line) => "there's already a shot with this key, at line {first_line}"
+    :repeated_name(first_line) => "there's already a shot of this name, at line {first_line}"
+    :wrong_count => "there have to be {min_shots} to {max_shots} shots"
+  }
+}
+
+pub fn read_shots(text: Str) -> List<Shot> {
+  rows = scoresheet.read_rows(text) catch e {
+    fail Mistake { line: e.line, problem: :bad_row(e.problem) }
+  }
+
+  header = rows.first() else fail Mistake { line: 1, problem: :bad_header }
+  shots = read_shot_rows(rows[1..], read_columns(header))
+  if shots.size < min_shots { fail mistake_at(rows[rows.size - 1], :wrong_count) }
+
+  shots
+}
+
+// Returns the result that each column of percentages is for.
+fn read_columns(header: Row) -> List<Points> {
+  names = header.cells.map(cell => cell.lower_ascii())
+  if names is not ["key", "shot", _, ..] { fail mistake_at(header, :bad_header) }
+
+  var columns = List<Points>()
+  for cell in header.cells[2..] {
+    number = cell.to_int() else fail mistake_at(header, :bad_header)
+    columns.push(Points.of(number) else fail mistake_at(header, :bad_header))
+  }
+
+  if first_repeat(columns) is some(repeat) {
+    fail mistake_at(header, :repeated_result(columns[repeat.again]))
+  }
+
+  columns
+}
+
+fn read_shot_rows(rows: [Row], columns: [Points]) -> List<Shot> {
+  var shots = List<Shot>()
+  for row in rows {
+    if shots.size == max_shots { fail mistake_at(row, :wrong_count) }
+
+    next = read_shot(row, columns)
+    for at, earlier in shots {
+      if earlier.key == next.key { fail mistake_at(row, :repeated_key(rows[at].line)) }
+      if unicode.name_key(earlier.name) == unicode.name_key(next.name) {
+        fail mistake_at(row, :repeated_name(rows[at].line))
+      }
+    }
+
+    shots.push(next)
+  }
+
+  shots
+}
+
+fn read_shot(row: Row, columns: [Points]) -> Shot {
+  if row.cells.size != 2 + columns.size { fail mistake_at(row, :bad_row(:wrong_length)) }
+
+  key = row.cells[0]
+  name = row.cells[1]
+  if not is_key(key) { fail mistake_at(row, :bad_key) }
+  if name.is_empty() or name.chars.any(is_line_break) { fail mistake_at(row, :bad_name) }
+
+  var percents: [Percent; result_count] = [0; result_count]
+  for at, points in columns {
+    percent = read_percent(row.cells[2 + at]) else fail mistake_at(row, :bad_percent(points))
+    percents[points + stones_per_team] = percent
+  }
+
+  if percents.sum() != 100 { fail mistake_at(row, :wrong_total(percents.sum())) }
+
+  Shot { key, name, percents }
+}
+
+fn read_percent(cell: Str) -> Percent? {
+  if cell.is_empty() { 0 } else { Percent.of(try cell.parse_digits(10)) }
+}
+
+fn is_line_break(c: Char) -> Bool { c is '\n'..='\r' | '\u{85}' | '\u{2028}' | '\u{2029}' }
+
+fn mistake_at(row: Row, problem: Problem) -> Mistake { Mistake { line: row.line, problem } }
