@@ -1,6 +1,8 @@
 // What to do with the last stone of an end.
+import big { Integer }
 import ./chance { Chance }
-import ./shots { Percent }
+import ./game { Points, stones_per_team }
+import ./shots { Percent, Shot }
 import ./tally { Tally }
 import ./win_table { Position, WinTable, all_ways, ways_grow, winning_ways }
 
@@ -8,12 +10,14 @@ pub type Call =
   | take_one
   | blank
   | go_for_two(shot: Percent)  // how often we make it
+  | described(Shot)
 
 pub fn Call.symbol(self) -> Text {
   match self {
     :take_one => "1"
     :blank => "B"
     :go_for_two(_) => "2"
+    :described(shot) => shot.key
   }
 }
 
@@ -22,6 +26,17 @@ pub fn Call.wording(self) -> Text {
     :take_one => "take one"
     :blank => "blank"
     :go_for_two(_) => "go for two"
+    :described(shot) => shot.name
+  }
+}
+
+// How often the call scores these points, or gives them up if they're negative.
+pub fn Call.percent(self, points: Points) -> Percent {
+  match self {
+    :take_one => if points == 1 { 100 } else { 0 }
+    :blank => if points == 0 { 100 } else { 0 }
+    :go_for_two(shot) => if points == 2 { shot } else if points == -1 { 100 - shot } else { 0 }
+    :described(shot) => shot.percent(points)
   }
 }
 
@@ -44,6 +59,9 @@ pub spec fn call_ways(tally: Tally, situation: Situation, call: Call) -> Int {
     :blank => 100 * winning_ways(tally, later, situation.lead, true)
     :go_for_two(shot) => shot * winning_ways(tally, later, situation.lead + 2, false)
       + (100 - shot) * winning_ways(tally, later, situation.lead - 1, true)
+    :described(shot) => range_list(-8, 9).sum(points => {
+      shot.percent(points) * winning_ways(tally, later, situation.lead + points, points <= 0)
+    })
   }
 }
 
@@ -53,18 +71,14 @@ pub fn call_chance(chances: WinTable, situation: Situation, call: Call) -> Chanc
   claim result.part.value() == call_ways(chances.tally, situation, call)
   claim result.whole.value() == 100 * all_ways(chances.tally, situation.ends_left - 1)
 
-  (made, missed, shot) = match call {
-    :take_one => (1, 1, 100)
-    :blank => (0, 0, 100)
-    :go_for_two(percent) => (2, -1, Int(percent))
+  var part = Integer.from_int(0)
+  for points in -stones_per_team..stones_per_team + 1 {
+    percent = call.percent(points)
+    if percent == 0 { continue }
+    part = part.add(chances.chance(situation.after(points)).part.mul_int(percent))
   }
 
-  if_made = chances.chance(situation.after(made))
-  if_missed = chances.chance(situation.after(missed))
-  Chance.new(
-    if_made.part.mul_int(shot).add(if_missed.part.mul_int(100 - shot)),
-    if_made.whole.mul_int(100),
-  )
+  Chance.new(part, chances.chance(situation.after(0)).whole.mul_int(100))
 }
 
 // Where we stand if we score these points, or give them up if they're negative.
@@ -91,7 +105,17 @@ pub fn best_calls(chances: WinTable, situation: Situation, choices: [Call]) -> L
 
   claim result == best_of(chances.tally, situation, choices)
 
-  choices.filter(call => not choices.any(other => beats(chances, situation, other, call)))
+  var best = List<Call>(), highest = Integer.from_int(0)
+  for call in choices {
+    ways = call_chance(chances, situation, call).part
+    order = ways.compare(highest)
+    if order < 0 { continue }
+    if order > 0 { best.clear() }
+    best.push(call)
+    highest = ways
+  }
+
+  best
 }
 
 fn beats(chances: WinTable, situation: Situation, call: Call, other: Call) -> Bool {

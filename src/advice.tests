@@ -1,4 +1,4 @@
-import ./samples { small_tally, tally_of }
+import ./samples { described, small_tally, tally_of }
 
 fn best(tally: Tally, ends_left: Size, lead: i32, shot: Percent = 50) -> List<Call> {
   best_calls(WinTable.new(tally, ends_left), Situation { ends_left, lead }, three_calls(shot))
@@ -42,4 +42,19 @@ test "a difference too small for a float still decides" {
 
 test "every call ties when the game is already won or lost" {
   expect best(small_tally(), 1, each(i32.min_value(), -3, 2, i32.max_value())) == three_calls(50)
+}
+
+test "a described shot's chance is the average over its results" {
+  chances = WinTable.new(small_tally(), 1)
+  shot = described("S", [(2, 10), (1, 20), (0, 30), (-1, 40)])
+
+  // 1/10 * 14/15 + 2/10 * 3/5 + 3/10 * 4/5 + 4/10 * 2/5
+  expect call_chance(chances, Situation { ends_left: 2, lead: 0 }, shot).fraction() == "46/75"
+}
+
+test "a shot that ties the game keeps the last stone only if it gave up the points" {
+  chances = WinTable.new(small_tally(), 0)
+  shot = described("S", [(8, 50), (-8, 50)])
+  expect call_chance(chances, Situation { ends_left: 1, lead: -8 }, shot).fraction() == "1/10"
+  expect call_chance(chances, Situation { ends_left: 1, lead: 8 }, shot).fraction() == "9/10"
 }

@@ -177,14 +177,42 @@ fn comparable_number(chances: WinTable, situation: Situation) -> Int {
   shot_needed(chances, situation) else 101
 }
 
-// In the last end, the records only matter when one down and weighing the two against an extra end.
-// But a tally in which one side never scores calls extra ends certain, which can tip any call.
+// ## What the scoreboard settles
+
+// In the last end, the records only matter for who wins an extra end. But a tally in which one side
+// never scores calls extra ends certain, which can tip any call.
 fn is_settled_by_scoreboard(tally: Tally, situation: Situation, choices: [Call]) -> Bool {
-  situation.ends_left == 1
-    and tally.scored_ends() > 0
-    and tally.stolen_ends() > 0
-    and choices.has(:take_one)
+  if situation.ends_left > 1 or tally.scored_ends() == 0 or tally.stolen_ends() == 0 {
+    return false
+  }
+
+  if choices.any(call => call is :described(_)) {
+    return choices.any(call => choices.all(other => is_never_worse(call, other, situation.lead)))
+  }
+
+  // The three calls only turn on an extra end when we're one down and weighing the two against it.
+  choices.has(:take_one)
     and not (situation.lead == -1 and choices.any(call => call is :go_for_two(_)))
+}
+
+// A call's chance in the last end is a straight line in the hammer's chance of an extra end. So
+// comparing two calls where that's certain and where it's hopeless compares them on any records.
+fn is_never_worse(call: Call, other: Call, lead: i32) -> Bool {
+  last_end_percent(call, lead, true) >= last_end_percent(other, lead, true)
+    and last_end_percent(call, lead, false) >= last_end_percent(other, lead, false)
+}
+
+// How often a call in the last end wins, if the hammer wins every extra end, or loses every one.
+fn last_end_percent(call: Call, lead: i32, hammer_wins: Bool) -> Int {
+  var percent = 0
+  for points in -stones_per_team..stones_per_team + 1 {
+    margin = Int(lead) + points
+    if margin > 0 or (margin == 0 and (points <= 0) == hammer_wins) {
+      percent += call.percent(points)
+    }
+  }
+
+  percent
 }
 
 // The advice that's let off as settled is for the last end, and is the same for any other records

@@ -1,5 +1,6 @@
 import ./advice { three_calls }
-import ./samples { small_tally, tally_of }
+import ./samples { described, small_tally, tally_of }
+import ./shots { Percent }
 
 fn doubt_about(tally: Tally, ends_left: Size, lead: i32, min_ends: Size = 100) -> Doubt? {
   adviser = Adviser.new(WinTable.new(tally, ends_left - 1), min_ends)
@@ -36,4 +37,27 @@ test "advice that the scoreboard settles needs no records" {
 
 test "with no steal on record, even a level last end is in doubt" {
   expect doubt_about(tally_of([(1, 5)]), 1, 0) == :few_ends(5)
+}
+
+fn last_end_doubt(tally: Tally, lead: i32, choices: [Call]) -> Doubt? {
+  Adviser.new(WinTable.new(tally, 0), 100).advise(Situation { ends_left: 1, lead }, choices).doubt
+}
+
+fn draw_or_hit(hit_scores: Percent) -> List<Call> {
+  [described("D", [(1, 80), (-1, 20)]), described("H", [(1, hit_scores), (0, 100 - hit_scores)])]
+}
+
+test "described shots aren't settled if the best turns on the extra end" {
+  expect last_end_doubt(small_tally(), 0, draw_or_hit(each(0, 70, 79))) == :few_ends(5)
+}
+
+test "described shots are settled if they only tie when an extra end is certain" {
+  expect last_end_doubt(small_tally(), 0, draw_or_hit(80)) is none
+  expect last_end_doubt(tally_of([(each(1, -1), 5)]), 0, draw_or_hit(80)) == :few_ends(5)
+}
+
+test "one down can be settled for described shots, and never for the three calls" {
+  certain = [described("1", [(1, 100)]), described("B", [(0, 100)]), described("2", [(2, 100)])]
+  expect last_end_doubt(small_tally(), -1, certain) is none
+  expect last_end_doubt(small_tally(), -1, three_calls(100)) == :few_ends(5)
 }

@@ -116,6 +116,7 @@ spec fn advice_line(tally: Tally, situation: Situation, choices: [Call]) -> [u8]
     :take_one => "take one".bytes
     :blank => "blank".bytes
     :go_for_two(_) => "go for two".bytes
+    :described(shot) => shot.name.bytes
   })
 
   "Advice: " + wordings.join(" or ") + "\n"

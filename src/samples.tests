@@ -1,4 +1,5 @@
 // Tallies and shots for the tests of several modules.
+import ./advice { Call }
 import ./game { Points }
 import ./shots { Percent, Shot }
 import ./tally { Tally }
@@ -16,4 +17,8 @@ pub fn shot_of(key: Str, name: Str, results: [(Points, Percent)]) -> Shot {
   var percents: [Percent; 17] = [0; 17]
   for (points, percent) in results { percents[points + 8] += percent }
   Shot { key, name, percents }
+}
+
+pub fn described(key: Str, results: [(Points, Percent)]) -> Call {
+  :described(shot_of(key, key, results))
 }

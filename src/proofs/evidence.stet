@@ -1,7 +1,7 @@
 // Why the scoreboard alone settles most calls in the last end.
 part of evidence
 
-// What the scoreboard says of each call in the last end, where it settles the matter.
+// What the scoreboard says of the three calls in the last end, where it settles the matter.
 spec fn is_scoreboard_call(situation: Situation, choices: [Call], call: Call) -> Bool {
   lead = situation.lead
   two_is_only_hope = lead == -2 and any other in choices { other is :go_for_two(shot) and shot > 0 }
@@ -12,6 +12,7 @@ spec fn is_scoreboard_call(situation: Situation, choices: [Call], call: Call) ->
       other is :go_for_two(surer) and surer > shot
     }
     :go_for_two(shot) => lead < -2 or lead >= 2 or shot == 100
+    :described(_) => false
   }
 }
 
