@@ -48,6 +48,16 @@ pub const safe_calls: List<Call> = [:take_one, :blank]
 // on that number.
 pub const weighed_calls: List<Call> = [:take_one, :blank, :go_for_two(50)]
 
+// What a skip has to choose from.
+pub type Repertoire = three_calls(shot: Percent) | from_file(List<Shot>)
+
+pub fn Repertoire.calls(self) -> List<Call> {
+  match self {
+    :three_calls(shot) => three_calls(shot)
+    :from_file(shots) => shots.map(shot => Call.described(shot))
+  }
+}
+
 // We're about to throw the last stone. `ends_left` counts this end, and `lead` is from before it.
 pub data Situation { ends_left: Size, lead: i32 } where ends_left >= 1
 

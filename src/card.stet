@@ -4,7 +4,7 @@ import ./advice { Call, Situation, is_best, safe_calls, shot_needed, three_calls
 import ./evidence { Adviser, is_in_doubt, max_steady_move, number_hangs_on, rests_on_few_ends }
 import ./game { Points }
 import ./grid { Gap, Grid, format_grid, is_grid_of, score_grid }
-import ./report { recorded_ends, shot_assumption }
+import ./report { assumptions, recorded_ends }
 import ./shots { Percent }
 import ./tally { Tally }
 import ./win_table { WinTable }
@@ -61,7 +61,7 @@ pub fn pocket_card(adviser: Adviser, shot: Percent, widest_gap: Gap) -> Text {
     {front}
     1 take one   B blank   2 go for two   = all the same
     Two together are equally good.
-    {shot_assumption(shot)}
+    {assumptions(:three_calls(shot))}
 
     HOW SURE OF THE TWO?
     "B 55" means blank, unless you'd make the two 55 times in 100 or more.

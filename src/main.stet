@@ -2,7 +2,7 @@
 import cli
 import io
 import system
-import ./advice { Situation }
+import ./advice { Repertoire, Situation }
 import ./card
 import ./evidence { Adviser }
 import ./game { Game }
@@ -10,12 +10,14 @@ import ./grid { Gap, max_gap }
 import ./repeats { Repeat, all_differ, first_repeat }
 import ./report
 import ./scoresheet { Record }
+import ./shot_file
 import ./shots { Percent }
 import ./tally { Tally }
 import ./win_table { WinTable }
 
 const program = "take-one"
 const max_ends = 30
+const default_shot = 50
 
 // Builds exact curling win tables from a club's scoresheets, and advises on the last stone.
 type Command =
@@ -41,9 +43,12 @@ data AdviseOptions {
   end: EndNumber,        // the end that's being played
   lead: i32,             // your score less theirs, before this end
   ends: Ends = 8,        // the length of a game
-  shot: Percent = 50,    // how often you make the shot for two, in percent
+  shot: Percent?,        // how often you make the shot for two, in percent (50 by default)
+  shots: cli.File?,      // a CSV file of shots, which replace the three calls
   min_ends: Size = 100,  // mark advice that rests on fewer recorded ends than this
-} where end <= ends or lead == 0, "an extra end is only played when the score is level"
+}
+  where end <= ends or lead == 0, "an extra end is only played when the score is level",
+    shot is none or shots is none, "--shot can't be used with --shots"
 
 type Ends = Int where 1 <= it <= max_ends
 type EndNumber = i32 where it >= 1  // Extra ends can go on past max_ends.
@@ -156,14 +161,28 @@ fn load_table(files: Files, ends: Size) -> WinTable {
   }
 }
 
+spec fn is_asked_for(repertoire: Repertoire, shot: Percent?, shots: cli.File?) -> Bool {
+  any load_repertoire(percent, file) returned loaded {
+    percent == shot and identical(file, shots) and loaded == repertoire
+  }
+}
+
+fn load_repertoire(shot: Percent?, shots: cli.File?) -> Repertoire {
+  file = shots else return :three_calls(shot else default_shot)
+  text = io.read_text(file.path()) catch e { fail Refusal.unreadable("{e.unquoted()}") }
+  :from_file(shot_file.read_shots(text) catch e {
+    fail Refusal.bad_records("{file.text()}: line {e.line}: {e.problem.message()}")
+  })
+}
+
 fn advise(files: Files, options: AdviseOptions) -> Text {
   claim if succeeds {
-    any report.advice_report(adviser, situation, shot, end_name) returned text {
+    any report.advice_report(adviser, situation, repertoire, end_name) returned text {
       text == result
         and is_from(adviser.chances.tally, files)
         and adviser.min_ends == options.min_ends
         and situation.lead == options.lead
-        and shot == options.shot
+        and is_asked_for(repertoire, options.shot, options.shots)
         and situation.ends_left == 1 + max(options.ends - options.end, 0)
         and end_name
           == if options.end <= options.ends {
@@ -182,7 +201,7 @@ fn advise(files: Files, options: AdviseOptions) -> Text {
 
   situation = Situation { ends_left, lead: options.lead }
   adviser = Adviser.new(load_table(files, ends_left - 1), options.min_ends)
-  report.advice_report(adviser, situation, options.shot, end_name)
+  report.advice_report(adviser, situation, load_repertoire(options.shot, options.shots), end_name)
 }
 
 fn answer(command: Command) -> Text {

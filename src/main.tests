@@ -594,3 +594,121 @@ test "a reader that goes away ends the tool with 141" with scenarios {
     expect process.wait_for_exit(1m) == 141
   })
 }
+
+// ## A skip's own shots
+
+const example_shots: [u8] = embed "../examples/shots.csv"
+const draw_or_hit = "key,shot,1,0,-1\nD,draw,80,,20\nH,hit,70,30,\n"
+
+const two_games = """
+  game,team,hammer,1,2,3,4,5,6,7,8
+  G1,A,*,2,0,0,1,1,0,0,1
+  G1,B,,0,1,0,0,0,2,1,0
+  G2,A,,0,2,0,0,1,2,0,1
+  G2,B,*,1,0,0,1,0,0,3,0
+  """
+
+test "advise finds a shot for three, which the scoreboard settles" with scenarios {
+  with_tool(() => {
+    write_file("club.csv", two_games)
+    write_file("shots.csv", example_shots)
+    expect run_command("advise club.csv --shots shots.csv --end 8 --lead -3") == printed("""
+      End 8 of 8, down 3, with the last stone
+      D draw for one: 80% scored 1, 20% gave up 1
+      B hit to blank: 15% scored 1, 75% blanked, 10% gave up 1
+      T double for three: 25% scored 3, 15% scored 1, 35% gave up 1, 25% gave up 2
+
+      Call              Win %  Exactly
+      draw for one        0.0  0/1
+      hit to blank        0.0  0/1
+      double for three    5.4  3/56
+
+      Advice: double for three
+      """)
+  })
+}
+
+test "advise marks a level last end that turns on the extra end" with scenarios {
+  with_tool(() => {
+    write_file("club.csv", two_games)
+    write_file("shots.csv", draw_or_hit)
+    expect run_command("advise club.csv --shots shots.csv --end 8 --lead 0") == printed("""
+      End 8 of 8, level, with the last stone
+      D draw: 80% scored 1, 20% gave up 1
+      H hit: 70% scored 1, 30% blanked
+
+      Call  Win %  Exactly
+      draw   80.0  4/5
+      hit    93.6  131/140
+
+      Advice: hit
+      ? Too few recorded ends: this rests on 14, and needs 100.
+      """)
+  })
+}
+
+test "advise keeps the file's order, and names every shot that ties" with scenarios {
+  with_tool(() => {
+    write_file("club.csv", two_games)
+    write_file(
+      "shots.csv",
+      """
+        Key,Shot,-1,2,1
+        O,out-turn,55,45,0
+        ,,,,
+        1,"draw, wide",,, 100
+        I, in-turn ,55,45,
+        """,
+    )
+    expect run_command("advise club.csv --shots shots.csv --end 7 --lead -2 --min-ends 0")
+      == printed("""
+        End 7 of 8, down 2, with the last stone
+        O out-turn: 45% scored 2, 55% gave up 1
+        1 draw, wide: 100% scored 1
+        I in-turn: 45% scored 2, 55% gave up 1
+
+        Call        Win %  Exactly
+        out-turn     10.4  93/896
+        draw, wide    8.9  5/56
+        in-turn      10.4  93/896
+
+        Advice: out-turn or in-turn
+        ? Too few recorded ends: this wouldn't stand with one fewer "gave up 1".
+        """)
+  })
+}
+
+test "a shot file that's wrong or can't be read gives no answer" with scenarios {
+  command = "advise --end 1 --lead 0"
+  with_tool(() => {
+    write_file("club.csv", two_games)
+    write_file("shots.csv", "key,shot,2,1,-1\nD,draw,,80,20\nR,raise,33,33,33\n")
+    expect run_command("{command} club.csv --shots shots.csv")
+      == refused(1, "shots.csv: line 3: these percentages have to total 100, and not 99")
+
+    write_file("shots.csv", "key,shot,1,0\nD,draw,100,\nB,blank,,100\nE,DRAW,90,10\n")
+    expect run_command("{command} club.csv --shots shots.csv")
+      == refused(1, "shots.csv: line 4: there's already a shot of this name, at line 2")
+    expect run_command("{command} club.csv --shots lost.csv")
+      == refused(2, "lost.csv: no such file or folder")
+  })
+}
+
+test "--shots can't be used with any --shot, even the default" with scenarios {
+  command = "advise --end 1 --lead 0"
+  shot = each(0, 50, 100)
+  with_tool(() => {
+    write_file("shots.csv", draw_or_hit)
+    expect run_command("{command} small.csv --shots shots.csv --shot {shot}")
+      == refused(2, "--shot can't be used with --shots (see --help)")
+  })
+}
+
+test "tally and table don't take --shots" with scenarios {
+  command = each("tally", "table")
+  with_tool(() => {
+    write_file("shots.csv", draw_or_hit)
+    expect run_command("{command} small.csv --shots shots.csv")
+      == refused(2, "unknown option --shots (see --help)")
+  })
+}

@@ -1,10 +1,10 @@
 // What the commands print.
 import unicode
-import ./advice { Call, Situation, best_of, call_chance, three_calls }
+import ./advice { Call, Repertoire, Situation, best_of, call_chance }
 import ./evidence { Adviser, Doubt, is_in_doubt }
 import ./game { Points, stones_per_team }
 import ./grid { Gap, Grid, format_grid, is_grid_of, lead_name, score_grid }
-import ./shots { Percent }
+import ./shots { Shot }
 import ./tally { Tally }
 import ./win_table { Position, WinTable }
 
@@ -76,18 +76,23 @@ fn both_fractions(chances: WinTable, ends_left: Size, lead: Int) -> Text {
 }
 
 // `end_name` is how the heading begins, such as "End 7 of 8".
-pub fn advice_report(adviser: Adviser, situation: Situation, shot: Percent, end_name: Str) -> Text {
+pub fn advice_report(
+  adviser: Adviser,
+  situation: Situation,
+  repertoire: Repertoire,
+  end_name: Str,
+) -> Text {
   require situation.ends_left - 1 <= adviser.chances.ends()
   claim result.starts_with("{end_name}, {lead_name(situation.lead)}, ")
-  claim result.contains(format_calls(call_rows(adviser.chances, situation, three_calls(shot))))
-  claim result.ends_with(verdict(adviser, situation, three_calls(shot)))
+  claim result.contains(format_calls(call_rows(adviser.chances, situation, repertoire.calls())))
+  claim result.ends_with(verdict(adviser, situation, repertoire.calls()))
 
   """
     {end_name}, {lead_name(situation.lead)}, with the last stone
-    {shot_assumption(shot)}
+    {assumptions(repertoire)}
 
-    {format_calls(call_rows(adviser.chances, situation, three_calls(shot)))}
-    {verdict(adviser, situation, three_calls(shot))}
+    {format_calls(call_rows(adviser.chances, situation, repertoire.calls()))}
+    {verdict(adviser, situation, repertoire.calls())}
     """
 }
 
@@ -147,6 +152,19 @@ fn explain(doubt: Doubt, min_ends: Int) -> Text {
   }
 }
 
-pub fn shot_assumption(shot: Int) -> Text {
-  "The shot for two is made {shot}% of the time, and a miss gives up one."
+pub fn assumptions(repertoire: Repertoire) -> Text {
+  match repertoire {
+    :three_calls(shot) => "The shot for two is made {shot}% of the time, and a miss gives up one."
+    :from_file(shots) => shots.map(describe).join("\n")
+  }
+}
+
+fn describe(shot: Shot) -> Text {
+  var results = List<Text>()
+  for points in reverse -stones_per_team..=stones_per_team {
+    percent = shot.percent(points)
+    if percent > 0 { results.push("{percent}% {result_name(points)}") }
+  }
+
+  "{shot.key} {shot.name}: {results.join(", ")}"
 }
