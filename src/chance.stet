@@ -45,3 +45,9 @@ pub fn Chance.fraction(self) -> Text {
   whole = @whole.magnitude.div_rem(common) else panic("a whole isn't 0")
   "{part.quotient}/{whole.quotient}"
 }
+
+// Whether the two chances are at most this many percentage points apart.
+pub fn Chance.is_within(self, points: Size, other: Chance) -> Bool {
+  apart = @part.mul(other.whole).sub(other.part.mul(@whole)).abs()
+  apart.mul_int(100).compare(@whole.mul(other.whole).mul_int(points)) <= 0
+}

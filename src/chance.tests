@@ -24,3 +24,8 @@ test "a fraction is in its lowest terms" {
   expect chance(18, 24).fraction() == "3/4"
   expect [chance(0, 24).fraction(), chance(24, 24).fraction()] == ["0/1", "1/1"]
 }
+
+test "chances that are exactly 5 points apart are within 5, and no further ones" {
+  expect chance(1, 2).is_within(5, chance(each(9, 11), 20))
+  expect not chance(1, 2).is_within(5, chance(each(449_999, 550_001), 1_000_000))
+}

@@ -3,6 +3,7 @@ import ./advice {
   Call, Situation, best_calls, best_of, is_best, number_needed, shot_needed, weighed_calls,
 }
 import ./game { Points, stones_per_team }
+import ./next_best { NextBest }
 import ./tally { Tally }
 import ./win_table { WinTable }
 
@@ -177,6 +178,27 @@ fn comparable_number(chances: WinTable, situation: Situation) -> Int {
   shot_needed(chances, situation) else 101
 }
 
+// Whether the next best calls, or their cost, hang on one recorded end.
+pub fn Adviser.is_next_best_shaky(self, situation: Situation, choices: [Call]) -> Bool {
+  require situation.ends_left - 1 <= @chances.ends()
+
+  if is_next_best_settled(@chances.tally, situation, choices) { return false }
+
+  next = NextBest.of(@chances, situation, choices)
+  for recount in @recounts {
+    chances = recount.chances else return true
+    if not is_steady(next, NextBest.of(chances, situation, choices)) { return true }
+  }
+
+  false
+}
+
+fn is_steady(next: NextBest?, recounted: NextBest?) -> Bool {
+  before = next else return recounted is none
+  after = recounted else return false
+  after.calls == before.calls and after.cost.is_within(max_steady_move, before.cost)
+}
+
 // ## What the scoreboard settles
 
 // In the last end, the records only matter for who wins an extra end. But a tally in which one side
@@ -187,12 +209,34 @@ fn is_settled_by_scoreboard(tally: Tally, situation: Situation, choices: [Call])
   }
 
   if choices.any(call => call is :described(_)) {
-    return choices.any(call => choices.all(other => is_never_worse(call, other, situation.lead)))
+    return choices.any(call => is_always_best(call, choices, situation.lead))
   }
 
   // The three calls only turn on an extra end when we're one down and weighing the two against it.
   choices.has(:take_one)
     and not (situation.lead == -1 and choices.any(call => call is :go_for_two(_)))
+}
+
+// Whether the best calls, the next best and their cost are all the same on any records in which
+// both sides have scored.
+fn is_next_best_settled(tally: Tally, situation: Situation, choices: [Call]) -> Bool {
+  if not is_settled_by_scoreboard(tally, situation, choices) { return false }
+
+  choices.all(call => is_always_best(call, choices, situation.lead))
+    or choices.any(best => choices.any(next => is_always_next(best, next, choices, situation.lead)))
+}
+
+fn is_always_best(call: Call, choices: [Call], lead: i32) -> Bool {
+  choices.all(other => is_never_worse(call, other, lead))
+}
+
+// Whether `next` always comes straight after `best`, and always at the same cost.
+fn is_always_next(best: Call, next: Call, choices: [Call], lead: i32) -> Bool {
+  cost = last_end_percent(best, lead, true) - last_end_percent(next, lead, true)
+  cost > 0
+    and cost == last_end_percent(best, lead, false) - last_end_percent(next, lead, false)
+    and is_always_best(best, choices, lead)
+    and choices.all(other => is_never_worse(other, best, lead) or is_never_worse(next, other, lead))
 }
 
 // A call's chance in the last end is a straight line in the hammer's chance of an extra end. So
