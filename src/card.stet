@@ -1,9 +1,14 @@
 // The pocket card. Its front has the best call at each score. Its back is for when the shot for two
-// is harder or easier than usual, or isn't there at all.
-import ./advice { Call, Situation, is_best, safe_calls, shot_needed, three_calls, weighed_calls }
+// is harder or easier than usual, or isn't there at all. With a skip's own shots, the back has the
+// next best.
+import ./advice {
+  Call, Repertoire, Situation, best_of, is_best, safe_calls, shot_needed, three_calls,
+  weighed_calls,
+}
 import ./evidence { Adviser, is_in_doubt, max_steady_move, number_hangs_on, rests_on_few_ends }
 import ./game { Points }
 import ./grid { Gap, Grid, format_grid, is_grid_of, score_grid }
+import ./next_best { NextBest }
 import ./report { assumptions, recorded_ends }
 import ./shots { Percent }
 import ./tally { Tally }
@@ -11,23 +16,27 @@ import ./win_table { WinTable }
 
 // ## What a cell has to say
 
-// The calls with the highest exact chance, in the symbols of the card's key.
-spec fn best_symbols(tally: Tally, situation: Situation, choices: [Call]) -> [u8] {
-  if every call in choices { is_best(tally, situation, choices, call) } { return "=" }
-  (if is_best(tally, situation, choices, :take_one) { "1" } else { "" })
-    + (if is_best(tally, situation, choices, :blank) { "B" } else { "" })
-    + (if any call in choices {
-      call is :go_for_two(_) and is_best(tally, situation, choices, call)
-    } {
-      "2"
-    } else {
-      ""
+// These calls, in the symbols of the card's key.
+spec fn written_as(calls: [Call]) -> [u8] {
+  calls
+    .map(call => match call {
+      :take_one => "1".bytes
+      :blank => "B".bytes
+      :go_for_two(_) => "2".bytes
+      :described(shot) => shot.key.bytes
     })
+    .join("")
 }
 
-spec fn front_text(adviser: Adviser, situation: Situation, shot: Percent) -> [u8] {
-  best_symbols(adviser.chances.tally, situation, three_calls(shot))
-    + if is_in_doubt(adviser, situation, three_calls(shot)) { "?" } else { "" }
+// The calls with the highest exact chance.
+spec fn best_symbols(tally: Tally, situation: Situation, choices: [Call]) -> [u8] {
+  if every call in choices { is_best(tally, situation, choices, call) } { return "=" }
+  written_as(best_of(tally, situation, choices))
+}
+
+spec fn front_text(adviser: Adviser, situation: Situation, choices: [Call]) -> [u8] {
+  best_symbols(adviser.chances.tally, situation, choices)
+    + if is_in_doubt(adviser, situation, choices) { "?" } else { "" }
 }
 
 // The back is marked if its safe call is in doubt, or if its number rests on too few ends or hangs
@@ -47,24 +56,25 @@ spec fn set_apart(call: [u8], number: [u8]) -> [u8] {
 
 // ## The card
 
-pub fn pocket_card(adviser: Adviser, shot: Percent, widest_gap: Gap) -> Text {
+pub fn pocket_card(adviser: Adviser, repertoire: Repertoire, widest_gap: Gap) -> Text {
   // Each side is next to its own key.
-  claim result.contains(format_grid(front_grid(adviser, shot, widest_gap), :left) + "\n1 take one")
-  claim result.contains("or more.\n\n" + format_grid(back_grid(adviser, widest_gap), :left))
+  spec front_side = format_grid(front_grid(adviser, repertoire.calls(), widest_gap), :left)
+  spec back_side = format_grid(back_grid(adviser, repertoire, widest_gap), :left)
+  claim if repertoire is :three_calls(_) {
+    result.contains(front_side + "\n1 take one") and result.contains("or more.\n\n" + back_side)
+  } else {
+    result.contains(front_side + "\n" + assumptions(repertoire))
+      and result.contains("it costs.\n\n" + back_side)
+  }
 
-  front = format_grid(front_grid(adviser, shot, widest_gap), :left)
-  back = format_grid(back_grid(adviser, widest_gap), :left)
+  front = format_grid(front_grid(adviser, repertoire.calls(), widest_gap), :left)
+  back = format_grid(back_grid(adviser, repertoire, widest_gap), :left)
   """
     TAKE ONE OR BLANK
     Your call with the last stone, from {recorded_ends(adviser.chances.tally.ends())}
 
     {front}
-    1 take one   B blank   2 go for two   = all the same
-    Two together are equally good.
-    {assumptions(:three_calls(shot))}
-
-    HOW SURE OF THE TWO?
-    "B 55" means blank, unless you'd make the two 55 times in 100 or more.
+    {keys_to_both_sides(repertoire)}
 
     {back}
     ? Too few recorded ends: the call rests on fewer than {adviser.min_ends.with_commas()},
@@ -74,32 +84,58 @@ pub fn pocket_card(adviser: Adviser, shot: Percent, widest_gap: Gap) -> Text {
     """
 }
 
-fn front_grid(adviser: Adviser, shot: Percent, widest_gap: Gap) -> Grid {
+fn keys_to_both_sides(repertoire: Repertoire) -> Text {
+  match repertoire {
+    :three_calls(_) => """
+      1 take one   B blank   2 go for two   = all the same
+      Two together are equally good.
+      {assumptions(repertoire)}
+
+      HOW SURE OF THE TWO?
+      "B 55" means blank, unless you'd make the two 55 times in 100 or more.
+      """
+    :from_file(_) => """
+      {assumptions(repertoire)}
+      = all the same. Keys together are equally good.
+
+      IF THAT SHOT ISN'T THERE
+      The next best, and how many wins in 100 it costs.
+      """
+  }
+}
+
+fn front_grid(adviser: Adviser, choices: [Call], widest_gap: Gap) -> Grid {
   claim is_grid_of(result, adviser.chances.ends(), widest_gap, (ends_left, lead) => {
-    front_cell(adviser, Situation { ends_left, lead }, shot)
+    front_cell(adviser, Situation { ends_left, lead }, choices)
   })
 
   score_grid(adviser.chances.ends(), widest_gap, (ends_left, lead) => {
-    front_cell(adviser, Situation { ends_left, lead }, shot)
+    front_cell(adviser, Situation { ends_left, lead }, choices)
   })
 }
 
-fn back_grid(adviser: Adviser, widest_gap: Gap) -> Grid {
+fn back_grid(adviser: Adviser, repertoire: Repertoire, widest_gap: Gap) -> Grid {
   claim is_grid_of(result, adviser.chances.ends(), widest_gap, (ends_left, lead) => {
-    back_cell(adviser, Situation { ends_left, lead })
+    match repertoire {
+      :three_calls(_) => back_cell(adviser, Situation { ends_left, lead })
+      :from_file(_) => next_best_cell(adviser, Situation { ends_left, lead }, repertoire.calls())
+    }
   })
 
   score_grid(adviser.chances.ends(), widest_gap, (ends_left, lead) => {
-    back_cell(adviser, Situation { ends_left, lead })
+    match repertoire {
+      :three_calls(_) => back_cell(adviser, Situation { ends_left, lead })
+      :from_file(_) => next_best_cell(adviser, Situation { ends_left, lead }, repertoire.calls())
+    }
   })
 }
 
-fn front_cell(adviser: Adviser, situation: Situation, shot: Percent) -> Text {
+fn front_cell(adviser: Adviser, situation: Situation, choices: [Call]) -> Text {
   require situation.ends_left - 1 <= adviser.chances.ends()
-  claim result == front_text(adviser, situation, shot)
+  claim result == front_text(adviser, situation, choices)
 
-  advice = adviser.advise(situation, three_calls(shot))
-  symbols(advice.calls, three_calls(shot), is_marked: advice.doubt is not none)
+  advice = adviser.advise(situation, choices)
+  symbols(advice.calls, choices, is_marked: advice.doubt is not none)
 }
 
 fn back_cell(adviser: Adviser, situation: Situation) -> Text {
@@ -118,6 +154,17 @@ fn back_cell(adviser: Adviser, situation: Situation) -> Text {
   needed = shot_needed(adviser.chances, situation) else return safe
   number = "{needed}"
   "{safe} ".pad_end(5 - number.size) + number
+}
+
+fn next_best_cell(adviser: Adviser, situation: Situation, choices: [Call]) -> Text {
+  require situation.ends_left - 1 <= adviser.chances.ends()
+
+  is_marked = adviser.advise(situation, choices).doubt is not none
+    or adviser.is_next_best_shaky(situation, choices)
+  match NextBest.of(adviser.chances, situation, choices) {
+    none => symbols(choices, choices, is_marked)
+    some(next) => "{symbols(next.calls, choices, is_marked)} {next.cost.percent()}"
+  }
 }
 
 fn symbols(calls: [Call], choices: [Call], is_marked: Bool) -> Text {
@@ -149,6 +196,6 @@ pub proof fn unmarked_number_is_steady(
 pub proof fn settled_cell_is_unmarked(adviser: Adviser, situation: Situation, shot: Percent) {
   require situation.ends_left == 1, situation.lead != -1
   require adviser.chances.tally.scored_ends() > 0, adviser.chances.tally.stolen_ends() > 0
-  claim not front_cell(adviser, situation, shot).has('?')
+  claim not front_cell(adviser, situation, three_calls(shot)).has('?')
   claim not back_cell(adviser, situation).has('?')
 }

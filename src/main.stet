@@ -29,9 +29,10 @@ type Command =
 data CardOptions {
   ends: Ends = 8,        // the length of a game
   gap: Gap = 4,          // the widest gap in the score to show
-  shot: Percent = 50,    // how often you make the shot for two, in percent
+  shot: Percent?,        // how often you make the shot for two, in percent (50 by default)
+  shots: cli.File?,      // a CSV file of shots, which replace the three calls
   min_ends: Size = 100,  // mark advice that rests on fewer recorded ends than this
-}
+} where shot is none or shots is none, "--shot can't be used with --shots"
 
 data TableOptions {
   ends: Ends = 8,  // the length of a game
@@ -207,11 +208,12 @@ fn advise(files: Files, options: AdviseOptions) -> Text {
 fn answer(command: Command) -> Text {
   // Each command answers from all of its files, with its options as they were given.
   claim if succeeds and command is :card(files, options) {
-    any card.pocket_card(adviser, shot, gap) returned text {
+    any card.pocket_card(adviser, repertoire, gap) returned text {
       text == result
         and is_from(adviser.chances.tally, files)
         and (adviser.chances.ends(), adviser.min_ends) == (options.ends, options.min_ends)
-        and (shot, gap) == (options.shot, options.gap)
+        and gap == options.gap
+        and is_asked_for(repertoire, options.shot, options.shots)
     }
   }
 
@@ -246,7 +248,7 @@ fn answer(command: Command) -> Text {
   match command {
     :card(files, options) => {
       adviser = Adviser.new(load_table(files, options.ends), options.min_ends)
-      card.pocket_card(adviser, options.shot, options.gap)
+      card.pocket_card(adviser, load_repertoire(options.shot, options.shots), options.gap)
     }
     :tally(files) => {
       games = load_games(files)

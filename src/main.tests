@@ -597,6 +597,7 @@ test "a reader that goes away ends the tool with 141" with scenarios {
 
 // ## A skip's own shots
 
+const example_bonspiel: [u8] = embed "../examples/bonspiel.csv"
 const example_shots: [u8] = embed "../examples/shots.csv"
 const draw_or_hit = "key,shot,1,0,-1\nD,draw,80,,20\nH,hit,70,30,\n"
 
@@ -679,7 +680,7 @@ test "advise keeps the file's order, and names every shot that ties" with scenar
 }
 
 test "a shot file that's wrong or can't be read gives no answer" with scenarios {
-  command = "advise --end 1 --lead 0"
+  command = each("card", "advise --end 1 --lead 0")
   with_tool(() => {
     write_file("club.csv", two_games)
     write_file("shots.csv", "key,shot,2,1,-1\nD,draw,,80,20\nR,raise,33,33,33\n")
@@ -695,7 +696,7 @@ test "a shot file that's wrong or can't be read gives no answer" with scenarios 
 }
 
 test "--shots can't be used with any --shot, even the default" with scenarios {
-  command = "advise --end 1 --lead 0"
+  command = each("card", "advise --end 1 --lead 0")
   shot = each(0, 50, 100)
   with_tool(() => {
     write_file("shots.csv", draw_or_hit)
@@ -710,5 +711,121 @@ test "tally and table don't take --shots" with scenarios {
     write_file("shots.csv", draw_or_hit)
     expect run_command("{command} small.csv --shots shots.csv")
       == refused(2, "unknown option --shots (see --help)")
+  })
+}
+
+test "the card has the best shots on its front, and the next best on its back" with scenarios {
+  with_tool(() => {
+    write_file("club.csv", example_bonspiel)
+    write_file("shots.csv", example_shots)
+    expect run_command("card club.csv --shots shots.csv") == printed("""
+      TAKE ONE OR BLANK
+      Your call with the last stone, from 320 recorded ends
+
+      End     1  2  3  4  5  6  7   8   Extra
+      up 4    B  B  B  B  B  B  B   =
+      up 3    B  B  B  B  B  B  B?  =
+      up 2    B  B  B  B  B  B  B   DB
+      up 1    B  B  B  B  B  B  B   B
+      level   B  B  B  B  B  B  B   D   D
+      down 1  B  B  B  B  B  B  B   T
+      down 2  B  B  B  T  T  T  T   T
+      down 3  B  T  T  T  T  T  T   T
+      down 4  T  T  T  T  T  T  T   =
+
+      D draw for one: 80% scored 1, 20% gave up 1
+      B hit to blank: 15% scored 1, 75% blanked, 10% gave up 1
+      T double for three: 25% scored 3, 15% scored 1, 35% gave up 1, 25% gave up 2
+      = all the same. Keys together are equally good.
+
+      IF THAT SHOT ISN'T THERE
+      The next best, and how many wins in 100 it costs.
+
+      End     1       2      3      4      5      6      7       8        Extra
+      up 4    D 0.6   D 0.6  D 0.5  D 0.4  D 0.3  D 0.2  D 0.1   =
+      up 3    D 0.9   D 0.8  D 0.8  D 0.8  D 0.7  D 0.5  D? 0.2  =
+      up 2    D 1.1   D 1.1  D 1.2  D 1.2  D 1.1  D 1.1  D 0.3   T 7.7
+      up 1    D 1.3   D 1.4  D 1.5  D 1.7  D 1.8  D 2.0  D 1.4   D 3.1
+      level   D 1.4   D 1.6  D 1.7  D 2.0  D 2.5  D 2.4  D 8.3   B 13.1   B 13.1
+      down 1  D 1.4   D 1.5  D 1.6  D 1.8  D 2.3  T 1.2  T 2.8   D 5.0
+      down 2  T? 1.1  T 0.9  T 0.5  B 0.1  B 1.2  B 3.9  B 5.9   DB 25.0
+      down 3  T 0.1   B 0.2  B 0.7  B 1.4  B 2.3  B 3.5  D 4.1   DB 7.7
+      down 4  B 0.5   B 0.8  B 1.2  B 1.6  B 2.0  B 2.3  D? 2.4  =
+
+      ? Too few recorded ends: the call rests on fewer than 100,
+        or would change if one of them were struck out.
+        On the back, it also marks a number that would then move by more than 5.
+      """)
+  })
+}
+
+test "the back can be marked where the scoreboard settles only the front" with scenarios {
+  with_tool(() => {
+    write_file(
+      "club.csv",
+      """
+        game,team,hammer,1,2,3,4,5,6,7,8
+        G1,A,*,2,0,0,1,1,0,0,0
+        G1,B,,0,1,0,0,0,2,1,0
+        """,
+    )
+    write_file(
+      "shots.csv",
+      """
+        key,shot,2,1,0,-1,-2
+        D,draw,,80,,20,
+        H,hit,,70,30,,
+        R,raise,40,,,,60
+        """,
+    )
+    expect run_command("card club.csv --shots shots.csv --ends 2 --gap 3 --min-ends 0")
+      == printed("""
+        TAKE ONE OR BLANK
+        Your call with the last stone, from 8 recorded ends
+
+        End     1   2   Extra
+        up 3    DH  =
+        up 2    H   DH
+        up 1    H   H
+        level   H   H   H
+        down 1  H?  R
+        down 2  R   R
+        down 3  R   =
+
+        D draw: 80% scored 1, 20% gave up 1
+        H hit: 70% scored 1, 30% blanked
+        R raise: 40% scored 2, 60% gave up 2
+        = all the same. Keys together are equally good.
+
+        IF THAT SHOT ISN'T THERE
+        The next best, and how many wins in 100 it costs.
+
+        End     1       2         Extra
+        up 3    R 5.0   =
+        up 2    D 1.7   R? 20.0
+        up 1    D 5.0   D 6.7
+        level   D 6.7   D 10.0    D 10.0
+        down 1  D? 5.0  D? 13.3
+        down 2  H 5.0   DH? 13.3
+        down 3  DH 3.3  =
+
+        ? Too few recorded ends: the call rests on fewer than 0,
+          or would change if one of them were struck out.
+          On the back, it also marks a number that would then move by more than 5.
+        """)
+  })
+}
+
+test "a tiny cost isn't printed as nothing, and a tie can be marked" with scenarios {
+  with_tool(() => {
+    write_file("shots.csv", "key,shot,2,1\nA,better,1,99\nB,worse,,100\n")
+    expect back_of(run_command("card small.csv --shots shots.csv --ends 3 --gap 2").stdout) == """
+      End     1        2       3       Extra
+      up 2    B? <0.1  =?      =
+      up 1    B? 0.1   B? 0.1  =
+      level   B? 0.3   B? 0.3  =       =
+      down 1  B? 0.4   B? 0.4  B 0.8
+      down 2  B? 0.2   B? 0.2  B? 0.2
+      """
   })
 }
