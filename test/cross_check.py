@@ -6,9 +6,11 @@ import os
 import random
 import re
 import subprocess
+from collections import Counter
+from functools import cache
 from pathlib import Path
 
-from model import ALL_CALLS, SAFE_CALLS, Records, tally
+from model import ALL_CALLS, SAFE_CALLS, LastStone, Records, tally
 
 EXAMPLE = Path(__file__).resolve().parent.parent / "examples" / "bonspiel.csv"
 WORDING = {"1": "take one", "B": "blank", "2": "go for two"}
@@ -53,6 +55,21 @@ def noun(count, name):
 
 def shot_assumption(shot):
     return f"The shot for two is made {shot}% of the time, and a miss gives up one."
+
+
+def shot_lines(shots):
+    def results(shot):
+        possible = [points for points in sorted(shot, reverse=True) if shot[points]]
+        return ", ".join(f"{shot[points]}% {result_name(points)}" for points in possible)
+
+    return [f"{key} shot {key}: {results(shot)}" for key, shot in shots.items()]
+
+
+def mark_lines(hangs_on, is_thin, ends_behind, min_ends):
+    reasons = [f'this wouldn\'t stand with one fewer "{result_name(each)}"' for each in hangs_on]
+    if is_thin:
+        reasons = [f"this rests on {ends_behind:,}, and needs {min_ends:,}"]
+    return [f"? Too few recorded ends: {reason}." for reason in reasons[:1]]
 
 
 def check_grid(lines, ends, gap, cell, align_right=False):
@@ -140,16 +157,45 @@ def check_advice(paths, records, ends, end, lead, shot, min_ends):
     calls = records.best(ends_left, lead, shot, ALL_CALLS)
     expect_equal(advice, "Advice: " + " or ".join(WORDING[call] for call in calls))
 
-    reasons = [
-        f'this wouldn\'t stand with one fewer "{result_name(struck)}"'
-        for struck in records.hangs_on(ends_left, lead, shot, ALL_CALLS)
-    ]
-    if records.is_thin(ends_left, lead, ALL_CALLS, min_ends):
-        reasons = [f"this rests on {records.ends_behind(ends_left):,}, and needs {min_ends:,}"]
-    expect_equal(marks, [f"? Too few recorded ends: {reason}." for reason in reasons[:1]])
+    hangs_on = records.hangs_on(ends_left, lead, shot, ALL_CALLS)
+    is_thin = records.is_thin(ends_left, lead, ALL_CALLS, min_ends)
+    expect_equal(marks, mark_lines(hangs_on, is_thin, records.ends_behind(ends_left), min_ends))
 
 
-def check(paths, rows, ends, gap, shot, min_ends, advise_leads):
+def check_shots_card(paths, records, shots, ends, gap, min_ends):
+    last_stone = cache(lambda ends_left, lead: LastStone(records, shots, ends_left, lead))
+
+    def front_cell(ends_left, lead):
+        stone = last_stone(ends_left, lead)
+        return (stone.best if stone.next_best else "=") + "?" * stone.is_front_marked(min_ends)
+
+    def back_cell(ends_left, lead):
+        stone = last_stone(ends_left, lead)
+        mark = "?" * stone.is_back_marked(min_ends)
+        return f"{stone.next_best}{mark} {percent(stone.cost)}" if stone.next_best else f"={mark}"
+
+    _, front, key, _, back, _ = run(
+        "card", *paths, shots="shots.csv", ends=ends, gap=gap, min_ends=min_ends
+    )
+    check_grid(front, ends, gap, front_cell)
+    expect_equal(key[:-1], shot_lines(shots))
+    check_grid(back, ends, gap, back_cell)
+
+
+def check_shots_advice(paths, records, shots, ends, end, lead, min_ends):
+    [_, *lines], [_, *rows], [advice, *marks] = run(
+        "advise", *paths, shots="shots.csv", ends=ends, end=end, lead=lead, min_ends=min_ends
+    )
+    stone = LastStone(records, shots, len(range(end, ends + 1)) or 1, lead)
+    expect_equal(lines, shot_lines(shots))
+    expected = [["shot", key, percent(wins), fraction(wins)] for key, wins in stone.chances.items()]
+    expect_equal([row.split() for row in rows], expected)
+    expect_equal(advice, "Advice: " + " or ".join(f"shot {key}" for key in stone.best))
+    behind = records.ends_behind(stone.ends_left)
+    expect_equal(marks, mark_lines(stone.hangs_on(), stone.is_thin(min_ends), behind, min_ends))
+
+
+def check(paths, rows, ends, gap, shot, min_ends, advise_leads, shots):
     records = Records(tally(rows))
     check_tally(paths, records, games=len(rows) // 2)
     if records.decisive == 0:
@@ -157,11 +203,15 @@ def check(paths, rows, ends, gap, shot, min_ends, advise_leads):
     check_exact_table(paths, records, ends)
     check_percent_tables(paths, records, ends, gap)
     check_card(paths, records, ends, gap, shot, min_ends)
+    write_shots(shots)
+    check_shots_card(paths, records, shots, ends, gap, min_ends)
     for end in range(1, ends + 1):
         for lead in advise_leads:
             check_advice(paths, records, ends, end, lead, shot, min_ends)
+            check_shots_advice(paths, records, shots, ends, end, lead, min_ends)
     for extra_end in (ends + 1, ends + 3):
         check_advice(paths, records, ends, extra_end, 0, shot, min_ends)
+        check_shots_advice(paths, records, shots, ends, extra_end, 0, min_ends)
 
 
 def check_repeats(header, sheets):
@@ -185,6 +235,20 @@ def check_repeats(header, sheets):
 def write_sheet(path, header, rows):
     with open(path, "w", newline="") as file:
         csv.writer(file).writerows([header, *rows])
+
+
+def write_shots(shots):
+    columns = list({points: None for shot in shots.values() for points in shot})
+    rows = [[key, f"shot {key}", *map(shot.get, columns)] for key, shot in shots.items()]
+    write_sheet("shots.csv", ["key", "shot", *columns], rows)
+
+
+def random_shots(rng):
+    # With few results and round percentages, shots often tie.
+    results = rng.choices([*range(-8, 9), *[-2, -1, 0, 1, 2] * 4], k=rng.randint(2, 9))
+    step = rng.choice([1, 5, 10, 25, 25, 50])
+    keys = rng.sample("ABDHTZ0129", rng.randint(2, 9))
+    return {key: Counter(rng.choices(results, k=100 // step) * step) for key in keys}
 
 
 def random_game(rng, name, results, columns):
@@ -223,18 +287,20 @@ def check_random_bonspiel(rng):
         shot=rng.choice([0, 50, 100, rng.randint(1, 99), rng.randint(1, 99)]),
         min_ends=rng.choice(limits),
         advise_leads=[-1, rng.randint(-3, 3), rng.randint(-20, 20)],
+        shots=random_shots(rng),
     )
 
 
 def main():
     with open(EXAMPLE) as file:
         header, *rows = csv.reader(file)
-    check([EXAMPLE], rows, ends=8, gap=9, shot=50, min_ends=100, advise_leads=range(-4, 5))
+    options = {"shot": 50, "min_ends": 100, "shots": random_shots(random.Random(0))}
+    check([EXAMPLE], rows, ends=8, gap=9, advise_leads=range(-4, 5), **options)
 
     # About 100,000 games, and a long game to advise on.
     many = [[f"{year} {row[0]}", *row[1:]] for year in range(2400) for row in rows]
     write_sheet("many.csv", header, many)
-    check(["many.csv"], many, ends=12, gap=4, shot=50, min_ends=100, advise_leads=[-1])
+    check(["many.csv"], many, ends=12, gap=4, advise_leads=[-1], **options)
 
     for seed in range(100):
         history[:] = [f"seed {seed}"]

@@ -93,3 +93,62 @@ class Records:
 
         moves = (number(self.without(struck)) - number(self) for struck in self.results)
         return not self.is_settled(ends_left, lead, ALL_CALLS) and max(map(abs, moves)) > 5
+
+
+# Stands in for "any records with a steal and a score by the hammer".
+SIZES = (1, 2, 7, 10**6)
+ANY_RECORDS = [Records(Counter({2: scored, -1: stolen})) for scored in SIZES for stolen in SIZES]
+
+
+class LastStone:
+    """One last stone with a skip's own shots. `shots` has the percentage of each result, by key."""
+
+    def __init__(self, records, shots, ends_left, lead):
+        self.records, self.shots, self.ends_left, self.lead = records, shots, ends_left, lead
+        self.chances = {
+            key: sum(n * records.after(ends_left, lead, points) for points, n in shot.items()) / 100
+            for key, shot in shots.items()
+        }
+        highest, *lower = sorted(set(self.chances.values()), reverse=True)
+        self.best = self.keys_with(highest)
+        self.next_best = self.keys_with(lower[0]) if lower else ""
+        self.cost = highest - lower[0] if lower else 0
+
+    def keys_with(self, chance):
+        return "".join(key for key in self.shots if self.chances[key] == chance)
+
+    @cache
+    def on(self, records):
+        """The same stone on other records, or None if they give no table."""
+        if records.decisive:
+            return LastStone(records, self.shots, self.ends_left, self.lead)
+
+    def is_settled(self, answer):
+        if self.ends_left > 1 or self.records.scored == 0 or self.records.stolen == 0:
+            return False
+        return all(answer(self.on(records)) == answer(self) for records in ANY_RECORDS)
+
+    def recounts(self):
+        results = sorted(self.records.results)
+        return {struck: self.on(self.records.without(struck)) for struck in results}
+
+    def is_thin(self, min_ends):
+        is_settled = self.is_settled(lambda stone: stone.best)
+        return not is_settled and self.records.ends_behind(self.ends_left) < min_ends
+
+    def hangs_on(self):
+        if self.is_settled(lambda stone: stone.best):
+            return []
+        recounts = self.recounts().items()
+        return [struck for struck, stone in recounts if not stone or stone.best != self.best]
+
+    def is_front_marked(self, min_ends):
+        return self.is_thin(min_ends) or bool(self.hangs_on())
+
+    def is_back_marked(self, min_ends):
+        if self.is_settled(lambda stone: (stone.best, stone.next_best, stone.cost)):
+            return False
+        return self.is_front_marked(min_ends) or any(
+            stone.next_best != self.next_best or abs(stone.cost - self.cost) > Fraction(5, 100)
+            for stone in self.recounts().values()
+        )

@@ -46,11 +46,21 @@ for command in card table; do
   expect_text out 'down 240'
 done
 
+# The largest shot file has nine shots, which can each have every result.
+echo "key,shot,$(seq -s , -8 8)" > shots.csv
+for key in $(seq 9); do
+  echo "$key,shot $key,$key,5,5,5,5,5,5,5,5,5,5,5,5,5,5,5,$((25 - key))" >> shots.csv
+done
+expect_exit 0 timeout 120 "$PROGRAM" card every.csv --shots shots.csv --ends 30 --gap 240 --min-ends 0
+expect_text out 'down 240'
+
 expect_exit 2 "$PROGRAM" tally missing.csv
 expect_text err 'no such file or folder'
 
 printf 'game,team,hammer,1\nFinal,\322rd,*,1\nFinal,Brodie,,0\n' > latin1.csv
 expect_exit 2 "$PROGRAM" tally latin1.csv
+expect_text err 'UTF-8'
+expect_exit 2 "$PROGRAM" card sheet.csv --shots latin1.csv
 expect_text err 'UTF-8'
 
 if [ -e /dev/full ]; then
