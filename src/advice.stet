@@ -6,6 +6,8 @@ import ./shots { Percent, Shot }
 import ./tally { Tally }
 import ./win_table { Position, WinTable, all_ways, ways_grow, winning_ways }
 
+part proofs/advice
+
 pub type Call =
   | take_one
   | blank
@@ -63,6 +65,8 @@ pub data Situation { ends_left: Size, lead: i32 } where ends_left >= 1
 
 // The ways to win after a call, out of 100 times all the ways that the later ends can go.
 pub spec fn call_ways(tally: Tally, situation: Situation, call: Call) -> Int {
+  opaque
+
   later = situation.ends_left - 1
   match call {
     :take_one => 100 * winning_ways(tally, later, situation.lead + 1, false)
@@ -83,11 +87,17 @@ pub fn call_chance(chances: WinTable, situation: Situation, call: Call) -> Chanc
 
   var part = Integer.from_int(0)
   for points in -stones_per_team..stones_per_team + 1 {
+    invariant part.value() == ways_below(chances.tally, situation, call, points)
+    invariant 0
+      <= part.value()
+      <= percent_below(call, points) * all_ways(chances.tally, situation.ends_left - 1)
+
     percent = call.percent(points)
     if percent == 0 { continue }
     part = part.add(chances.chance(situation.after(points)).part.mul_int(percent))
   }
 
+  proof results_add_up(chances.tally, situation, call)
   Chance.new(part, chances.chance(situation.after(0)).whole.mul_int(100))
 }
 
@@ -114,10 +124,20 @@ pub fn best_calls(chances: WinTable, situation: Situation, choices: [Call]) -> L
   }
 
   claim result == best_of(chances.tally, situation, choices)
+  claim result.is_empty() == choices.is_empty()
 
   var best = List<Call>(), highest = Integer.from_int(0)
-  for call in choices {
+  for at, call in choices {
+    invariant if at == 0 { highest.value() == 0 } else { best.size > 0 }
+    invariant every done in choices[..at] {
+      call_ways(chances.tally, situation, done) <= highest.value()
+    }
+
+    invariant best == calls_with(chances.tally, situation, choices[..at], highest.value())
+
     ways = call_chance(chances, situation, call).part
+    proof one_more_choice(chances.tally, situation, choices, at, highest.value())
+    proof one_more_choice(chances.tally, situation, choices, at, ways.value())
     order = ways.compare(highest)
     if order < 0 { continue }
     if order > 0 { best.clear() }
@@ -201,7 +221,7 @@ pub proof fn takes_the_winning_point(chances: WinTable, shot: Percent) {
 
   // Taking one is certain to win, and no call can do better.
   level = Situation { ends_left: 1, lead: 0 }
-  prove every other: Call {
+  prove every other in three_calls(shot) {
     call_ways(chances.tally, level, other) <= 100 * all_ways(chances.tally, 0)
   }
 }

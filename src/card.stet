@@ -69,39 +69,40 @@ pub fn pocket_card(adviser: Adviser, repertoire: Repertoire, widest_gap: Gap) ->
 
   front = format_grid(front_grid(adviser, repertoire.calls(), widest_gap), :left)
   back = format_grid(back_grid(adviser, repertoire, widest_gap), :left)
-  """
-    TAKE ONE OR BLANK
-    Your call with the last stone, from {recorded_ends(adviser.chances.tally.ends())}
-
-    {front}
-    {keys_to_both_sides(repertoire)}
-
-    {back}
-    ? Too few recorded ends: the call rests on fewer than {adviser.min_ends.with_commas()},
-      or would change if one of them were struck out.
-      On the back, it also marks a number that would then move by more than {max_steady_move}.
-
-    """
-}
-
-fn keys_to_both_sides(repertoire: Repertoire) -> Text {
-  match repertoire {
+  sides = match repertoire {
     :three_calls(_) => """
+      {front}
       1 take one   B blank   2 go for two   = all the same
       Two together are equally good.
       {assumptions(repertoire)}
 
       HOW SURE OF THE TWO?
       "B 55" means blank, unless you'd make the two 55 times in 100 or more.
+
+      {back}
       """
     :from_file(_) => """
+      {front}
       {assumptions(repertoire)}
       = all the same. Keys together are equally good.
 
       IF THAT SHOT ISN'T THERE
       The next best, and how many wins in 100 it costs.
+
+      {back}
       """
   }
+
+  """
+    TAKE ONE OR BLANK
+    Your call with the last stone, from {recorded_ends(adviser.chances.tally.ends())}
+
+    {sides}
+    ? Too few recorded ends: the call rests on fewer than {adviser.min_ends.with_commas()},
+      or would change if one of them were struck out.
+      On the back, it also marks a number that would then move by more than {max_steady_move}.
+
+    """
 }
 
 fn front_grid(adviser: Adviser, choices: [Call], widest_gap: Gap) -> Grid {

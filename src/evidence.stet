@@ -1,6 +1,7 @@
 // Whether the club has recorded enough ends for a piece of advice to be trusted.
 import ./advice {
-  Call, Situation, best_calls, best_of, is_best, number_needed, shot_needed, weighed_calls,
+  Call, Situation, best_calls, best_of, call_ways, results_add_up, ways_below, is_best,
+  number_needed, shot_needed, weighed_calls,
 }
 import ./game { Points, stones_per_team }
 import ./next_best { NextBest }
@@ -149,6 +150,7 @@ fn Adviser.doubt(self, situation: Situation, choices: [Call], calls: [Call]) -> 
   if behind < @min_ends { return :few_ends(behind) }
 
   for recount in @recounts {
+    proof same_best_calls(tally.without_one(recount.struck), tally, situation, choices)
     if not (recount.chances is some(chances) and best_calls(chances, situation, choices) == calls) {
       return :one_end(recount.struck)
     }
@@ -248,8 +250,12 @@ fn is_never_worse(call: Call, other: Call, lead: i32) -> Bool {
 
 // How often a call in the last end wins, if the hammer wins every extra end, or loses every one.
 fn last_end_percent(call: Call, lead: i32, hammer_wins: Bool) -> Int {
+  claim result == last_end_wins(call, lead, hammer_wins, 9)
+
   var percent = 0
   for points in -stones_per_team..stones_per_team + 1 {
+    invariant percent == last_end_wins(call, lead, hammer_wins, points)
+
     margin = Int(lead) + points
     if margin > 0 or (margin == 0 and (points <= 0) == hammer_wins) {
       percent += call.percent(points)

@@ -1,9 +1,11 @@
 // Why the scoreboard alone settles most calls in the last end.
 part of evidence
 
-// What the scoreboard says of the three calls in the last end, where it settles the matter.
+// What the scoreboard says of each call in the last end, where it settles the matter.
 spec fn is_scoreboard_call(situation: Situation, choices: [Call], call: Call) -> Bool {
   lead = situation.lead
+  if choices.any(other => other is :described(_)) { return is_always_best(call, choices, lead) }
+
   two_is_only_hope = lead == -2 and any other in choices { other is :go_for_two(shot) and shot > 0 }
   match call {
     :take_one => not two_is_only_hope
@@ -20,4 +22,81 @@ proof fn settled_call(tally: Tally, situation: Situation, choices: [Call], call:
   require is_settled_by_scoreboard(tally, situation, choices)
   claim is_best(tally, situation, choices, call)
     == (choices.has(call) and is_scoreboard_call(situation, choices, call))
+
+  if choices.any(other => other is :described(_)) {
+    prove every one: Call, other: Call { are_in_order(tally, situation, one, other) } by {
+      never_worse_on_any_records(tally, situation, one, other)
+    }
+  }
+}
+
+// The part of `last_end_percent` that comes from results below `limit`.
+spec fn last_end_wins(call: Call, lead: Int, hammer_wins: Bool, limit: Int) -> Int {
+  decreases max(limit + 8, 0)
+
+  if not -8 < limit <= 9 { return 0 }
+  points = limit - 1
+  is_won = if lead + points == 0 { (points <= 0) == hammer_wins } else { lead + points > 0 }
+  last_end_wins(call, lead, hammer_wins, points) + if is_won { call.percent(points) } else { 0 }
+}
+
+proof fn last_end_ways_below(tally: Tally, situation: Situation, call: Call, limit: Int) {
+  require situation.ends_left == 1, -8 <= limit <= 9
+  claim ways_below(tally, situation, call, limit)
+    == tally.scored_ends() * last_end_wins(call, situation.lead, true, limit)
+      + tally.stolen_ends() * last_end_wins(call, situation.lead, false, limit)
+  decreases limit + 8
+
+  if limit > -8 { last_end_ways_below(tally, situation, call, limit - 1) }
+}
+
+// In the last end, the records only count by how often each side scored.
+proof fn last_end_ways(tally: Tally, situation: Situation, call: Call) {
+  require situation.ends_left == 1
+  claim call_ways(tally, situation, call)
+    == tally.scored_ends() * last_end_percent(call, situation.lead, true)
+      + tally.stolen_ends() * last_end_percent(call, situation.lead, false)
+
+  results_add_up(tally, situation, call)
+  last_end_ways_below(tally, situation, call, 9)
+}
+
+// A call that's never worse than another beats it, unless the other is never worse either.
+spec fn are_in_order(tally: Tally, situation: Situation, call: Call, other: Call) -> Bool {
+  if not is_never_worse(call, other, situation.lead) { return true }
+  ahead = call_ways(tally, situation, call) - call_ways(tally, situation, other)
+  if is_never_worse(other, call, situation.lead) { ahead == 0 } else { ahead > 0 }
+}
+
+proof fn never_worse_on_any_records(tally: Tally, situation: Situation, call: Call, other: Call) {
+  require situation.ends_left == 1, tally.scored_ends() > 0, tally.stolen_ends() > 0
+  claim are_in_order(tally, situation, call, other)
+
+  last_end_ways(tally, situation, call)
+  last_end_ways(tally, situation, other)
+}
+
+proof fn same_best_calls(ours: Tally, theirs: Tally, situation: Situation, choices: [Call]) {
+  claim (best_of(ours, situation, choices) == best_of(theirs, situation, choices))
+    == every call: Call {
+      is_best(ours, situation, choices, call) == is_best(theirs, situation, choices, call)
+    }
+
+  prove every call: Call {
+    best_of(ours, situation, choices).has(call) == is_best(ours, situation, choices, call)
+  }
+
+  prove every call: Call {
+    best_of(theirs, situation, choices).has(call) == is_best(theirs, situation, choices, call)
+  }
+
+  if every call: Call {
+    is_best(ours, situation, choices, call) == is_best(theirs, situation, choices, call)
+  } {
+    filter_same(
+      choices,
+      call => is_best(ours, situation, choices, call),
+      call => is_best(theirs, situation, choices, call),
+    )
+  }
 }
