@@ -5,10 +5,12 @@ import ./advice {
   Call, Repertoire, Situation, best_of, is_best, safe_calls, shot_needed, three_calls,
   weighed_calls,
 }
-import ./evidence { Adviser, is_in_doubt, max_steady_move, number_hangs_on, rests_on_few_ends }
+import ./evidence {
+  Adviser, is_in_doubt, max_steady_move, next_best_hangs_on, number_hangs_on, rests_on_few_ends,
+}
 import ./game { Points }
 import ./grid { Gap, Grid, format_grid, is_grid_of, score_grid }
-import ./next_best { NextBest }
+import ./next_best { NextBest, next_best_of }
 import ./report { assumptions, recorded_ends }
 import ./shots { Percent }
 import ./tally { Tally }
@@ -47,6 +49,15 @@ spec fn safe_text(adviser: Adviser, situation: Situation) -> [u8] {
     or any struck: Points { number_hangs_on(adviser.chances.tally, situation, struck) }
   best_symbols(adviser.chances.tally, situation, [:take_one, :blank])
     + if is_marked { "?" } else { "" }
+}
+
+// With a skip's own shots, the back is marked if the front is, or if it hangs on one end.
+spec fn next_best_mark(adviser: Adviser, situation: Situation, choices: [Call]) -> [u8] {
+  is_marked = is_in_doubt(adviser, situation, choices) or any struck: Points {
+    next_best_hangs_on(adviser.chances.tally, situation, choices, struck)
+  }
+
+  if is_marked { "?" } else { "" }
 }
 
 // A call and its number always have a space between them, and more if it takes more to fill five.
@@ -159,6 +170,12 @@ fn back_cell(adviser: Adviser, situation: Situation) -> Text {
 
 fn next_best_cell(adviser: Adviser, situation: Situation, choices: [Call]) -> Text {
   require situation.ends_left - 1 <= adviser.chances.ends()
+  spec keys = written_as(next_best_of(adviser.chances.tally, situation, choices))
+  spec mark = next_best_mark(adviser, situation, choices)
+  claim result == match NextBest.of(adviser.chances, situation, choices) {
+    none => "=" + mark
+    some(next) => keys + mark + " " + next.cost.percent()
+  }
 
   is_marked = adviser.advise(situation, choices).doubt is not none
     or adviser.is_next_best_shaky(situation, choices)

@@ -48,6 +48,9 @@ pub fn Chance.fraction(self) -> Text {
 
 // Whether the two chances are at most this many percentage points apart.
 pub fn Chance.is_within(self, points: Size, other: Chance) -> Bool {
+  spec gap = @part.value() * other.whole.value() - other.part.value() * @whole.value()
+  claim result == (100 * gap.abs() <= points * @whole.value() * other.whole.value())
+
   apart = @part.mul(other.whole).sub(other.part.mul(@whole)).abs()
   apart.mul_int(100).compare(@whole.mul(other.whole).mul_int(points)) <= 0
 }

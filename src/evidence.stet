@@ -4,9 +4,9 @@ import ./advice {
   number_needed, shot_needed, weighed_calls,
 }
 import ./game { Points, stones_per_team }
-import ./next_best { NextBest }
+import ./next_best { NextBest, cost_ways, has_calls_and_cost, next_best_of }
 import ./tally { Tally }
-import ./win_table { WinTable }
+import ./win_table { WinTable, all_ways, some_way_exists }
 
 part proofs/evidence
 
@@ -60,6 +60,31 @@ pub spec fn number_hangs_on(tally: Tally, situation: Situation, struck: Points) 
   rest = tally.without_one(struck)
   rest.decisive_ends() == 0
     or not -5 <= number_needed(rest, situation) - number_needed(tally, situation) <= 5
+}
+
+// Whether striking out one end with this result would change the next best calls, move their cost
+// by more than 5 in 100, or leave no table at all.
+pub spec fn next_best_hangs_on(
+  tally: Tally,
+  situation: Situation,
+  choices: [Call],
+  struck: Points,
+) -> Bool {
+  if is_next_best_settled(tally, situation, choices) or tally.count(struck) == 0 { return false }
+
+  rest = tally.without_one(struck)
+  rest.decisive_ends() == 0 or next_best_moves(tally, rest, situation, choices)
+}
+
+spec fn next_best_moves(tally: Tally, rest: Tally, situation: Situation, choices: [Call]) -> Bool {
+  opaque
+
+  whole = 100 * all_ways(tally, situation.ends_left - 1)
+  rest_whole = 100 * all_ways(rest, situation.ends_left - 1)
+  move =
+    cost_ways(rest, situation, choices) * whole - cost_ways(tally, situation, choices) * rest_whole
+  next_best_of(rest, situation, choices) != next_best_of(tally, situation, choices)
+    or 100 * move.abs() > 5 * rest_whole * whole
 }
 
 // ## The adviser
@@ -183,13 +208,18 @@ fn comparable_number(chances: WinTable, situation: Situation) -> Int {
 // Whether the next best calls, or their cost, hang on one recorded end.
 pub fn Adviser.is_next_best_shaky(self, situation: Situation, choices: [Call]) -> Bool {
   require situation.ends_left - 1 <= @chances.ends()
+  claim result == any struck: Points {
+    next_best_hangs_on(@chances.tally, situation, choices, struck)
+  }
 
   if is_next_best_settled(@chances.tally, situation, choices) { return false }
 
   next = NextBest.of(@chances, situation, choices)
   for recount in @recounts {
     chances = recount.chances else return true
-    if not is_steady(next, NextBest.of(chances, situation, choices)) { return true }
+    recounted = NextBest.of(chances, situation, choices)
+    proof steady_unless_it_moves(@chances.tally, chances.tally, situation, choices, next, recounted)
+    if not is_steady(next, recounted) { return true }
   }
 
   false

@@ -100,3 +100,26 @@ proof fn same_best_calls(ours: Tally, theirs: Tally, situation: Situation, choic
     )
   }
 }
+
+proof fn steady_unless_it_moves(
+  tally: Tally,
+  rest: Tally,
+  situation: Situation,
+  choices: [Call],
+  next: NextBest?,
+  recounted: NextBest?,
+) {
+  require tally.decisive_ends() > 0, rest.decisive_ends() > 0
+  require has_calls_and_cost(tally, situation, choices, next)
+  require has_calls_and_cost(rest, situation, choices, recounted)
+  claim is_steady(next, recounted) != next_best_moves(tally, rest, situation, choices) by {
+    unfold next_best_moves(tally, rest, situation, choices)
+  }
+
+  some_way_exists(tally, situation.ends_left - 1)
+  some_way_exists(rest, situation.ends_left - 1)
+  if next is none and recounted is none {
+    prove cost_ways(tally, situation, choices) == 0 and cost_ways(rest, situation, choices) == 0
+    prove next_best_of(rest, situation, choices) == next_best_of(tally, situation, choices)
+  }
+}

@@ -1,7 +1,7 @@
 // Lemmas about `winning_ways`, each by induction on the ends left and the results of the next end.
 part of win_table
 
-proof fn some_way_exists(tally: Tally, ends_left: Int) {
+pub proof fn some_way_exists(tally: Tally, ends_left: Int) {
   require tally.decisive_ends() > 0
   claim all_ways(tally, ends_left) > 0
 
