@@ -4,7 +4,7 @@ import ./advice {
   number_needed, shot_needed, weighed_calls,
 }
 import ./game { Points, stones_per_team }
-import ./next_best { NextBest, cost_ways, has_calls_and_cost, next_best_of }
+import ./next_best { NextBest, cost_ways, has_calls_and_cost, is_next_best, next_best_of }
 import ./tally { Tally }
 import ./win_table { WinTable, all_ways, some_way_exists }
 
@@ -314,4 +314,108 @@ pub proof fn settled_advice_ignores_records(
 
   // Both tables give the scoreboard's call, so they agree.
   settled_call(theirs.tally, situation, choices, call)
+}
+
+// A last end or an extra end with a skip's own shots, on records in which both sides have scored.
+spec fn could_be_settled(tally: Tally, situation: Situation, choices: [Call]) -> Bool {
+  situation.ends_left == 1
+    and tally.scored_ends() > 0
+    and tally.stolen_ends() > 0
+    and choices.any(call => call is :described(_))
+}
+
+// Whether the next best calls in the last end, and their exact cost, are the same on both records.
+spec fn has_same_next_best(
+  ours: Tally,
+  theirs: Tally,
+  situation: Situation,
+  choices: [Call],
+) -> Bool {
+  next_best_of(ours, situation, choices) == next_best_of(theirs, situation, choices)
+    and cost_ways(ours, situation, choices) * all_ways(theirs, 0)
+      == cost_ways(theirs, situation, choices) * all_ways(ours, 0)
+}
+
+// With a skip's own shots, all the advice that could be let off as settled is.
+pub proof fn advice_that_ignores_records_is_settled(
+  ours: Tally,
+  situation: Situation,
+  choices: [Call],
+) {
+  require could_be_settled(ours, situation, choices)
+  require every theirs: Tally {
+    if could_be_settled(theirs, situation, choices) {
+      best_of(ours, situation, choices) == best_of(theirs, situation, choices)
+    }
+  }
+
+  claim is_settled_by_scoreboard(ours, situation, choices)
+
+  some_call_is_best(ours, situation, choices)
+  best = best_of(ours, situation, choices)[0]
+  prove could_be_settled(mostly_scored(), situation, choices)
+    and could_be_settled(mostly_stolen(), situation, choices)
+  prove is_best(mostly_scored(), situation, choices, best)
+    and is_best(mostly_stolen(), situation, choices, best)
+  prove every other in choices { is_never_worse(best, other, situation.lead) } by {
+    lopsided_ways(situation, best)
+    lopsided_ways(situation, other)
+  }
+}
+
+// These two say the same of the next best and its cost, in each direction.
+pub proof fn settled_next_best_ignores_records(
+  ours: Tally,
+  theirs: Tally,
+  situation: Situation,
+  choices: [Call],
+) {
+  require is_next_best_settled(ours, situation, choices),
+    could_be_settled(theirs, situation, choices)
+  claim is_settled_by_scoreboard(ours, situation, choices)
+  claim has_same_next_best(ours, theirs, situation, choices)
+
+  lead = situation.lead
+  if choices.all(call => is_always_best(call, choices, lead)) {
+    all_tie(ours, situation, choices)
+    all_tie(theirs, situation, choices)
+    return
+  }
+
+  prove every best: Call, next: Call {
+    if choices.has(best) and choices.has(next) and is_always_next(best, next, choices, lead) {
+      has_same_next_best(ours, theirs, situation, choices)
+    }
+  } by {
+    always_next(ours, situation, choices, best, next)
+    always_next(theirs, situation, choices, best, next)
+    filter_same(
+      choices,
+      call => is_next_best(ours, situation, choices, call),
+      call => is_next_best(theirs, situation, choices, call),
+    )
+  }
+}
+
+pub proof fn next_best_that_ignores_records_is_settled(
+  ours: Tally,
+  situation: Situation,
+  choices: [Call],
+) {
+  require could_be_settled(ours, situation, choices),
+    is_settled_by_scoreboard(ours, situation, choices)
+  require every theirs: Tally {
+    if could_be_settled(theirs, situation, choices) {
+      has_same_next_best(ours, theirs, situation, choices)
+    }
+  }
+
+  claim is_next_best_settled(ours, situation, choices)
+
+  prove could_be_settled(mostly_scored(), situation, choices)
+    and could_be_settled(mostly_stolen(), situation, choices)
+  prove has_same_next_best(ours, mostly_scored(), situation, choices)
+  prove has_same_next_best(ours, mostly_stolen(), situation, choices)
+
+  lopsided_records_settle_next_best(situation, choices)
 }
