@@ -54,6 +54,12 @@ pub const weighed_calls: List<Call> = [:take_one, :blank, :go_for_two(50)]
 pub type Repertoire = three_calls(shot: Percent) | from_file(List<Shot>)
 
 pub fn Repertoire.calls(self) -> List<Call> {
+  claim match self {
+    :three_calls(shot) => result == [:take_one, :blank, :go_for_two(shot)]
+    :from_file(shots) => result.size == shots.size
+      and every at, shot in shots { result[at] == :described(shot) }
+  }
+
   match self {
     :three_calls(shot) => three_calls(shot)
     :from_file(shots) => shots.map(shot => Call.described(shot))

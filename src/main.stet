@@ -169,6 +169,15 @@ spec fn is_asked_for(repertoire: Repertoire, shot: Percent?, shots: cli.File?) -
 }
 
 fn load_repertoire(shot: Percent?, shots: cli.File?) -> Repertoire {
+  claim if shots is none { succeeds and result == :three_calls(shot else 50) }
+  claim if succeeds and shots is some(named) {
+    any io.read_text(path, _) returned contents {
+      identical(path, named.path()) and any shot_file.read_shots(from) returned found {
+        from == contents and result == :from_file(found)
+      }
+    }
+  }
+
   file = shots else return :three_calls(shot else default_shot)
   text = io.read_text(file.path()) catch e { fail Refusal.unreadable("{e.unquoted()}") }
   :from_file(shot_file.read_shots(text) catch e {

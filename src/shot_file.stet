@@ -5,7 +5,7 @@
 //     B,hit to blank,15,75,10
 import unicode
 import ./game { Points, stones_per_team }
-import ./repeats { first_repeat }
+import ./repeats { all_differ, first_repeat }
 import ./scoresheet { Row }
 import ./shots { Percent, Shot, is_key }
 import ./tally { result_count }
@@ -42,7 +42,39 @@ pub fn Problem.message(self) -> Text {
   }
 }
 
+// Whether the row has this shot's key and name, and its percentage for each column's result. A
+// result with no column never happens.
+spec fn shows(row: Row, columns: [Points], shot: Shot) -> Bool {
+  row.cells.size == 2 + columns.size
+    and row.cells[0] == shot.key
+    and row.cells[1] == shot.name
+    and (every points: Points { columns.has(points) or shot.percent(points) == 0 })
+    and every at, points in columns { shows_percent(row.cells[2 + at], shot.percent(points)) }
+}
+
+spec fn shows_percent(cell: Text, percent: Int) -> Bool {
+  if cell == "" { percent == 0 } else { cell.parse_digits(10) is some(n) and n == percent }
+}
+
+spec fn is_list_of(rows: [Row], columns: [Points], shots: [Shot]) -> Bool {
+  rows.size == shots.size and every at, shot in shots { shows(rows[at], columns, shot) }
+}
+
 pub fn read_shots(text: Str) -> List<Shot> {
+  claim if succeeds {
+    any scoresheet.read_rows(from) returned rows {
+      from == text
+        and rows.size > 0
+        and read_columns(rows[0]) returns columns
+        and is_list_of(rows[1..], columns, result)
+    }
+  }
+
+  // A key on the card can only mean one shot.
+  claim if succeeds {
+    2 <= result.size <= 9 and all_differ(result.map(shot => shot.key))
+  }
+
   rows = scoresheet.read_rows(text) catch e {
     fail Mistake { line: e.line, problem: :bad_row(e.problem) }
   }
@@ -56,6 +88,12 @@ pub fn read_shots(text: Str) -> List<Shot> {
 
 // Returns the result that each column of percentages is for.
 fn read_columns(header: Row) -> List<Points> {
+  claim if succeeds {
+    all_differ(result)
+      and header.cells.size == 2 + result.size
+      and every at, points in result { header.cells[2 + at].to_int() is some(n) and n == points }
+  }
+
   names = header.cells.map(cell => cell.lower_ascii())
   if names is not ["key", "shot", _, ..] { fail mistake_at(header, :bad_header) }
 
@@ -73,6 +111,12 @@ fn read_columns(header: Row) -> List<Points> {
 }
 
 fn read_shot_rows(rows: [Row], columns: [Points]) -> List<Shot> {
+  proved require all_differ(columns)
+  claim if succeeds { is_list_of(rows, columns, result) }
+  claim if succeeds {
+    result.size <= 9 and all_differ(result.map(shot => shot.key))
+  }
+
   var shots = List<Shot>()
   for row in rows {
     if shots.size == max_shots { fail mistake_at(row, :wrong_count) }
@@ -92,6 +136,9 @@ fn read_shot_rows(rows: [Row], columns: [Points]) -> List<Shot> {
 }
 
 fn read_shot(row: Row, columns: [Points]) -> Shot {
+  proved require all_differ(columns)
+  claim if succeeds { shows(row, columns, result) }
+
   if row.cells.size != 2 + columns.size { fail mistake_at(row, :bad_row(:wrong_length)) }
 
   key = row.cells[0]
