@@ -1,7 +1,8 @@
 # Take One or Blank
 
 `take-one` builds exact curling win tables from a club's own scoresheets. It prints a pocket card that
-says what to do with the last stone (the hammer): take one, blank the end, or go for two.
+says what to do with the last stone (the hammer): take one, blank the end, or go for two. A skip
+can also describe the shots that are really there.
 
 ## Running it
 
@@ -29,6 +30,7 @@ Its back has the better of the two safe calls, and how sure of the two you need 
 |-|-|-|-|-|
 | `--ends N` | card, advise, table | The length of a game | 1 to 30 | 8 |
 | `--shot N` | card, advise | How often you make the shot for two, in percent. A miss gives up one | 0 to 100 | 50 |
+| `--shots FILE` | card, advise | [Your own shots](#your-own-shots), in place of the three calls. Not with `--shot` | | |
 | `--min-ends N` | card, advise | Mark advice that rests on fewer recorded ends than this | 0 to 2^56 | 100 |
 | `--gap N` | card, table | The widest gap in the score to show | 0 to 240 | 4, and 8 for table |
 | `--end N` | advise | The end that's being played. Any after the last is an extra end, and has to be level | 1 to 2^31 - 1 | |
@@ -39,8 +41,8 @@ would change the call. A cell on the back is also marked if that would move its 
 5, up or down. No number counts as 101, so a cell without one can be marked too. Most advice for the
 last end or an extra end is settled by the scoreboard, and then neither side is marked.
 
-It exits with 1 for a mistake in the scoresheets, 2 for a wrong option or a file that can't be read,
-and 3 if the output couldn't be written.
+It exits with 1 for a mistake in the scoresheets or the shot file, 2 for a wrong option or a file that
+can't be read, and 3 if the output couldn't be written.
 
 ## Scoresheets
 
@@ -58,6 +60,33 @@ that wasn't played is X or empty. Number as many ends as the longest game needs.
 A game that's in two files is refused, so that a stray copy of a sheet can't pass for more evidence.
 If two different games really do share their name, teams and every score, rename one.
 
+## Your own shots
+
+A shot file says how often each shot has each result. This one is examples/shots.csv:
+
+    key,shot,3,1,0,-1,-2
+    D,draw for one,,80,,20,
+    B,hit to blank,,15,75,10,
+    T,double for three,25,15,,35,25
+
+Give it to `card` or `advise`:
+
+    out/take-one card examples/bonspiel.csv --shots examples/shots.csv
+    out/take-one advise examples/bonspiel.csv --shots examples/shots.csv --end 8 --lead -3
+
+- After `key,shot`, each column is a different result from -8 to 8, in any order. Negative means
+  points given up.
+- Cells are whole percentages, and an empty one is 0. Each row totals exactly 100.
+- There are 2 to 9 shots. Each has its own key, from A to Z or 0 to 9, and its own name, on one line.
+  Names that differ only in case are the same.
+
+The front of the card then has the best keys. The back has the next best, and how many wins in 100
+that costs: `DB? 2.4` means that D and B tie, 2.4 behind the best. Both show = if all the shots tie.
+
+A cell on the back is marked if its front is, or if striking out one recorded end would change its
+keys or move its exact cost by more than 5. In the last end or an extra end, an answer that would be
+the same on any records with a steal and a score by the hammer isn't marked, if yours have both.
+
 ## Limits
 
 - All ends are tallied together, whatever the end and the score. So the chances assume that both
@@ -65,8 +94,8 @@ If two different games really do share their name, teams and every score, rename
 - A result that was never recorded has no chance, and that alone earns no mark. So 100.0 only means
   certain on these records. On the example, six up in end 7, every call shows an unmarked 100.0.
 - Before the last end, too few recorded ends earn a mark even with a lead that can't be lost.
-- Taking one and blanking never miss, and a missed two always gives up one.
-- There's no call for three. Three down in the last end, every call loses, and the card shows =.
+- Without `--shots`, taking one and blanking never miss, and a missed two always gives up one. Nor is
+  there a call for three, so three down in the last end, every call loses, and the card shows =.
 - Scoresheets in which nobody scores give no table, card or advice.
 - Only the format above is read. Any other column, or a score above 8 in one end, is refused.
 - A game that's entered again with a changed name, spelling, hammer or score counts again.
@@ -93,6 +122,10 @@ running out of memory.
 Splitting the CSV into rows, skipping empty ones, reading the header and deciding which names and
 games are the same are only tested. So are the line and the wording of a refusal.
 
+**Reading a shot file.** It's proved that if the named file is accepted, the shots that are weighed are
+its rows, in order, with each percentage going to its column's result. There are 2 to 9, and no key
+repeats. Which files are refused, and the rules for names, are only tested.
+
 **The chances and the advice.** It's proved that:
 
 - The last stone goes to the team that conceded, and stays put after a scoreless end.
@@ -100,16 +133,24 @@ games are the same are only tested. So are the line and the wording of a refusal
 - The table has each team's exact chance at every score, allowing for any number of extra ends.
   Games that were read only go without a table if nobody scores in them.
 - The two teams' chances total exactly one, and a bigger lead never lowers a team's chance.
-- The advice is the call with the highest exact chance, or all those that tie for it. So it takes the
-  winning point when level in the last end, and never blanks that end from behind if there's any hope.
+- The advice is the call with the highest exact chance, or all those that tie for it. So of the three calls,
+  it takes the winning point when level in the last end, and never blanks that end from behind if
+  there's any hope.
+- The chance of a shot from a file is the average of the table's chances after its results, weighted
+  by its percentages. The other shots have no bearing on it.
+- No shot lies between the best and the next best, and the cost is their exact difference. There's no
+  next best just when all the shots tie.
 - Going for two beats both safe calls at every whole percentage from the number on the back of the
   card, and at none below it. Where there's no number, it never does.
 - Advice is marked just when it rests on fewer ends than `--min-ends`, or when striking out one end
   would change it or leave no table. Advice for the last end rests only on ends that weren't blank.
 - The one exception is last-end advice that the scoreboard settles. It's only left unmarked if it would
   be the same for any records in which both the hammer and the other team have scored.
-- With such records, neither side of the card marks the last end or an extra end, unless you're one down.
-- Everywhere else, an unmarked number on the back moves by 5 at most, whichever end is struck out.
+- With such records and the three calls, neither side of the card marks the last end or an extra end,
+  unless you're one down. Everywhere else, an unmarked number on the back moves by 5 at most, whichever
+  end is struck out.
+- With such records and `--shots`, last-end advice is settled just when its shots would be the same on
+  any of them. The back is settled just when its keys and exact cost would be the same too.
 
 **What's printed.** It's proved that:
 
@@ -118,20 +159,21 @@ games are the same are only tested. So are the line and the wording of a refusal
   printed in full, and a refusal prints no answer.
 - No command works out a table for more than 30 ends, or lays out a gap of more than 240.
 - Each cell on either side of the card has the calls, the ? and the number for its end and its lead.
-  The back is marked if its safe call is in doubt, if its number rests on too few ends, or if
-  striking out one end would move the number by more than 5, and never otherwise. A number always has
-  a space before it.
+  Without `--shots`, the back is marked if its safe call is in doubt, if its number rests on too few
+  ends, or if striking out one end would move the number by more than 5, and never otherwise. With
+  `--shots`, a back that isn't settled is marked just when its front is, or when striking out one end
+  would change its keys or move its cost by more than 5. A number always has a space before it.
 - Each cell of `table` has the chance for its end and its lead, rounded to a tenth of a percent, and
   only what's certain on the records is 0.0 or 100.0.
 - `advise` gives each call its own chance and names the best, with a ? just when the advice is marked.
 
 Those proofs stop at the cells, so lining them up in columns is only tested. So are parsing the options,
-their defaults and their refusals, reducing fractions, printing `tally` and `table --exact`, the keys
-and the other wording, and which exit code a failure gets.
+their defaults and their refusals, reducing fractions, printing `tally` and `table --exact`, the keys,
+the lines that describe the shots and the other wording, and which exit code a failure gets.
 
 **The tests** play out short games in full, and run the real command on a simulated machine.
 test/cross_check.py compares the numbers, calls and marks of all four commands with a separate model,
-on the example, on about 100,000 games, and on 100 small random bonspiels with random options.
+on the example, on about 100,000 games, and on 100 small random bonspiels with random options and shots.
 
-**At run time,** an option is checked against its range, and a `require` that the compiler can't prove
-is checked on each call.
+**At run time,** an option is checked against its range, a shot's key and its total of 100 are checked
+as it's read, and a `require` that the compiler can't prove is checked on each call.
