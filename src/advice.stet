@@ -142,7 +142,6 @@ pub fn best_calls(chances: WinTable, situation: Situation, choices: [Call]) -> L
     invariant best == calls_with(chances.tally, situation, choices[..at], highest.value())
 
     ways = call_chance(chances, situation, call).part
-    proof one_more_choice(chances.tally, situation, choices, at, highest.value())
     proof one_more_choice(chances.tally, situation, choices, at, ways.value())
     order = ways.compare(highest)
     if order < 0 { continue }

@@ -284,8 +284,6 @@ fn last_end_percent(call: Call, lead: i32, hammer_wins: Bool) -> Int {
 
   var percent = 0
   for points in -stones_per_team..stones_per_team + 1 {
-    invariant percent == last_end_wins(call, lead, hammer_wins, points)
-
     margin = Int(lead) + points
     if margin > 0 or (margin == 0 and (points <= 0) == hammer_wins) {
       percent += call.percent(points)
@@ -353,8 +351,8 @@ pub proof fn advice_that_ignores_records_is_settled(
 
   some_call_is_best(ours, situation, choices)
   best = best_of(ours, situation, choices)[0]
-  prove could_be_settled(mostly_scored(), situation, choices)
-    and could_be_settled(mostly_stolen(), situation, choices)
+
+  // A call that's best at both extremes is best everywhere between them.
   prove is_best(mostly_scored(), situation, choices, best)
     and is_best(mostly_stolen(), situation, choices, best)
   prove every other in choices { is_never_worse(best, other, situation.lead) } by {

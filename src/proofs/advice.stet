@@ -51,10 +51,7 @@ proof fn results_so_far(tally: Tally, situation: Situation, call: Call, limit: I
 
   decreases limit + 8
 
-  if limit > -8 {
-    results_so_far(tally, situation, call, limit - 1)
-    prove range_list(-8, limit) == range_list(-8, limit - 1) + [limit - 1]
-  }
+  if limit > -8 { results_so_far(tally, situation, call, limit - 1) }
 }
 
 // The choices that win in just this many ways.

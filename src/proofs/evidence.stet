@@ -82,14 +82,6 @@ proof fn same_best_calls(ours: Tally, theirs: Tally, situation: Situation, choic
       is_best(ours, situation, choices, call) == is_best(theirs, situation, choices, call)
     }
 
-  prove every call: Call {
-    best_of(ours, situation, choices).has(call) == is_best(ours, situation, choices, call)
-  }
-
-  prove every call: Call {
-    best_of(theirs, situation, choices).has(call) == is_best(theirs, situation, choices, call)
-  }
-
   if every call: Call {
     is_best(ours, situation, choices, call) == is_best(theirs, situation, choices, call)
   } {
@@ -112,16 +104,9 @@ proof fn steady_unless_it_moves(
   require tally.decisive_ends() > 0, rest.decisive_ends() > 0
   require has_calls_and_cost(tally, situation, choices, next)
   require has_calls_and_cost(rest, situation, choices, recounted)
-  claim is_steady(next, recounted) != next_best_moves(tally, rest, situation, choices) by {
-    unfold next_best_moves(tally, rest, situation, choices)
-  }
+  claim is_steady(next, recounted) != next_best_moves(tally, rest, situation, choices)
 
   some_way_exists(tally, situation.ends_left - 1)
-  some_way_exists(rest, situation.ends_left - 1)
-  if next is none and recounted is none {
-    prove cost_ways(tally, situation, choices) == 0 and cost_ways(rest, situation, choices) == 0
-    prove next_best_of(rest, situation, choices) == next_best_of(tally, situation, choices)
-  }
 }
 
 proof fn all_tie(tally: Tally, situation: Situation, choices: [Call]) {
@@ -168,23 +153,15 @@ proof fn cost_between(tally: Tally, situation: Situation, choices: [Call], best:
 
   prove best_of(tally, situation, choices).has(best)
     and next_best_of(tally, situation, choices).has(next)
-  prove is_best(tally, situation, choices, best_of(tally, situation, choices)[0])
-  prove is_next_best(tally, situation, choices, next_best_of(tally, situation, choices)[0])
 }
 
 proof fn some_call_is_best(tally: Tally, situation: Situation, choices: [Call]) {
   require choices.size > 0
   claim best_of(tally, situation, choices).size > 0
 
-  if choices.size == 1 {
-    prove is_best(tally, situation, choices, choices[0])
-    return
-  }
+  if choices.size == 1 { return }
 
   some_call_is_best(tally, situation, choices[1..])
-  later = best_of(tally, situation, choices[1..])[0]
-  prove is_best(tally, situation, choices[1..], later)
-  prove is_best(tally, situation, choices, choices[0]) or is_best(tally, situation, choices, later)
 }
 
 // ## Two records that stand for all

@@ -6,18 +6,9 @@ proof fn best_of_the_others(tally: Tally, situation: Situation, choices: [Call],
   claim best_of(tally, situation, others) == next_best_of(tally, situation, choices)
 
   prove every call: Call {
-    others.has(call) == (choices.has(call) and not is_best(tally, situation, choices, call))
-  }
-
-  prove every call: Call {
     is_best(tally, situation, others, call) == is_next_best(tally, situation, choices, call)
   }
 
-  filter_same(
-    others,
-    call => is_best(tally, situation, others, call),
-    call => is_next_best(tally, situation, choices, call),
-  )
   narrower_filter(
     choices,
     call => not is_best(tally, situation, choices, call),
@@ -33,9 +24,6 @@ proof fn narrower_filter(calls: [Call], wide: fn(Call) -> Bool, narrow: fn(Call)
     earlier = calls[..calls.size - 1]
     last = calls[calls.size - 1]
     narrower_filter(earlier, wide, narrow)
-    prove calls == earlier + [last]
-    filter_join(earlier, [last], wide)
-    filter_join(earlier, [last], narrow)
     filter_join(earlier.filter(wide), [last].filter(wide), narrow)
   }
 }
