@@ -56,9 +56,9 @@ type EndNumber = i32 where it >= 1  // Extra ends can go on past max_ends.
 type Files = List<cli.File> where it.size > 0
 
 Command is cli.Cli
-CardOptions is cli.Cli
+CardOptions is cli.Cli { shots as "--shots FILE" }
 TableOptions is cli.Cli
-AdviseOptions is cli.Cli
+AdviseOptions is cli.Cli { shots as "--shots FILE" }
 
 // Why the command has no answer, in words for the user.
 type Refusal = unreadable(Text) | bad_records(Text)
