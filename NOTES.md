@@ -1,7 +1,7 @@
 # Notes
 
 ## Open questions about the spec
-- With `--shots`, should `--min-ends` mark a cell on the back whose front is settled, but whose own keys or cost turn on the extra end? The ticket's reasons for the back don't include that, so only striking out an end marks it, however few ends there are. Without `--shots`, a number that rests on too few ends is marked.
+- Should `--one-call` give the simpler call when it only shares the top Win % after rounding, as two calls at 62.5 or at >99.9 may? The ticket's words say so, but that call has a lower exact chance, which rule 6 forbids. So only an exact tie goes to the simplest.
 
 ## Rules that must always hold
 1. The last stone goes to the team that conceded, and stays put after a scoreless end.
@@ -16,16 +16,22 @@
 10. A shot's chance is exactly the average of my chances after its results, weighted by its percentages, whatever else is in the file and in whatever order.
 11. No shot lies between the advised one and the next best.
 12. Advice that's let off its mark as settled is right on any records with a steal and a score by the hammer.
+13. With `--one-call`, the front and the advice give me just one call, unless every call is certain to lose.
+14. `--one-call` never adds or removes a ?.
+15. With `--shots`, a cell on the back that rests on too few ends is marked, unless the scoreboard settles that cell.
 
 ## Other rules
 - "Too few" means that fewer ends than `--min-ends` are behind the advice, or that striking out one recorded end would change the call or leave nobody scoring. That goes even for a lead that can't be lost.
 - Without `--shots`, a cell on the back is marked if its safe call is in doubt in that way, if its number rests on fewer ends than `--min-ends`, or if striking out one end would move the number by more than 5. No number counts as 101, before or after.
-- With `--shots`, a cell on the back is marked if its front is, or if striking out one end would change its keys or move its exact cost by more than 5. Going to or from = is a change of keys.
+- With `--shots`, a cell on the back is marked if its front is, if it rests on fewer ends than `--min-ends`, or if striking out one end would change its keys or move its exact cost by more than 5. Going to or from = is a change of keys.
 - What the scoreboard settles stays unmarked. That takes the last end or an extra end, and records with both a steal and a score by the hammer. Without `--shots`, both sides are then settled unless you're one down.
 - With `--shots`, advice and the front are then settled just when their shots would be the same on any such records. The back is settled just when the front is, and its own keys and exact cost would be the same too.
 - A result that was never recorded has no chance, and that alone earns no mark.
 - All ends are tallied together, whatever the end and the score.
 - Without `--shots` there are three calls, and none for three points. Taking one and blanking are certain. The two is made as often as `--shot` says, and a miss gives up one.
+- Of the calls that tie for the highest exact chance, `--one-call` gives the simplest: take one, then blank, then go for two. Where every call is certain to lose, it gives all three. Certain means a chance of exactly 0 on the records, even if the scoreboard leaves some hope.
+- With `--one-call`, a ? and its reason are still about all the calls that tie. So a call is marked if striking out one end would make or break a tie, even if it would still be the one that's given.
+- `--one-call` can't be used with `--shots`, and only `card` and `advise` take it.
 - `--shots` replaces the three calls with a file's shots, which are always listed in the file's order. Later ends still go by the club's records.
 - In a shot file, a result may have a plus sign, so +1 and 1 are the same column. A percentage is only digits, and a key in lower case is refused.
 - A shot's name can't have any of Unicode's line breaks inside it. Other control characters are printed as they are, except that the table in `advise` replaces them.
@@ -41,4 +47,4 @@
 - Every score is covered, even a lead in the first end, since a bonspiel may have handicaps. `table --exact` leaves out gaps of more than eight points for each end left, which can't be closed.
 - For `advise`, any end after the last is an extra end, and needs a lead of 0.
 - Percentages are rounded half to even, so the two teams' total 100.0. A chance that isn't certain on the records is never shown as 0.0 or 100.0, but as <0.1 or >99.9.
-- Only extra ends can follow the last end, so its advice counts only the ends that weren't blank toward `--min-ends`.
+- Only extra ends can follow the last end, so its advice and both sides of the card count only the ends that weren't blank toward `--min-ends`.
