@@ -83,9 +83,10 @@ Give it to `card` or `advise`:
 The front of the card then has the best keys. The back has the next best, and how many wins in 100
 that costs: `DB? 2.4` means that D and B tie, 2.4 behind the best. Both show = if all the shots tie.
 
-A cell on the back is marked if its front is, or if striking out one recorded end would change its
-keys or move its exact cost by more than 5. In the last end or an extra end, an answer that would be
-the same on any records with a steal and a score by the hammer isn't marked, if yours have both.
+A cell on the back is marked if its front is, if it rests on fewer ends than `--min-ends`, or if
+striking out one recorded end would change its keys or move its exact cost by more than 5. In the last
+end or an extra end, an answer that would be the same on any records with a steal and a score by the
+hammer isn't marked, if yours have both. That can let off a front and not its back.
 
 ## Limits
 

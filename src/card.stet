@@ -6,7 +6,8 @@ import ./advice {
   weighed_calls,
 }
 import ./evidence {
-  Adviser, is_in_doubt, max_steady_move, next_best_hangs_on, number_hangs_on, rests_on_few_ends,
+  Adviser, is_in_doubt, max_steady_move, next_best_hangs_on, next_best_rests_on_few_ends,
+  number_hangs_on, rests_on_few_ends,
 }
 import ./game { Points }
 import ./grid { Gap, Grid, format_grid, is_grid_of, score_grid }
@@ -51,11 +52,14 @@ spec fn safe_text(adviser: Adviser, situation: Situation) -> [u8] {
     + if is_marked { "?" } else { "" }
 }
 
-// With a skip's own shots, the back is marked if the front is, or if it hangs on one end.
+// With a skip's own shots, the back is marked if the front is, or if it rests on too few ends or
+// hangs on one of them.
 spec fn next_best_mark(adviser: Adviser, situation: Situation, choices: [Call]) -> [u8] {
-  is_marked = is_in_doubt(adviser, situation, choices) or any struck: Points {
-    next_best_hangs_on(adviser.chances.tally, situation, choices, struck)
-  }
+  is_marked = is_in_doubt(adviser, situation, choices)
+    or next_best_rests_on_few_ends(adviser, situation, choices)
+    or any struck: Points {
+      next_best_hangs_on(adviser.chances.tally, situation, choices, struck)
+    }
 
   if is_marked { "?" } else { "" }
 }
@@ -178,6 +182,7 @@ fn next_best_cell(adviser: Adviser, situation: Situation, choices: [Call]) -> Te
   }
 
   is_marked = adviser.advise(situation, choices).doubt is not none
+    or adviser.is_next_best_thin(situation, choices)
     or adviser.is_next_best_shaky(situation, choices)
   match NextBest.of(adviser.chances, situation, choices) {
     none => symbols(choices, choices, is_marked)

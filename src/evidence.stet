@@ -33,6 +33,16 @@ pub spec fn rests_on_few_ends(adviser: Adviser, situation: Situation, choices: [
     and ends_behind(tally, situation) < adviser.min_ends
 }
 
+pub spec fn next_best_rests_on_few_ends(
+  adviser: Adviser,
+  situation: Situation,
+  choices: [Call],
+) -> Bool {
+  tally = adviser.chances.tally
+  not is_next_best_settled(tally, situation, choices)
+    and ends_behind(tally, situation) < adviser.min_ends
+}
+
 // Whether striking out one end with this result would change the advice, or leave no table at all.
 pub spec fn hangs_on(tally: Tally, situation: Situation, choices: [Call], struck: Points) -> Bool {
   if is_settled_by_scoreboard(tally, situation, choices) or tally.count(struck) == 0 {
@@ -170,8 +180,7 @@ fn Adviser.doubt(self, situation: Situation, choices: [Call], calls: [Call]) -> 
   tally = @chances.tally
   if is_settled_by_scoreboard(tally, situation, choices) { return none }
 
-  // Only extra ends can follow the last end, and blanks have no bearing on who wins those.
-  behind = if situation.ends_left == 1 { tally.decisive_ends() } else { tally.ends() }
+  behind = @evidence_for(situation)
   if behind < @min_ends { return :few_ends(behind) }
 
   for recount in @recounts {
@@ -182,6 +191,11 @@ fn Adviser.doubt(self, situation: Situation, choices: [Call], calls: [Call]) -> 
   }
 
   none
+}
+
+// Only extra ends can follow the last end, and blanks have no bearing on who wins those.
+fn Adviser.evidence_for(self, situation: Situation) -> Int {
+  if situation.ends_left == 1 { @chances.tally.decisive_ends() } else { @chances.tally.ends() }
 }
 
 // Whether the number that's needed for the two hangs on one recorded end.
@@ -203,6 +217,15 @@ pub fn Adviser.is_number_shaky(self, situation: Situation) -> Bool {
 // No number counts as one more than the highest.
 fn comparable_number(chances: WinTable, situation: Situation) -> Int {
   shot_needed(chances, situation) else 101
+}
+
+// Whether the next best calls, or their cost, rest on fewer ends than the minimum. They can even
+// where the scoreboard settles the best.
+pub fn Adviser.is_next_best_thin(self, situation: Situation, choices: [Call]) -> Bool {
+  claim result == next_best_rests_on_few_ends(self, situation, choices)
+
+  @evidence_for(situation) < @min_ends
+    and not is_next_best_settled(@chances.tally, situation, choices)
 }
 
 // Whether the next best calls, or their cost, hang on one recorded end.

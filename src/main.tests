@@ -824,8 +824,117 @@ test "a tiny cost isn't printed as nothing, and a tie can be marked" with scenar
       up 2    B? <0.1  =?      =
       up 1    B? 0.1   B? 0.1  =
       level   B? 0.3   B? 0.3  =       =
-      down 1  B? 0.4   B? 0.4  B 0.8
+      down 1  B? 0.4   B? 0.4  B? 0.8
       down 2  B? 0.2   B? 0.2  B? 0.2
       """
+  })
+}
+
+// 48 ends, of which 40 aren't blank.
+const six_games = """
+  game,team,hammer,1,2,3,4,5,6,7,8
+  G1,A,,1,0,0,2,0,0,3,0
+  G1,B,*,0,1,2,0,2,0,0,1
+  G2,A,*,1,0,0,2,1,0,2,1
+  G2,B,,0,0,0,0,0,1,0,0
+  G3,A,*,0,2,0,1,0,1,0,0
+  G3,B,,0,0,1,0,1,0,1,0
+  G4,A,,0,2,0,0,1,0,0,0
+  G4,B,*,2,0,1,1,0,1,2,1
+  G5,A,*,3,0,0,3,1,0,2,0
+  G5,B,,0,1,1,0,0,2,0,1
+  G6,A,,0,0,0,2,0,2,0,0
+  G6,B,*,0,1,0,0,1,0,0,2
+  """
+
+test "--min-ends marks a back that isn't settled, even if its front is" with scenarios {
+  with_tool(() => {
+    write_file("club.csv", six_games)
+    write_file(
+      "shots.csv",
+      """
+        key,shot,3,1,0,-1,-2
+        D,draw for one,,80,,20,
+        B,hit to blank,,15,75,9,1
+        T,double for three,25,15,,35,25
+        """,
+    )
+    command = "card club.csv --shots shots.csv --ends 1 --gap 4"
+    expect run_command("{command} --min-ends 41") == printed("""
+      TAKE ONE OR BLANK
+      Your call with the last stone, from 48 recorded ends
+
+      End     1   Extra
+      up 4    =
+      up 3    =
+      up 2    D
+      up 1    B?
+      level   D?  D?
+      down 1  T?
+      down 2  T
+      down 3  T
+      down 4  =
+
+      D draw for one: 80% scored 1, 20% gave up 1
+      B hit to blank: 15% scored 1, 75% blanked, 9% gave up 1, 1% gave up 2
+      T double for three: 25% scored 3, 15% scored 1, 35% gave up 1, 25% gave up 2
+      = all the same. Keys together are equally good.
+
+      IF THAT SHOT ISN'T THERE
+      The next best, and how many wins in 100 it costs.
+
+      End     1        Extra
+      up 4    =
+      up 3    =
+      up 2    B? 0.2
+      up 1    D? 1.8
+      level   B? 8.8   B? 8.8
+      down 1  D? 8.8
+      down 2  DB 25.0
+      down 3  DB? 6.2
+      down 4  =
+
+      ? Too few recorded ends: the call rests on fewer than 41,
+        or would change if one of them were struck out.
+        On the back, it also marks a number that would then move by more than 5.
+      """)
+    expect run_command("{command} --min-ends 40") == printed("""
+      TAKE ONE OR BLANK
+      Your call with the last stone, from 48 recorded ends
+
+      End     1  Extra
+      up 4    =
+      up 3    =
+      up 2    D
+      up 1    B
+      level   D  D
+      down 1  T
+      down 2  T
+      down 3  T
+      down 4  =
+
+      D draw for one: 80% scored 1, 20% gave up 1
+      B hit to blank: 15% scored 1, 75% blanked, 9% gave up 1, 1% gave up 2
+      T double for three: 25% scored 3, 15% scored 1, 35% gave up 1, 25% gave up 2
+      = all the same. Keys together are equally good.
+
+      IF THAT SHOT ISN'T THERE
+      The next best, and how many wins in 100 it costs.
+
+      End     1        Extra
+      up 4    =
+      up 3    =
+      up 2    B 0.2
+      up 1    D 1.8
+      level   B 8.8    B 8.8
+      down 1  D 8.8
+      down 2  DB 25.0
+      down 3  DB 6.2
+      down 4  =
+
+      ? Too few recorded ends: the call rests on fewer than 40,
+        or would change if one of them were struck out.
+        On the back, it also marks a number that would then move by more than 5.
+      """)
   })
 }

@@ -148,6 +148,8 @@ class LastStone:
     def is_back_marked(self, min_ends):
         if self.is_settled(lambda stone: (stone.best, stone.next_best, stone.cost)):
             return False
+        if self.records.ends_behind(self.ends_left) < min_ends:
+            return True
         return self.is_front_marked(min_ends) or any(
             stone.next_best != self.next_best or abs(stone.cost - self.cost) > Fraction(5, 100)
             for stone in self.recounts().values()
