@@ -42,6 +42,7 @@ pub fn Call.percent(self, points: Points) -> Percent {
   }
 }
 
+// The simplest comes first.
 pub fn three_calls(shot: Percent) -> List<Call> { [:take_one, :blank, :go_for_two(shot)] }
 
 pub const safe_calls: List<Call> = [:take_one, :blank]
@@ -50,18 +51,21 @@ pub const safe_calls: List<Call> = [:take_one, :blank]
 // on that number.
 pub const weighed_calls: List<Call> = [:take_one, :blank, :go_for_two(50)]
 
-// What a skip has to choose from.
-pub type Repertoire = three_calls(shot: Percent) | from_file(List<Shot>)
+// Which calls are given when several are as good.
+pub type Ties = give_all | give_simplest
+
+// What a skip has to choose from. A file doesn't say which of its shots is simplest.
+pub type Repertoire = three_calls(shot: Percent, ties: Ties) | from_file(List<Shot>)
 
 pub fn Repertoire.calls(self) -> List<Call> {
   claim match self {
-    :three_calls(shot) => result == [:take_one, :blank, :go_for_two(shot)]
+    :three_calls(shot, _) => result == [:take_one, :blank, :go_for_two(shot)]
     :from_file(shots) => result.size == shots.size
       and every at, shot in shots { result[at] == :described(shot) }
   }
 
   match self {
-    :three_calls(shot) => three_calls(shot)
+    :three_calls(shot, _) => three_calls(shot)
     :from_file(shots) => shots.map(shot => Call.described(shot))
   }
 }
@@ -151,6 +155,39 @@ pub fn best_calls(chances: WinTable, situation: Situation, choices: [Call]) -> L
   }
 
   best
+}
+
+pub spec fn is_lost(tally: Tally, situation: Situation, choices: [Call]) -> Bool {
+  every call in choices { call_ways(tally, situation, call) == 0 }
+}
+
+// The best calls, or just the simplest of them if the skip wants one call and has any hope.
+pub spec fn given_of(tally: Tally, situation: Situation, repertoire: Repertoire) -> [Call] {
+  choices = repertoire.calls()
+  if repertoire is :three_calls(shot, :give_simplest) and not is_lost(tally, situation, choices) {
+    if is_best(tally, situation, choices, :take_one) { return [:take_one] }
+    if is_best(tally, situation, choices, :blank) { return [:blank] }
+    return [:go_for_two(shot)]
+  }
+
+  best_of(tally, situation, choices)
+}
+
+// Returns those of the best calls that the skip is given. They tie exactly, since a call that only
+// rounds to the same percentage is a worse one.
+pub fn calls_to_give(
+  chances: WinTable,
+  situation: Situation,
+  repertoire: Repertoire,
+  best: [Call],
+) -> List<Call> {
+  require situation.ends_left - 1 <= chances.ends()
+  proved require best == best_of(chances.tally, situation, repertoire.calls())
+  claim result == given_of(chances.tally, situation, repertoire)
+
+  if repertoire is not :three_calls(_, :give_simplest) { return best }
+  simplest = best[0]
+  if call_chance(chances, situation, simplest).part.is_zero() { best } else { [simplest] }
 }
 
 fn beats(chances: WinTable, situation: Situation, call: Call, other: Call) -> Bool {

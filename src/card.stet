@@ -75,7 +75,7 @@ pub fn pocket_card(adviser: Adviser, repertoire: Repertoire, widest_gap: Gap) ->
   // Each side is next to its own key.
   spec front_side = format_grid(front_grid(adviser, repertoire.calls(), widest_gap), :left)
   spec back_side = format_grid(back_grid(adviser, repertoire, widest_gap), :left)
-  claim if repertoire is :three_calls(_) {
+  claim if repertoire is :three_calls(_, _) {
     result.contains(front_side + "\n1 take one") and result.contains("or more.\n\n" + back_side)
   } else {
     result.contains(front_side + "\n" + assumptions(repertoire))
@@ -85,7 +85,7 @@ pub fn pocket_card(adviser: Adviser, repertoire: Repertoire, widest_gap: Gap) ->
   front = format_grid(front_grid(adviser, repertoire.calls(), widest_gap), :left)
   back = format_grid(back_grid(adviser, repertoire, widest_gap), :left)
   sides = match repertoire {
-    :three_calls(_) => """
+    :three_calls(_, _) => """
       {front}
       1 take one   B blank   2 go for two   = all the same
       Two together are equally good.
@@ -133,14 +133,14 @@ fn front_grid(adviser: Adviser, choices: [Call], widest_gap: Gap) -> Grid {
 fn back_grid(adviser: Adviser, repertoire: Repertoire, widest_gap: Gap) -> Grid {
   claim is_grid_of(result, adviser.chances.ends(), widest_gap, (ends_left, lead) => {
     match repertoire {
-      :three_calls(_) => back_cell(adviser, Situation { ends_left, lead })
+      :three_calls(_, _) => back_cell(adviser, Situation { ends_left, lead })
       :from_file(_) => next_best_cell(adviser, Situation { ends_left, lead }, repertoire.calls())
     }
   })
 
   score_grid(adviser.chances.ends(), widest_gap, (ends_left, lead) => {
     match repertoire {
-      :three_calls(_) => back_cell(adviser, Situation { ends_left, lead })
+      :three_calls(_, _) => back_cell(adviser, Situation { ends_left, lead })
       :from_file(_) => next_best_cell(adviser, Situation { ends_left, lead }, repertoire.calls())
     }
   })

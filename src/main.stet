@@ -2,7 +2,7 @@
 import cli
 import io
 import system
-import ./advice { Repertoire, Situation }
+import ./advice { Repertoire, Situation, Ties }
 import ./card
 import ./evidence { Adviser }
 import ./game { Game }
@@ -47,8 +47,10 @@ data AdviseOptions {
   shot: Percent?,        // how often you make the shot for two, in percent (50 by default)
   shots: cli.File?,      // a CSV file of shots, which replace the three calls
   min_ends: Size = 100,  // mark advice that rests on fewer recorded ends than this
+  one_call: Bool,        // of calls that are as good, give only the simplest
 }
-  where end <= ends or lead == 0, "an extra end is only played when the score is level",
+  where not one_call or shots is none, "--one-call can't be used with --shots",
+    end <= ends or lead == 0, "an extra end is only played when the score is level",
     shot is none or shots is none, "--shot can't be used with --shots"
 
 type Ends = Int where 1 <= it <= max_ends
@@ -162,14 +164,23 @@ fn load_table(files: Files, ends: Size) -> WinTable {
   }
 }
 
-spec fn is_asked_for(repertoire: Repertoire, shot: Percent?, shots: cli.File?) -> Bool {
-  any load_repertoire(percent, file) returned loaded {
-    percent == shot and identical(file, shots) and loaded == repertoire
+spec fn is_asked_for(
+  repertoire: Repertoire,
+  shot: Percent?,
+  shots: cli.File?,
+  one_call: Bool,
+) -> Bool {
+  any load_repertoire(percent, file, flag) returned loaded {
+    (percent, flag) == (shot, one_call) and identical(file, shots) and loaded == repertoire
   }
 }
 
-fn load_repertoire(shot: Percent?, shots: cli.File?) -> Repertoire {
-  claim if shots is none { succeeds and result == :three_calls(shot else 50) }
+fn load_repertoire(shot: Percent?, shots: cli.File?, one_call: Bool) -> Repertoire {
+  claim if shots is none {
+    succeeds
+      and result == :three_calls(shot else 50, if one_call { :give_simplest } else { :give_all })
+  }
+
   claim if succeeds and shots is some(named) {
     any io.read_text(path, _) returned contents {
       identical(path, named.path()) and any shot_file.read_shots(from) returned found {
@@ -178,7 +189,8 @@ fn load_repertoire(shot: Percent?, shots: cli.File?) -> Repertoire {
     }
   }
 
-  file = shots else return :three_calls(shot else default_shot)
+  ties: Ties = if one_call { :give_simplest } else { :give_all }
+  file = shots else return :three_calls(shot else default_shot, ties)
   text = io.read_text(file.path()) catch e { fail Refusal.unreadable("{e.unquoted()}") }
   :from_file(shot_file.read_shots(text) catch e {
     fail Refusal.bad_records("{file.text()}: line {e.line}: {e.problem.message()}")
@@ -192,7 +204,7 @@ fn advise(files: Files, options: AdviseOptions) -> Text {
         and is_from(adviser.chances.tally, files)
         and adviser.min_ends == options.min_ends
         and situation.lead == options.lead
-        and is_asked_for(repertoire, options.shot, options.shots)
+        and is_asked_for(repertoire, options.shot, options.shots, options.one_call)
         and situation.ends_left == 1 + max(options.ends - options.end, 0)
         and end_name
           == if options.end <= options.ends {
@@ -211,7 +223,8 @@ fn advise(files: Files, options: AdviseOptions) -> Text {
 
   situation = Situation { ends_left, lead: options.lead }
   adviser = Adviser.new(load_table(files, ends_left - 1), options.min_ends)
-  report.advice_report(adviser, situation, load_repertoire(options.shot, options.shots), end_name)
+  repertoire = load_repertoire(options.shot, options.shots, options.one_call)
+  report.advice_report(adviser, situation, repertoire, end_name)
 }
 
 fn answer(command: Command) -> Text {
@@ -222,7 +235,7 @@ fn answer(command: Command) -> Text {
         and is_from(adviser.chances.tally, files)
         and (adviser.chances.ends(), adviser.min_ends) == (options.ends, options.min_ends)
         and gap == options.gap
-        and is_asked_for(repertoire, options.shot, options.shots)
+        and is_asked_for(repertoire, options.shot, options.shots, false)
     }
   }
 
@@ -257,7 +270,7 @@ fn answer(command: Command) -> Text {
   match command {
     :card(files, options) => {
       adviser = Adviser.new(load_table(files, options.ends), options.min_ends)
-      card.pocket_card(adviser, load_repertoire(options.shot, options.shots), options.gap)
+      card.pocket_card(adviser, load_repertoire(options.shot, options.shots, false), options.gap)
     }
     :tally(files) => {
       games = load_games(files)

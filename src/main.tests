@@ -938,3 +938,106 @@ test "--min-ends marks a back that isn't settled, even if its front is" with sce
       """)
   })
 }
+
+// ## One call
+
+test "advise gives the simplest of the calls that tie" with scenarios {
+  with_tool(() => {
+    write_file("club.csv", six_games)
+    expect run_command("advise club.csv --one-call --end 8 --lead 1") == printed("""
+      End 8 of 8, up 1, with the last stone
+      The shot for two is made 50% of the time, and a miss gives up one.
+
+      Call        Win %  Exactly
+      take one    100.0  1/1
+      blank       100.0  1/1
+      go for two   87.5  7/8
+
+      Advice: take one
+      """)
+  })
+}
+
+test "advise still names all three calls if they're all certain to lose" with scenarios {
+  with_tool(() => {
+    write_file("club.csv", six_games)
+    expect run_command("advise club.csv --one-call --end 8 --lead -3") == printed("""
+      End 8 of 8, down 3, with the last stone
+      The shot for two is made 50% of the time, and a miss gives up one.
+
+      Call        Win %  Exactly
+      take one      0.0  0/1
+      blank         0.0  0/1
+      go for two    0.0  0/1
+
+      Advice: take one or blank or go for two
+      """)
+  })
+}
+
+test "one call keeps the mark and the reason of the tie" with scenarios {
+  with_tool(() => {
+    write_file("club.csv", six_games)
+    expect run_command("advise club.csv --one-call --end 8 --lead -1 --shot 25 --min-ends 40")
+      == printed("""
+        End 8 of 8, down 1, with the last stone
+        The shot for two is made 25% of the time, and a miss gives up one.
+
+        Call        Win %  Exactly
+        take one     25.0  1/4
+        blank         0.0  0/1
+        go for two   25.0  1/4
+
+        Advice: take one
+        ? Too few recorded ends: this wouldn't stand with one fewer "gave up 2".
+        """)
+  })
+}
+
+test "one call is still the best, and not just the simplest" with scenarios {
+  with_tool(() => {
+    write_file("club.csv", six_games)
+    expect run_command("advise club.csv --one-call --end 7 --lead 0") == printed("""
+      End 7 of 8, level, with the last stone
+      The shot for two is made 50% of the time, and a miss gives up one.
+
+      Call        Win %  Exactly
+      take one     62.5  5/8
+      blank        75.0  3/4
+      go for two   62.8  241/384
+
+      Advice: blank
+      ? Too few recorded ends: this rests on 48, and needs 100.
+      """)
+  })
+}
+
+test "a simpler call that only shares the top Win % after rounding isn't given" with scenarios {
+  with_tool(() => {
+    write_file("club.csv", six_games)
+    expect run_command("advise club.csv --one-call --end 6 --lead 0 --shot 61").stdout.contains("""
+      take one     63.7  5875/9216
+      blank        65.9  6071/9216
+      go for two   65.9  303629/460800
+
+      Advice: go for two
+      """)
+  })
+}
+
+test "--one-call can't be used with --shots" with scenarios {
+  shot = each("", " --shot 50")
+  with_tool(() => {
+    write_file("shots.csv", draw_or_hit)
+    expect run_command("advise --end 1 --lead 0 small.csv --one-call --shots shots.csv{shot}")
+      == refused(2, "--one-call can't be used with --shots (see --help)")
+  })
+}
+
+test "tally and table don't take --one-call" with scenarios {
+  command = each("tally", "table")
+  with_tool(() => {
+    expect run_command("{command} small.csv --one-call")
+      == refused(2, "unknown option --one-call (see --help)")
+  })
+}

@@ -1,6 +1,6 @@
 // What the commands print.
 import unicode
-import ./advice { Call, Repertoire, Situation, best_of, call_chance }
+import ./advice { Call, Repertoire, Situation, call_chance, calls_to_give, given_of }
 import ./evidence { Adviser, Doubt, is_in_doubt }
 import ./game { Points, stones_per_team }
 import ./grid { Gap, Grid, format_grid, is_grid_of, lead_name, score_grid }
@@ -85,14 +85,14 @@ pub fn advice_report(
   require situation.ends_left - 1 <= adviser.chances.ends()
   claim result.starts_with("{end_name}, {lead_name(situation.lead)}, ")
   claim result.contains(format_calls(call_rows(adviser.chances, situation, repertoire.calls())))
-  claim result.ends_with(verdict(adviser, situation, repertoire.calls()))
+  claim result.ends_with(verdict(adviser, situation, repertoire))
 
   """
     {end_name}, {lead_name(situation.lead)}, with the last stone
     {assumptions(repertoire)}
 
     {format_calls(call_rows(adviser.chances, situation, repertoire.calls()))}
-    {verdict(adviser, situation, repertoire.calls())}
+    {verdict(adviser, situation, repertoire)}
     """
 }
 
@@ -115,9 +115,9 @@ fn call_rows(chances: WinTable, situation: Situation, choices: [Call]) -> List<L
 
 fn format_calls(rows: [List<Text>]) -> Text { unicode.format_table(rows, [:left, :right, :left]) }
 
-// Names the calls with the highest exact chance.
-spec fn advice_line(tally: Tally, situation: Situation, choices: [Call]) -> [u8] {
-  wordings = best_of(tally, situation, choices).map(call => match call {
+// Names the calls with the highest exact chance, or the simplest of them.
+spec fn advice_line(tally: Tally, situation: Situation, repertoire: Repertoire) -> [u8] {
+  wordings = given_of(tally, situation, repertoire).map(call => match call {
     :take_one => "take one".bytes
     :blank => "blank".bytes
     :go_for_two(_) => "go for two".bytes
@@ -127,17 +127,18 @@ spec fn advice_line(tally: Tally, situation: Situation, choices: [Call]) -> [u8]
   "Advice: " + wordings.join(" or ") + "\n"
 }
 
-fn verdict(adviser: Adviser, situation: Situation, choices: [Call]) -> Text {
+fn verdict(adviser: Adviser, situation: Situation, repertoire: Repertoire) -> Text {
   require situation.ends_left - 1 <= adviser.chances.ends()
-  spec line = advice_line(adviser.chances.tally, situation, choices)
-  claim if is_in_doubt(adviser, situation, choices) {
+  spec line = advice_line(adviser.chances.tally, situation, repertoire)
+  claim if is_in_doubt(adviser, situation, repertoire.calls()) {
     result.starts_with(line + "? Too few recorded ends")
   } else {
     result == line
   }
 
-  advice = adviser.advise(situation, choices)
-  var text = "Advice: {advice.calls.map(call => call.wording()).join(" or ")}\n"
+  advice = adviser.advise(situation, repertoire.calls())
+  calls = calls_to_give(adviser.chances, situation, repertoire, advice.calls)
+  var text = "Advice: {calls.map(call => call.wording()).join(" or ")}\n"
   if advice.doubt is some(doubt) {
     text.add("? Too few recorded ends: {explain(doubt, adviser.min_ends)}.\n")
   }
@@ -154,7 +155,8 @@ fn explain(doubt: Doubt, min_ends: Int) -> Text {
 
 pub fn assumptions(repertoire: Repertoire) -> Text {
   match repertoire {
-    :three_calls(shot) => "The shot for two is made {shot}% of the time, and a miss gives up one."
+    :three_calls(shot, _) =>
+      "The shot for two is made {shot}% of the time, and a miss gives up one."
     :from_file(shots) => shots.map(describe).join("\n")
   }
 }
