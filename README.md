@@ -31,7 +31,7 @@ Its back has the better of the two safe calls, and how sure of the two you need 
 | `--ends N` | card, advise, table | The length of a game | 1 to 30 | 8 |
 | `--shot N` | card, advise | How often you make the shot for two, in percent. A miss gives up one | 0 to 100 | 50 |
 | `--shots FILE` | card, advise | [Your own shots](#your-own-shots), in place of the three calls. Not with `--shot` | | |
-| `--one-call` | advise | Of calls that are as good, give [only the simplest](#one-call). Not with `--shots` | | |
+| `--one-call` | card, advise | Of calls that are as good, give [only the simplest](#one-call). Not with `--shots` | | |
 | `--min-ends N` | card, advise | Mark advice that rests on fewer recorded ends than this | 0 to 2^56 | 100 |
 | `--gap N` | card, table | The widest gap in the score to show | 0 to 240 | 4, and 8 for table |
 | `--end N` | advise | The end that's being played. Any after the last is an extra end, and has to be level | 1 to 2^31 - 1 | |
@@ -66,11 +66,12 @@ If two different games really do share their name, teams and every score, rename
 With `--one-call`, calls that tie leave no choice to make. You get the simplest of them: take one, then
 blank, then go for two.
 
+    out/take-one card examples/bonspiel.csv --one-call
     out/take-one advise examples/bonspiel.csv --one-call --end 8 --lead 1
 
 - Only an exact tie counts. If two calls just round to the same Win %, you get the better one.
-- Where every call is certain to lose on your records, you still get all three.
-- Every ? and its reason, and all the chances, are as without the option.
+- Where every call is certain to lose on your records, the front keeps its =, and `advise` names all three.
+- Every ? and its reason, the card's back and the chances are as without the option.
 
 ## Your own shots
 

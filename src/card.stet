@@ -2,8 +2,8 @@
 // is harder or easier than usual, or isn't there at all. With a skip's own shots, the back has the
 // next best.
 import ./advice {
-  Call, Repertoire, Situation, best_of, is_best, safe_calls, shot_needed, three_calls,
-  weighed_calls,
+  Call, Repertoire, Situation, Ties, best_of, calls_to_give, given_of, is_best, is_lost, safe_calls,
+  shot_needed, weighed_calls,
 }
 import ./evidence {
   Adviser, is_in_doubt, max_steady_move, next_best_hangs_on, next_best_rests_on_few_ends,
@@ -37,9 +37,19 @@ spec fn best_symbols(tally: Tally, situation: Situation, choices: [Call]) -> [u8
   written_as(best_of(tally, situation, choices))
 }
 
-spec fn front_text(adviser: Adviser, situation: Situation, choices: [Call]) -> [u8] {
-  best_symbols(adviser.chances.tally, situation, choices)
-    + if is_in_doubt(adviser, situation, choices) { "?" } else { "" }
+// The best calls, or the one that's given in their place.
+spec fn given_symbols(tally: Tally, situation: Situation, repertoire: Repertoire) -> [u8] {
+  if repertoire is :three_calls(_, :give_simplest)
+      and not is_lost(tally, situation, repertoire.calls()) {
+    return written_as(given_of(tally, situation, repertoire))
+  }
+
+  best_symbols(tally, situation, repertoire.calls())
+}
+
+spec fn front_text(adviser: Adviser, situation: Situation, repertoire: Repertoire) -> [u8] {
+  given_symbols(adviser.chances.tally, situation, repertoire)
+    + if is_in_doubt(adviser, situation, repertoire.calls()) { "?" } else { "" }
 }
 
 // The back is marked if its safe call is in doubt, or if its number rests on too few ends or hangs
@@ -73,7 +83,7 @@ spec fn set_apart(call: [u8], number: [u8]) -> [u8] {
 
 pub fn pocket_card(adviser: Adviser, repertoire: Repertoire, widest_gap: Gap) -> Text {
   // Each side is next to its own key.
-  spec front_side = format_grid(front_grid(adviser, repertoire.calls(), widest_gap), :left)
+  spec front_side = format_grid(front_grid(adviser, repertoire, widest_gap), :left)
   spec back_side = format_grid(back_grid(adviser, repertoire, widest_gap), :left)
   claim if repertoire is :three_calls(_, _) {
     result.contains(front_side + "\n1 take one") and result.contains("or more.\n\n" + back_side)
@@ -82,13 +92,13 @@ pub fn pocket_card(adviser: Adviser, repertoire: Repertoire, widest_gap: Gap) ->
       and result.contains("it costs.\n\n" + back_side)
   }
 
-  front = format_grid(front_grid(adviser, repertoire.calls(), widest_gap), :left)
+  front = format_grid(front_grid(adviser, repertoire, widest_gap), :left)
   back = format_grid(back_grid(adviser, repertoire, widest_gap), :left)
   sides = match repertoire {
-    :three_calls(_, _) => """
+    :three_calls(_, ties) => """
       {front}
       1 take one   B blank   2 go for two   = all the same
-      Two together are equally good.
+      {explain_ties(ties)}
       {assumptions(repertoire)}
 
       HOW SURE OF THE TWO?
@@ -120,13 +130,18 @@ pub fn pocket_card(adviser: Adviser, repertoire: Repertoire, widest_gap: Gap) ->
     """
 }
 
-fn front_grid(adviser: Adviser, choices: [Call], widest_gap: Gap) -> Grid {
+table explain_ties(ties: Ties) -> Str {
+  :give_all      => "Two together are equally good."
+  :give_simplest => "Of calls that are as good, the front has the simplest."
+}
+
+fn front_grid(adviser: Adviser, repertoire: Repertoire, widest_gap: Gap) -> Grid {
   claim is_grid_of(result, adviser.chances.ends(), widest_gap, (ends_left, lead) => {
-    front_cell(adviser, Situation { ends_left, lead }, choices)
+    front_cell(adviser, Situation { ends_left, lead }, repertoire)
   })
 
   score_grid(adviser.chances.ends(), widest_gap, (ends_left, lead) => {
-    front_cell(adviser, Situation { ends_left, lead }, choices)
+    front_cell(adviser, Situation { ends_left, lead }, repertoire)
   })
 }
 
@@ -146,12 +161,14 @@ fn back_grid(adviser: Adviser, repertoire: Repertoire, widest_gap: Gap) -> Grid 
   })
 }
 
-fn front_cell(adviser: Adviser, situation: Situation, choices: [Call]) -> Text {
+fn front_cell(adviser: Adviser, situation: Situation, repertoire: Repertoire) -> Text {
   require situation.ends_left - 1 <= adviser.chances.ends()
-  claim result == front_text(adviser, situation, choices)
+  claim result == front_text(adviser, situation, repertoire)
 
+  choices = repertoire.calls()
   advice = adviser.advise(situation, choices)
-  symbols(advice.calls, choices, is_marked: advice.doubt is not none)
+  calls = calls_to_give(adviser.chances, situation, repertoire, advice.calls)
+  symbols(calls, choices, is_marked: advice.doubt is not none)
 }
 
 fn back_cell(adviser: Adviser, situation: Situation) -> Text {
@@ -216,9 +233,14 @@ pub proof fn unmarked_number_is_steady(
 }
 
 // The last end is only ever marked when we're one down, so long as both sides have scored.
-pub proof fn settled_cell_is_unmarked(adviser: Adviser, situation: Situation, shot: Percent) {
+pub proof fn settled_cell_is_unmarked(
+  adviser: Adviser,
+  situation: Situation,
+  shot: Percent,
+  ties: Ties,
+) {
   require situation.ends_left == 1, situation.lead != -1
   require adviser.chances.tally.scored_ends() > 0, adviser.chances.tally.stolen_ends() > 0
-  claim not front_cell(adviser, situation, three_calls(shot)).has('?')
+  claim not front_cell(adviser, situation, :three_calls(shot, ties)).has('?')
   claim not back_cell(adviser, situation).has('?')
 }

@@ -32,7 +32,10 @@ data CardOptions {
   shot: Percent?,        // how often you make the shot for two, in percent (50 by default)
   shots: cli.File?,      // a CSV file of shots, which replace the three calls
   min_ends: Size = 100,  // mark advice that rests on fewer recorded ends than this
-} where shot is none or shots is none, "--shot can't be used with --shots"
+  one_call: Bool,        // of calls that are as good, give only the simplest
+}
+  where not one_call or shots is none, "--one-call can't be used with --shots",
+    shot is none or shots is none, "--shot can't be used with --shots"
 
 data TableOptions {
   ends: Ends = 8,  // the length of a game
@@ -235,7 +238,7 @@ fn answer(command: Command) -> Text {
         and is_from(adviser.chances.tally, files)
         and (adviser.chances.ends(), adviser.min_ends) == (options.ends, options.min_ends)
         and gap == options.gap
-        and is_asked_for(repertoire, options.shot, options.shots, false)
+        and is_asked_for(repertoire, options.shot, options.shots, options.one_call)
     }
   }
 
@@ -270,7 +273,8 @@ fn answer(command: Command) -> Text {
   match command {
     :card(files, options) => {
       adviser = Adviser.new(load_table(files, options.ends), options.min_ends)
-      card.pocket_card(adviser, load_repertoire(options.shot, options.shots, false), options.gap)
+      repertoire = load_repertoire(options.shot, options.shots, options.one_call)
+      card.pocket_card(adviser, repertoire, options.gap)
     }
     :tally(files) => {
       games = load_games(files)

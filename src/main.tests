@@ -1025,11 +1025,73 @@ test "a simpler call that only shares the top Win % after rounding isn't given" 
   })
 }
 
+test "the card's front has one call, and its back is as usual" with scenarios {
+  with_tool(() => {
+    write_file("club.csv", six_games)
+    expect run_command("card club.csv --one-call --ends 3 --gap 3 --min-ends 40") == printed("""
+      TAKE ONE OR BLANK
+      Your call with the last stone, from 48 recorded ends
+
+      End     1   2   3  Extra
+      up 3    B?  1   1
+      up 2    B   1?  1
+      up 1    B   B   1
+      level   B   B   1  1
+      down 1  2   B?  2
+      down 2  2   2   2
+      down 3  2   2   =
+
+      1 take one   B blank   2 go for two   = all the same
+      Of calls that are as good, the front has the simplest.
+      The shot for two is made 50% of the time, and a miss gives up one.
+
+      HOW SURE OF THE TWO?
+      "B 55" means blank, unless you'd make the two 55 times in 100 or more.
+
+      End     1      2      3      Extra
+      up 3    B? 80  =      =
+      up 2    B  78  =? 85  =
+      up 1    B  70  B? 65  =
+      level   B  61  B  75  1      1
+      down 1  B  44  B  51  1  26
+      down 2  B  36  B? 45  =   1
+      down 3  B  29  =? 16  =
+
+      ? Too few recorded ends: the call rests on fewer than 40,
+        or would change if one of them were struck out.
+        On the back, it also marks a number that would then move by more than 5.
+      """)
+  })
+}
+
+test "a front with one call keeps the marks of its ties" with scenarios {
+  with_tool(() => {
+    write_file(
+      "club.csv",
+      """
+        game,team,hammer,1,2,3,4,5,6,7,8
+        G1,A,*,3,0,3,0,0,0,0,0
+        G1,B,,0,3,0,3,1,1,1,1
+        """,
+    )
+
+    // Without the option, level in end 1 is =?, and one down is =? and then 12?.
+    expect front_of(run_command("card club.csv --one-call --ends 2 --gap 1 --min-ends 0").stdout)
+      == """
+        End     1   2   Extra
+        up 1    B   1
+        level   1?  1   1
+        down 1  1?  1?
+        """
+  })
+}
+
 test "--one-call can't be used with --shots" with scenarios {
+  command = each("card", "advise --end 1 --lead 0")
   shot = each("", " --shot 50")
   with_tool(() => {
     write_file("shots.csv", draw_or_hit)
-    expect run_command("advise --end 1 --lead 0 small.csv --one-call --shots shots.csv{shot}")
+    expect run_command("{command} small.csv --one-call --shots shots.csv{shot}")
       == refused(2, "--one-call can't be used with --shots (see --help)")
   })
 }
