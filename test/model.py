@@ -3,6 +3,7 @@ shares nothing with the program."""
 from collections import Counter
 from fractions import Fraction
 from functools import cache
+from math import prod
 
 ALL_CALLS, SAFE_CALLS = "1B2", "1B"
 
@@ -54,8 +55,12 @@ class Records:
 
     @cache
     def shot_needed(self, ends_left, lead):
-        shots = (shot for shot in range(101) if self.best(ends_left, lead, shot, ALL_CALLS) == "2")
-        return next(shots, None)
+        # Trying every percentage is much quicker in whole numbers than in fractions.
+        chances = [self.after(ends_left, lead, points) for points in (1, 0, 2, -1)]
+        whole = prod(chance.denominator for chance in chances)
+        one, blank, two, miss = (int(chance * whole) for chance in chances)
+        safe = 100 * max(one, blank)
+        return next((shot for shot in range(101) if shot * two + (100 - shot) * miss > safe), None)
 
     def ends_behind(self, ends_left):
         return self.decisive if ends_left == 1 else self.ends
