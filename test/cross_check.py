@@ -130,9 +130,12 @@ def check_card(paths, records, ends, gap, shot, min_ends):
             return safe
         return f"{safe} 100" if needed == 100 else f"{safe:<2}{needed:>3}"
 
-    heading, front, key, _, back, footnote = run(
-        "card", *paths, ends=ends, gap=gap, shot=shot, min_ends=min_ends
-    )
+    def one_call_cell(ends_left, lead):
+        call = records.one_call(ends_left, lead, shot)
+        return ("=" if call == ALL_CALLS else call) + "?" * ("?" in cell(ends_left, lead, ALL_CALLS))
+
+    options = {"ends": ends, "gap": gap, "shot": shot, "min_ends": min_ends}
+    heading, front, key, back_key, back, footnote = run("card", *paths, **options)
     assert heading[1].endswith(f"from {noun(records.ends, 'recorded end')}"), heading
     check_grid(front, ends, gap, lambda ends_left, lead: cell(ends_left, lead, ALL_CALLS))
     expect_equal(key[2], shot_assumption(shot))
@@ -141,11 +144,15 @@ def check_card(paths, records, ends, gap, shot, min_ends):
     last_line = "  On the back, it also marks a number that would then move by more than 5."
     expect_equal(footnote[2:], [last_line])
 
+    one_heading, one_front, *rest = run("card", *paths, "--one-call", **options)
+    check_grid(one_front, ends, gap, one_call_cell)
+    one_key = [key[0], "Of calls that are as good, the front has the simplest.", key[2]]
+    expect_equal([one_heading, *rest], [heading, one_key, back_key, back, footnote])
+
 
 def check_advice(paths, records, ends, end, lead, shot, min_ends):
-    heading, [_, *rows], [advice, *marks] = run(
-        "advise", *paths, ends=ends, end=end, lead=lead, shot=shot, min_ends=min_ends
-    )
+    options = {"ends": ends, "end": end, "lead": lead, "shot": shot, "min_ends": min_ends}
+    heading, [titles, *rows], [advice, *marks] = run("advise", *paths, **options)
     ends_left = len(range(end, ends + 1)) or 1
     end_name = f"End {end} of {ends}" if end <= ends else "An extra end"
     score = f"{end_name}, {lead_name(lead)}, with the last stone"
@@ -160,6 +167,10 @@ def check_advice(paths, records, ends, end, lead, shot, min_ends):
     hangs_on = records.hangs_on(ends_left, lead, shot, ALL_CALLS)
     is_thin = records.is_thin(ends_left, lead, ALL_CALLS, min_ends)
     expect_equal(marks, mark_lines(hangs_on, is_thin, records.ends_behind(ends_left), min_ends))
+
+    given = " or ".join(WORDING[call] for call in records.one_call(ends_left, lead, shot))
+    expected = [heading, [titles, *rows], [f"Advice: {given}", *marks]]
+    expect_equal(run("advise", *paths, "--one-call", **options), expected)
 
 
 def check_shots_card(paths, records, shots, ends, gap, min_ends):

@@ -6,6 +6,7 @@ from functools import cache
 from math import prod
 
 ALL_CALLS, SAFE_CALLS = "1B2", "1B"
+SIMPLEST_FIRST = ["1", "B", "2"]
 
 
 def tally(rows):
@@ -52,6 +53,13 @@ class Records:
         chances = self.call_chances(ends_left, lead, shot)
         highest = max(chances[call] for call in choices)
         return "".join(call for call in choices if chances[call] == highest)
+
+    def one_call(self, ends_left, lead, shot):
+        """The simplest of the best calls, or all three if they're all certain to lose."""
+        chances = self.call_chances(ends_left, lead, shot)
+        if not any(chances.values()):
+            return ALL_CALLS
+        return min(chances, key=lambda call: (-chances[call], SIMPLEST_FIRST.index(call)))
 
     @cache
     def shot_needed(self, ends_left, lead):

@@ -41,8 +41,8 @@ game,team,hammer,$(seq -s , 17)
 Final,Aitken,*,0,1,0,3,0,5,0,7,0,0,0,0,0,0,0,0,0
 Final,Brodie,,0,0,2,0,4,0,6,0,8,1,2,3,4,5,6,7,8
 EOF
-for command in card table; do
-  expect_exit 0 timeout 40 "$PROGRAM" "$command" every.csv --ends 30 --gap 240
+for command in card 'card --one-call' table; do
+  expect_exit 0 timeout 40 "$PROGRAM" $command every.csv --ends 30 --gap 240
   expect_text out 'down 240'
 done
 
