@@ -150,6 +150,8 @@ repeats. Which files are refused, and the rules for names, are only tested.
 - The advice is the call with the highest exact chance, or all those that tie for it. So of the three calls,
   it takes the winning point when level in the last end, and never blanks that end from behind if
   there's any hope.
+- With `--one-call`, you're given just one call, which is the simplest of those with the highest exact
+  chance. The one exception is where every call's chance is 0, and then you're given all three.
 - The chance of a shot from a file is the average of the table's chances after its results, weighted
   by its percentages. The other shots have no bearing on it.
 - No shot lies between the best and the next best, and the cost is their exact difference. There's no
@@ -158,6 +160,7 @@ repeats. Which files are refused, and the rules for names, are only tested.
   card, and at none below it. Where there's no number, it never does.
 - Advice is marked just when it rests on fewer ends than `--min-ends`, or when striking out one end
   would change it or leave no table. Advice for the last end rests only on ends that weren't blank.
+  The mark is about all the calls that tie, so `--one-call` never adds or removes one.
 - The one exception is last-end advice that the scoreboard settles. It's only left unmarked if it would
   be the same for any records in which both the hammer and the other team have scored.
 - With such records and the three calls, neither side of the card marks the last end or an extra end,
@@ -165,6 +168,7 @@ repeats. Which files are refused, and the rules for names, are only tested.
   end is struck out.
 - With such records and `--shots`, last-end advice is settled just when its shots would be the same on
   any of them. The back is settled just when its keys and exact cost would be the same too.
+  With too few ends, no other cell on the back goes unmarked.
 
 **What's printed.** It's proved that:
 
@@ -175,15 +179,18 @@ repeats. Which files are refused, and the rules for names, are only tested.
 - Each cell on either side of the card has the calls, the ? and the number for its end and its lead.
   Without `--shots`, the back is marked if its safe call is in doubt, if its number rests on too few
   ends, or if striking out one end would move the number by more than 5, and never otherwise. With
-  `--shots`, a back that isn't settled is marked just when its front is, or when striking out one end
-  would change its keys or move its cost by more than 5. A number always has a space before it.
+  `--shots`, a back that isn't settled is marked just when its front is, when it rests on too few ends,
+  or when striking out one end would change its keys or move its cost by more than 5. A number always
+  has a space before it.
 - Each cell of `table` has the chance for its end and its lead, rounded to a tenth of a percent, and
   only what's certain on the records is 0.0 or 100.0.
-- `advise` gives each call its own chance and names the best, with a ? just when the advice is marked.
+- `advise` gives each call its own chance and names the best, or the one call, with a ? just when the
+  advice is marked.
 
 Those proofs stop at the cells, so lining them up in columns is only tested. So are parsing the options,
 their defaults and their refusals, reducing fractions, printing `tally` and `table --exact`, the keys,
-the lines that describe the shots and the other wording, and which exit code a failure gets.
+the lines that describe the shots, the reason that's printed for a ? and the other wording, and which
+exit code a failure gets.
 
 **The tests** play out short games in full, and run the real command on a simulated machine.
 test/cross_check.py compares the numbers, calls and marks of all four commands with a separate model,

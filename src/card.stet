@@ -6,8 +6,9 @@ import ./advice {
   shot_needed, weighed_calls,
 }
 import ./evidence {
-  Adviser, is_in_doubt, max_steady_move, next_best_hangs_on, next_best_rests_on_few_ends,
-  number_hangs_on, rests_on_few_ends,
+  Adviser, ends_behind, has_same_next_best, settled_next_best_ignores_records, is_in_doubt,
+  max_steady_move, next_best_hangs_on, next_best_rests_on_few_ends, number_hangs_on,
+  rests_on_few_ends,
 }
 import ./game { Points }
 import ./grid { Gap, Grid, format_grid, is_grid_of, score_grid }
@@ -243,4 +244,31 @@ pub proof fn settled_cell_is_unmarked(
   require adviser.chances.tally.scored_ends() > 0, adviser.chances.tally.stolen_ends() > 0
   claim not front_cell(adviser, situation, :three_calls(shot, ties)).has('?')
   claim not back_cell(adviser, situation).has('?')
+}
+
+// Asking for one call neither hides a warning nor raises one.
+pub proof fn one_call_keeps_the_mark(adviser: Adviser, situation: Situation, shot: Percent) {
+  require situation.ends_left - 1 <= adviser.chances.ends()
+  claim front_cell(adviser, situation, :three_calls(shot, :give_simplest)).has('?')
+    == front_cell(adviser, situation, :three_calls(shot, :give_all)).has('?')
+}
+
+// With too few ends, a skip is warned of any next best or cost that other records would change.
+pub proof fn thin_next_best_is_marked(
+  adviser: Adviser,
+  situation: Situation,
+  choices: [Call],
+  theirs: Tally,
+) {
+  require situation.ends_left - 1 <= adviser.chances.ends()
+  require choices.any(call => call is :described(_))
+  require ends_behind(adviser.chances.tally, situation) < adviser.min_ends
+  require theirs.scored_ends() > 0, theirs.stolen_ends() > 0
+  claim next_best_cell(adviser, situation, choices).has('?')
+    or (situation.ends_left == 1
+      and has_same_next_best(adviser.chances.tally, theirs, situation, choices))
+
+  if not next_best_rests_on_few_ends(adviser, situation, choices) {
+    settled_next_best_ignores_records(adviser.chances.tally, theirs, situation, choices)
+  }
 }

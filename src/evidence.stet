@@ -346,7 +346,7 @@ spec fn could_be_settled(tally: Tally, situation: Situation, choices: [Call]) ->
 }
 
 // Whether the next best calls in the last end, and their exact cost, are the same on both records.
-spec fn has_same_next_best(
+pub spec fn has_same_next_best(
   ours: Tally,
   theirs: Tally,
   situation: Situation,

@@ -9,7 +9,7 @@ pub proof fn some_way_exists(tally: Tally, ends_left: Int) {
 }
 
 // Each way that the game can go is won by exactly one team.
-proof fn ways_total(tally: Tally, ends_left: Int, lead: Int, has_hammer: Bool) {
+pub proof fn ways_total(tally: Tally, ends_left: Int, lead: Int, has_hammer: Bool) {
   claim winning_ways(tally, ends_left, lead, has_hammer)
       + winning_ways(tally, ends_left, -lead, not has_hammer)
     == all_ways(tally, ends_left)
