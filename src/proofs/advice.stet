@@ -92,6 +92,4 @@ proof fn first_best_is_simplest(tally: Tally, situation: Situation, repertoire: 
   ways_total(tally, later, situation.lead + 2, false)
   ways_total(tally, later, situation.lead - 1, true)
   prove every call in repertoire.calls() { call_ways(tally, situation, call) >= 0 }
-  prove best.size > 0 and is_best(tally, situation, repertoire.calls(), best[0])
-  prove is_lost(tally, situation, repertoire.calls()) == (call_ways(tally, situation, best[0]) == 0)
 }

@@ -22,8 +22,6 @@ proof fn narrower_filter(calls: [Call], wide: fn(Call) -> Bool, narrow: fn(Call)
 
   if calls.size > 0 {
     earlier = calls[..calls.size - 1]
-    last = calls[calls.size - 1]
     narrower_filter(earlier, wide, narrow)
-    filter_join(earlier.filter(wide), [last].filter(wide), narrow)
   }
 }
