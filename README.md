@@ -124,28 +124,28 @@ The chances are exact for a game in which every end goes like one drawn at rando
 records. The proofs say what's true when the command finishes. They don't rule out a panic, or
 running out of memory.
 
-**Reading the scoresheets.** It's proved that:
+**Reading the files.** It's proved that:
 
-- Every file that's named is read once, and the games are those of all the files. No two of them are
-  the same file, as far as the system can tell.
-- No game is counted twice.
-- Each pair of rows below the header is read as the game that its cells show. The rows are refused
-  just when they can't be a list of games, each with a name of its own, one first hammer, at most one
-  scorer in an end, no gap before a played end, and totals that add up.
+- Every scoresheet that's named is read once, and the games are those of all the sheets. No two of
+  them are the same file, as far as the system can tell.
+- No game that's recognized as a repeat is counted twice. One that's entered again with a changed
+  name, spelling, hammer or score isn't recognized.
+- Each pair of rows below the header is read as the game that its cells show. Each game has a name of
+  its own, one first hammer, at most one scorer in an end, no gap before a played end, and totals that
+  add up.
+- The shots that are weighed are the rows of the named shot file, in order, with each percentage going
+  to its column's result. There are 2 to 9, and no key repeats.
 
-Splitting the CSV into rows, skipping empty ones, reading the header and deciding which names and
-games are the same are only tested. So are the line and the wording of a refusal.
-
-**Reading a shot file.** It's proved that if the named file is accepted, the shots that are weighed are
-its rows, in order, with each percentage going to its column's result. There are 2 to 9, and no key
-repeats. Which files are refused, and the rules for names, are only tested.
+Those rules are about files that are accepted. That a good file is accepted is only tested. So are
+splitting the CSV into rows, skipping empty ones, reading a scoresheet's header, recognizing a repeated
+name or game, the rules for a shot's name, and the line and the wording of a refusal.
 
 **The chances and the advice.** It's proved that:
 
 - The last stone goes to the team that conceded, and stays put after a scoreless end.
 - Every end is tallied once, from the side of the team that had the last stone.
 - The table has each team's exact chance at every score, allowing for any number of extra ends.
-  Games that were read only go without a table if nobody scores in them.
+  Accepted scoresheets always give a table, unless nobody scores in them.
 - The two teams' chances total exactly one, and a bigger lead never lowers a team's chance.
 - The advice is the call with the highest exact chance, or all those that tie for it. So of the three calls,
   it takes the winning point when level in the last end, and never blanks that end from behind if
@@ -154,21 +154,30 @@ repeats. Which files are refused, and the rules for names, are only tested.
   chance. The one exception is where every call's chance is 0, and then you're given all three.
 - The chance of a shot from a file is the average of the table's chances after its results, weighted
   by its percentages. The other shots have no bearing on it.
-- No shot lies between the best and the next best, and the cost is their exact difference. There's no
-  next best just when all the shots tie.
+- No shot lies between the best and the next best, and the cost is their exact difference. There's
+  always a next best, unless all the shots tie.
 - Going for two beats both safe calls at every whole percentage from the number on the back of the
   card, and at none below it. Where there's no number, it never does.
-- Advice is marked just when it rests on fewer ends than `--min-ends`, or when striking out one end
-  would change it or leave no table. Advice for the last end rests only on ends that weren't blank.
-  The mark is about all the calls that tie, so `--one-call` never adds or removes one.
-- The one exception is last-end advice that the scoreboard settles. It's only left unmarked if it would
-  be the same for any records in which both the hammer and the other team have scored.
-- With such records and the three calls, neither side of the card marks the last end or an extra end,
-  unless you're one down. Everywhere else, an unmarked number on the back moves by 5 at most, whichever
-  end is struck out.
-- With such records and `--shots`, last-end advice is settled just when its shots would be the same on
-  any of them. The back is settled just when its keys and exact cost would be the same too.
-  With too few ends, no other cell on the back goes unmarked.
+
+**The ? marks.** It's proved that, unless the scoreboard settles an answer, it's marked for these
+reasons and no others:
+
+- Advice and the card's front are marked if they rest on fewer ends than `--min-ends`, or if striking
+  out one end would change the best calls or leave no table. Blanks don't count toward `--min-ends`
+  for the last end or an extra end. `--one-call` never adds or removes a mark.
+- Without `--shots`, the back is marked if it rests on too few ends, or if striking out one end would
+  change its safe call, move its number by more than 5 or leave no table.
+- With `--shots`, the back is marked if its front is, if it rests on too few ends, or if striking out
+  one end would change its keys or move its cost by more than 5.
+
+**What the scoreboard settles** is never marked. That takes the last end or an extra end, and records
+with both a steal and a score by the hammer. One of each is enough, so striking out your only steal
+could still change an unmarked answer. It's proved that:
+
+- Settled advice would be the same on any such records.
+- Without `--shots`, both sides of the card are settled there, unless you're one down.
+- With `--shots`, advice and the front are settled there just when their shots would be the same on
+  any such records. The back is settled just when its keys and exact cost would be the same too.
 
 **What's printed.** It's proved that:
 
@@ -177,20 +186,18 @@ repeats. Which files are refused, and the rules for names, are only tested.
   printed in full, and a refusal prints no answer.
 - No command works out a table for more than 30 ends, or lays out a gap of more than 240.
 - Each cell on either side of the card has the calls, the ? and the number for its end and its lead.
-  Without `--shots`, the back is marked if its safe call is in doubt, if its number rests on too few
-  ends, or if striking out one end would move the number by more than 5, and never otherwise. With
-  `--shots`, a back that isn't settled is marked just when its front is, when it rests on too few ends,
-  or when striking out one end would change its keys or move its cost by more than 5. A number always
-  has a space before it.
+  A number always has a space before it.
 - Each cell of `table` has the chance for its end and its lead, rounded to a tenth of a percent, and
   only what's certain on the records is 0.0 or 100.0.
-- `advise` gives each call its own chance and names the best, or the one call, with a ? just when the
+- `advise` gives each call its own Win % and names the best, or the one call, with a ? just when the
   advice is marked.
 
-Those proofs stop at the cells, so lining them up in columns is only tested. So are parsing the options,
-their defaults and their refusals, reducing fractions, printing `tally` and `table --exact`, the keys,
-the lines that describe the shots, the reason that's printed for a ? and the other wording, and which
-exit code a failure gets.
+Those proofs stop at the cells, so lining them up in columns is only tested. So are:
+
+- Parsing the options, their defaults, and refusing wrong ones, such as `--one-call` with `--shots`.
+- Writing out the exact fractions, and printing `tally` and `table --exact`.
+- The card's legend, the lines that describe the shots, the reason for a ? and the other wording.
+- Which exit code a failure gets.
 
 **The tests** play out short games in full, and run the real command on a simulated machine.
 test/cross_check.py compares the numbers, calls and marks of all four commands with a separate model,
