@@ -101,6 +101,16 @@ test "a game in two files is refused, whatever the case of an accented name" wit
   })
 }
 
+test "a copy is refused even if its names have other spaces" with scenarios {
+  with_tool(() => {
+    header = "game,team,hammer,1,2,3\n"
+    write_file("a.csv", header + "Draw 1A,Loch Leven,*,1,0,2\nDraw 1A,Brodie,,0,1,0\n")
+    write_file("b.csv", header + "Draw\u{a0}1A,Loch  Leven,*,1,0,2\nDraw\u{a0}1A,Brodie,,0,1,0\n")
+    expect run_command("tally a.csv b.csv")
+      == refused(1, "b.csv: line 2: this game is also in a.csv, at line 2")
+  })
+}
+
 test "a game in two files is refused with each file's own line" with scenarios {
   with_tool(() => {
     write_file(
