@@ -2,6 +2,7 @@
 import unicode
 import server/scenarios { CommandResult, run_command, start_command, write_file }
 import ./game { Points }
+import ./samples { Spacing, respaced }
 
 // With the last stone: two twos, two ones, a blank and a steal of one.
 const small_sheet = """
@@ -132,20 +133,29 @@ test "a game in two files is refused with each file's own line" with scenarios {
 }
 
 // Games that mostly differ in just one thing. No two of them are the same game.
-table Fixture  | title: Str | hammer: Str | other: Str | last_ends: List<Points> {
-  final        | "Final"    | "Aitken"    | "Brodie"   | [1]
-  semi         | "Semi"     | "Aitken"    | "Brodie"   | [1]
-  other_hammer | "Final"    | "Cowan"     | "Brodie"   | [1]
-  other_rival  | "Final"    | "Aitken"    | "Cowan"    | [1]
-  other_toss   | "Final"    | "Brodie"    | "Aitken"   | [1]
-  other_score  | "Final"    | "Aitken"    | "Brodie"   | [2]
-  other_scorer | "Final"    | "Aitken"    | "Brodie"   | [-1]
-  longer       | "Final"    | "Aitken"    | "Brodie"   | [1, 0]
-  accented     | "Òban"     | "Mòrag"     | "Sìne"     | [1]
+table Fixture  | title: Str | hammer: Str  | other: Str | last_ends: List<Points> {
+  final        | "Final"    | "Aitken"     | "Brodie"   | [1]
+  semi         | "Semi"     | "Aitken"     | "Brodie"   | [1]
+  other_hammer | "Final"    | "Cowan"      | "Brodie"   | [1]
+  other_rival  | "Final"    | "Aitken"     | "Cowan"    | [1]
+  other_toss   | "Final"    | "Brodie"     | "Aitken"   | [1]
+  other_score  | "Final"    | "Aitken"     | "Brodie"   | [2]
+  other_scorer | "Final"    | "Aitken"     | "Brodie"   | [-1]
+  longer       | "Final"    | "Aitken"     | "Brodie"   | [1, 0]
+  accented     | "Òban"     | "Mòrag"      | "Sìne"     | [1]
+  spaced       | "Draw 1 A" | "Loch Leven" | "St Ann"   | [1]
+  unspaced     | "Draw 1A"  | "Loch Leven" | "St Ann"   | [1]
 }
 
 // A game, and one of the ways that someone might write it down.
-data Listing { fixture: Fixture, is_hammer_on_top: Bool, is_in_capitals: Bool, is_padded: Bool }
+data Listing {
+  fixture: Fixture,
+  is_hammer_on_top: Bool,
+  is_in_capitals: Bool,
+  is_padded: Bool,
+  hammer_spacing: Spacing,
+  other_spacing: Spacing,
+}
 
 type Listings = List<Listing> where 1 <= it.size <= 5
 type FirstEnds = List<Points> where it.size <= 10
@@ -163,6 +173,7 @@ fn sheet_with(listing: Listing, ends: [Points], own_game: Int) -> Text {
     "{fixture.title},{fixture.hammer},*{ends.map(points => ",{max(points, 0)}").join("")}",
     "{fixture.title},{fixture.other},{ends.map(points => ",{max(-points, 0)}").join("")}",
   ]
+  rows = [respaced(rows[0], listing.hammer_spacing), respaced(rows[1], listing.other_spacing)]
   if not listing.is_hammer_on_top { rows.reverse() }
 
   rest = ",X".repeat(columns - 1)

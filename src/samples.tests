@@ -1,4 +1,4 @@
-// Tallies and shots for the tests of several modules.
+// Tallies, shots and names for the tests of several modules.
 import ./advice { Call }
 import ./game { Points }
 import ./shots { Percent, Shot }
@@ -21,4 +21,20 @@ pub fn shot_of(key: Str, name: Str, results: [(Points, Percent)]) -> Shot {
 
 pub fn described(key: Str, results: [(Points, Percent)]) -> Call {
   :described(shot_of(key, key, results))
+}
+
+// All of Unicode's white space but the tab and the line breaks, which some names can't have.
+pub const spaces: List<Char> = (
+  " \u{a0}\u{1680}\u{2000}\u{2001}\u{2002}\u{2003}\u{2004}\u{2005}"
+    + "\u{2006}\u{2007}\u{2008}\u{2009}\u{200a}\u{202f}\u{205f}\u{3000}"
+).char_list()
+
+pub type SpaceIndex = Int where 0 <= it < spaces.size
+pub type Space = tab | other(SpaceIndex)
+pub type Spacing = List<Space> where 1 <= it.size <= 3
+
+// Puts a run of white space in place of each space.
+pub fn respaced(text: Str, spacing: Spacing) -> Text {
+  run = spacing.map(space => if space is :other(at) { "{spaces[at]}" } else { "\t" })
+  text.replace(" ", run.join(""))
 }

@@ -1,3 +1,5 @@
+import ./samples { Spacing, respaced }
+
 const header = "game,team,hammer,1,2,3\n"
 
 fn read_games(text: Str) -> List<Game> { read_records(text).map(record => record.game) }
@@ -110,6 +112,29 @@ test "a name can't come back in another case, however many games later" {
   for number in 0..300 { text.add("{number},A,*,1,0,0\n{number},B,,0,0,0\n") }
   expect read_games(text).size == 301
   expect mistake_in(text + "òBAN,A,*,1,0,0\nòBAN,B,,0,0,0") == (604, :repeated_game(2))
+}
+
+// One game, with each of its four names spaced in its own way.
+fn spaced_game(spacings: [Spacing; 4]) -> Text {
+  "{respaced("Draw 1 A", spacings[0])},{respaced("Loch Leven", spacings[1])},*,1,0,2\n"
+    + "{respaced(" Draw 1 A ", spacings[2])},{respaced("St Ann", spacings[3])},,0,1,0\n"
+}
+
+test "a game is the same game, whatever spaces are in its names" (
+  first: [Spacing; 4],
+  again: [Spacing; 4],
+) {
+  expect read_records(header + spaced_game(first)) == read_records(header + spaced_game(again))
+  expect mistake_in(header + spaced_game(first) + spaced_game(again)) == (4, :repeated_game(2))
+}
+
+test "a missing space or another unseen character makes a different name" {
+  other = each("AB", "A\u{200b}B", "A \u{200b}B", "A\u{2060} B", "A \u{feff}B", "A\u{180e}B")
+  keys = [("A B", "A B"), (other, "A B"), ("A B", other)].map(((title, team)) => {
+    read_records(header + "{title},{team},*,1,0,2\n{title},C,,0,1,0")[0].key
+  })
+
+  expect Set.of(keys).size == 3
 }
 
 test "a total is only allowed in the last column, and only once" {

@@ -1,4 +1,4 @@
-import ./samples { shot_of }
+import ./samples { shot_of, spaces }
 
 const header = "key,shot,1,0,-1\n"
 const two_shots = "D,draw,80,,20\nH,hit,70,30,\n"
@@ -71,6 +71,13 @@ test "a row has a cell for each column, and totals exactly 100" {
 test "no key repeats, and no name, whatever its case" {
   expect mistake_in("{header}{two_shots}\nH,raise,100,,") == (5, :repeated_key(3))
   expect mistake_in("{header}O,òrd,100,,\n{two_shots}R,ÒRD,100,,") == (5, :repeated_name(2))
+}
+
+test "no name repeats with other spaces, and each is kept as it was typed" {
+  name = "in{"{each(spaces)}".repeat(each(1, 2))}{each("", " ")}turn"
+  first = "{header}I,{name},100,,\n"
+  expect mistake_in(first + "J,in turn,100,,") == (3, :repeated_name(2))
+  expect read_shots(first + "J,inturn,100,,\nK,in \u{200b}turn,100,,")[0].name == name
 }
 
 test "there are 2 to 9 shots" {
