@@ -61,6 +61,9 @@ that wasn't played is X or empty. Number as many ends as the longest game needs.
 A game that's in two files is refused, so that a stray copy of a sheet can't pass for more evidence.
 If two different games really do share their name, teams and every score, rename one.
 
+When names are compared, case is ignored, and so is white space around a name. Any run of it inside
+one counts as one ordinary space, but "Draw1A" differs from "Draw 1A".
+
 ## One call
 
 With `--one-call`, calls that tie leave no choice to make. You get the simplest of them: take one, then
@@ -91,7 +94,7 @@ Give it to `card` or `advise`:
   points given up.
 - Cells are whole percentages, and an empty one is 0. Each row totals exactly 100.
 - There are 2 to 9 shots. Each has its own key, from A to Z or 0 to 9, and its own name, on one line.
-  Names that differ only in case are the same.
+  Names are compared as in a scoresheet, and printed as they were typed.
 
 The front of the card then has the best keys. The back has the next best, and how many wins in 100
 that costs: `DB? 2.4` means that D and B tie, 2.4 behind the best. Both show = if all the shots tie.
@@ -113,6 +116,8 @@ hammer isn't marked, if yours have both. That can let off a front and not its ba
 - Scoresheets in which nobody scores give no table, card or advice.
 - Only the format above is read. Any other column, or a score above 8 in one end, is refused.
 - A game that's entered again with a changed name, spelling, hammer or score counts again.
+- An unseen character that isn't white space, such as a zero-width space, makes a different name. So a
+  copy of a game with one in its name, or in a team's, counts again.
 - A file that's cut short may go unnoticed, if the cut is between games or just before a row's last
   cell. Without totals, that can turn a score into a blank.
 - Both rows of a game may name the same team, and an unplayed game counts as a game. Neither changes

@@ -6,6 +6,7 @@
 import csv
 import unicode
 import ./game { End, Game, Points, Stones, Team }
+import ./names { name_key }
 
 part proofs/scoresheet
 
@@ -185,9 +186,9 @@ pub fn read_rows(text: Str) -> List<Row> {
 
 fn Row.mistake(self, problem: Problem) -> Mistake { Mistake { line: @line, problem } }
 
-fn Row.game_name(self) -> Text { unicode.name_key(@cells[0]) }
+fn Row.game_name(self) -> Text { name_key(@cells[0]) }
 
-fn Row.team_name(self) -> Text { unicode.name_key(@cells[1]) }
+fn Row.team_name(self) -> Text { name_key(@cells[1]) }
 
 // An unknown column is refused and not skipped, since it might hold an extra end.
 fn read_layout(header: Row) -> Layout {

@@ -3,8 +3,8 @@
 //     key,shot,1,0,-1
 //     D,draw for one,80,,20
 //     B,hit to blank,15,75,10
-import unicode
 import ./game { Points, stones_per_team }
+import ./names { name_key }
 import ./repeats { all_differ, first_repeat }
 import ./scoresheet { Row }
 import ./shots { Percent, Shot, is_key }
@@ -124,7 +124,7 @@ fn read_shot_rows(rows: [Row], columns: [Points]) -> List<Shot> {
     next = read_shot(row, columns)
     for at, earlier in shots {
       if earlier.key == next.key { fail mistake_at(row, :repeated_key(rows[at].line)) }
-      if unicode.name_key(earlier.name) == unicode.name_key(next.name) {
+      if name_key(earlier.name) == name_key(next.name) {
         fail mistake_at(row, :repeated_name(rows[at].line))
       }
     }
