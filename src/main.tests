@@ -62,6 +62,46 @@ test "a game that wasn't played counts as a game, with no ends" with scenarios {
   })
 }
 
+test "a half-entered game is refused at its unfilled row" with scenarios {
+  command = each("tally", "table", "card", "advise --end 1 --lead 0")
+  with_tool(() => {
+    write_file("club.csv", "game,team,hammer,1,2,3,4\nF,A,*,2,0,1,0\nF,B,,,,,\n")
+    expect run_command("{command} club.csv") == refused(
+      1,
+      "club.csv: line 3: this team's scores aren't filled in (write a 0 if it never scored)",
+    )
+  })
+}
+
+test "one 0, X or total fills a row, and an unplayed game needs none" with scenarios {
+  with_tool(() => {
+    write_file(
+      "club.csv",
+      """
+        game,team,hammer,1,2,3,total
+        Draw 1,Aitken,*,2,0,1,3
+        Draw \u{a0}1,Brodie,,,0,,
+        Draw1,Cowan,*,,,,0
+        Draw1,Dunlop,,1,2,0,3
+        Draw 2,Aitken,,1,1,X,
+        Draw 2,"Cowan
+        ",*,,,X,
+        Final,Aitken,*,,,,
+        Final,Dunlop,,,,,
+        """,
+    )
+    expect run_command("tally club.csv") == printed("""
+      8 ends in 4 games
+
+      With the last stone  Ends
+      scored 2                1
+      blanked                 2
+      gave up 1               4
+      gave up 2               1
+      """)
+  })
+}
+
 test "one bad file stops the command, and is named" with scenarios {
   with_tool(() => {
     expect run_command("tally small.csv wrong.csv")
