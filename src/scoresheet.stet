@@ -90,9 +90,15 @@ spec fn Row.shows(self, layout: Layout, game: Game, team: Team) -> Bool {
     }
 }
 
+// A row with nothing after its hammer column may just not have been typed yet.
+spec fn Row.is_filled_in(self) -> Bool {
+  any at in 3..@cells.size { @cells[at] != "" }
+}
+
 spec fn is_record_of(top: Row, bottom: Row, layout: Layout, game: Game) -> Bool {
   top.shows(layout, game, :top)
     and bottom.shows(layout, game, :bottom)
+    and (game.ends.size == 0 or (top.is_filled_in() and bottom.is_filled_in()))
     and every at in 0..game.ends.size { top.cells[3 + at] != "" or bottom.cells[3 + at] != "" }
 }
 

@@ -25,6 +25,24 @@ test "an empty cell beside a score is a zero" {
     == [Game { first_hammer: :top, ends: [:scored(:top, 1), :scored(:bottom, 2), :blank] }]
 }
 
+test "an unfilled row is refused at its own line, just when the other row has a played end" {
+  cells = [each("", "0", "2", "X"), each("", "0", "2", "X"), each("", "0", "2", "X")]
+  unfilled_at = each(0, 1)
+  var rows: List<Text> = ["1,A,*,{cells.join(",")}"]
+  rows.insert(unfilled_at, "1,B,,, ,\"\"")
+  text = if each(false, true) {
+    header + rows.join("\n")
+  } else {
+    "game,team,hammer,1,2,3,total\n{rows[0]},\n{rows[1]},"
+  }
+
+  if cells.any(cell => cell is "0" | "2") {
+    expect mistake_in(text) is some((line, _)) and line == 2 + unfilled_at
+  } else {
+    expect read_games(text)[0].ends == []
+  }
+}
+
 test "a spreadsheet's habits are accepted" {
   text = "\u{feff}Game,Team,Hammer,1,Total\r\n,,,,\r\nA 1,\"Muir, J\", * ,3,3\r\na 1,Òrd,,0,\r\n"
   expect read_games(text) == [Game { first_hammer: :top, ends: [:scored(:top, 3)] }]
