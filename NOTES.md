@@ -20,6 +20,7 @@
 14. `--one-call` never adds or removes a ?.
 15. With `--shots`, a cell on the back that rests on too few ends is marked, unless the scoreboard settles that cell.
 16. A game is never counted again because the spaces in its names are of another kind or number.
+17. A scoresheet with an unfilled row in a played game never gives me an answer.
 
 ## Other rules
 - "Too few" means that fewer ends than `--min-ends` are behind the advice, or that striking out one recorded end would change the call or leave nobody scoring. That goes even for a lead that can't be lost.
@@ -42,7 +43,7 @@
 - Scoresheets in which nobody scores give no table, since a tie could never be settled.
 - One mistake stops the command, and names its file and line. That includes an unknown column, a total that doesn't add up, and a played end after an unplayed one.
 - A game with no played ends counts as a game. Team names are only used to tell games apart, so they may be empty, or the same on both rows.
-- An empty cell is 0 if the other team has a number in that end. Empty rows are skipped. So a file that's cut short isn't noticed if the cut falls between games or just before a row's last cell.
+- An empty cell is 0 if the other team has a number in that end, unless its whole row is unfilled. That's reported before a missing * or a gap between ends, which it may have caused. Empty rows are skipped. So a file that's cut short isn't noticed if the cut falls between games or just before a row's last cell.
 - A game's name can't repeat within a file, whatever its case, and a file can't be named twice. Names may repeat across files, but a game may not.
 - Two games are the same if they have the same name, teams, first hammer and score in every end, whichever team is on top and whatever the case or spacing. A game that's entered again with any of those changed is counted again.
 - Every score is covered, even a lead in the first end, since a bonspiel may have handicaps. `table --exact` leaves out gaps of more than eight points for each end left, which can't be closed.

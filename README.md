@@ -58,6 +58,9 @@ Each command takes one or more CSV files in UTF-8, with two rows for each game:
 A `*` marks the team with the last stone in the first end. A blank end is 0 for both teams, and one
 that wasn't played is X or empty. Number as many ends as the longest game needs. The total is optional.
 
+An empty cell beside the other team's number is 0. But once a game has a played end, a row with nothing
+after its hammer column is refused as unfilled. One 0, X or total is enough to fill it.
+
 A game that's in two files is refused, so that a stray copy of a sheet can't pass for more evidence.
 If two different games really do share their name, teams and every score, rename one.
 

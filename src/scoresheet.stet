@@ -18,6 +18,7 @@ pub type Problem =
   | repeated_game(first_line: Int)
   | no_opponent
   | unclear_hammer
+  | unfilled_row
   | bad_score(end: Int)
   | both_scored(end: Int)
   | half_played(end: Int)
@@ -42,6 +43,7 @@ pub fn Problem.message(self) -> Text {
     :repeated_game(first_line) => "there's already a game of this name, at line {first_line}"
     :no_opponent => "the next row has to be the other team in this game"
     :unclear_hammer => "exactly one of this game's teams needs a * in the hammer column"
+    :unfilled_row => "this team's scores aren't filled in (write a 0 if it never scored)"
     :bad_score(end) => "end {end} has to be a score from 0 to 8, or X if it wasn't played"
     :both_scored(end) => "both teams scored in end {end}"
     :half_played(end) => "end {end} has a score for one team and X for the other"
@@ -219,6 +221,9 @@ fn read_game(top: Row, bottom: Row, layout: Layout) -> Game {
 
   upper = read_line_score(top, layout)
   lower = read_line_score(bottom, layout)
+  if top.is_unfilled() and lower.has_played_end() { fail top.mistake(:unfilled_row) }
+  if bottom.is_unfilled() and upper.has_played_end() { fail bottom.mistake(:unfilled_row) }
+
   prove every game: Game {
     is_record_of(top, bottom, layout, game) == joins_to(upper, lower, game)
   } by {
@@ -227,6 +232,10 @@ fn read_game(top: Row, bottom: Row, layout: Layout) -> Game {
 
   join_line_scores(upper, lower)
 }
+
+fn Row.is_unfilled(self) -> Bool { @cells[leading_columns..].all(cell => cell.is_empty()) }
+
+fn LineScore.has_played_end(self) -> Bool { @entries.any(entry => entry is :zero | :stones(_)) }
 
 fn read_line_score(row: Row, layout: Layout) -> LineScore {
   claim if succeeds {

@@ -37,7 +37,7 @@ test "an unfilled row is refused at its own line, just when the other row has a 
   }
 
   if cells.any(cell => cell is "0" | "2") {
-    expect mistake_in(text) is some((line, _)) and line == 2 + unfilled_at
+    expect mistake_in(text) == (2 + unfilled_at, :unfilled_row)
   } else {
     expect read_games(text)[0].ends == []
   }

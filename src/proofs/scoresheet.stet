@@ -72,6 +72,8 @@ proof fn record_by_entries(
 ) {
   require top.has_entries(layout, upper.entries), upper.has_hammer == (top.cells[2] == "*")
   require bottom.has_entries(layout, lower.entries), lower.has_hammer == (bottom.cells[2] == "*")
+  require top.is_filled_in() or not lower.has_played_end()
+  require bottom.is_filled_in() or not upper.has_played_end()
   claim is_record_of(top, bottom, layout, game) == joins_to(upper, lower, game)
 
   row_by_entries(top, layout, upper.entries, game, :top)
