@@ -102,6 +102,26 @@ test "one 0, X or total fills a row, and an unplayed game needs none" with scena
   })
 }
 
+test "two stray quotes can't join two games" with scenarios {
+  command = each("tally", "table", "card", "advise --end 1 --lead 0")
+  with_tool(() => {
+    write_file(
+      "club.csv",
+      """
+        game,team,hammer,1,2,3
+        F,A,*,1,0,2
+        F,"B,,0,1,0
+        G,C,*,2,0,1
+        G,D",,0,3,0
+        """,
+    )
+    expect run_command("{command} club.csv") == refused(
+      1,
+      "club.csv: line 3: a name can't have a line break in it (look for a stray quote)",
+    )
+  })
+}
+
 test "one bad file stops the command, and is named" with scenarios {
   with_tool(() => {
     expect run_command("tally small.csv wrong.csv")
