@@ -4,3 +4,10 @@ import unicode
 // Two names are the same if they have the same key. Any run of white space inside a name counts as
 // one space, and neither case nor the way that an accent was typed matters.
 pub fn name_key(name: Str) -> Text { unicode.name_key(unicode.words(name).join(" ")) }
+
+// Whether a name has none of Unicode's seven line breaks.
+pub spec fn is_one_line(name: Str) -> Bool {
+  every c in name.chars {
+    Int(c) is not 0x0a | 0x0b | 0x0c | 0x0d | 0x85 | 0x2028 | 0x2029
+  }
+}

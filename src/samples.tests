@@ -38,3 +38,5 @@ pub fn respaced(text: Str, spacing: Spacing) -> Text {
   run = spacing.map(space => if space is :other(at) { "{spaces[at]}" } else { "\t" })
   text.replace(" ", run.join(""))
 }
+
+pub const line_breaks: List<Char> = "\n\u{b}\u{c}\r\u{85}\u{2028}\u{2029}".char_list()

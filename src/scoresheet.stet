@@ -6,7 +6,7 @@
 import csv
 import unicode
 import ./game { End, Game, Points, Stones, Team }
-import ./names { name_key }
+import ./names { is_one_line, name_key }
 
 part proofs/scoresheet
 
@@ -106,9 +106,16 @@ spec fn is_record_of(top: Row, bottom: Row, layout: Layout, game: Game) -> Bool 
 
 // Whether the rows below the header are these games, with two rows each and a name of their own.
 spec fn is_sheet_of(rows: [Row], layout: Layout, games: [Game]) -> Bool {
-  rows.size == 2 * games.size and every at, game in games {
-    is_record_of(rows[2 * at], rows[2 * at + 1], layout, game) and has_own_name(rows, at)
-  }
+  rows.size == 2 * games.size
+    and (every row in rows { row.has_one_line_names() })
+    and every at, game in games {
+      is_record_of(rows[2 * at], rows[2 * at + 1], layout, game) and has_own_name(rows, at)
+    }
+}
+
+// Rows that stray quotes have run together can only pass for one if the join is inside a name.
+spec fn Row.has_one_line_names(self) -> Bool {
+  is_one_line(@cells[0]) and (@cells.size < 2 or is_one_line(@cells[1]))
 }
 
 spec fn has_own_name(rows: [Row], game: Int) -> Bool {

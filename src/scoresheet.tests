@@ -1,4 +1,4 @@
-import ./samples { Spacing, respaced }
+import ./samples { Spacing, line_breaks, respaced }
 
 const header = "game,team,hammer,1,2,3\n"
 
@@ -118,6 +118,36 @@ test "a damaged sheet is read or refused, with no panic" (position: u8, new_byte
 test "a mistake is reported at its own line, after empty rows and a cell of two lines" {
   first = "1,\"A\nB\",*,1,0,0\n\n,,,,,\n1,B,,0,0,0\n"
   expect mistake_in(header + first + "2,A,*,1,0,0\n2,B,,0,9,0") == (8, :bad_score(2))
+}
+
+// Either game's top row would fit the other's bottom row.
+fn two_games() -> List<List<Text>> {
+  csv.rows(header + "F 1,A A,*,1,0,\nF 1,B B,,0,1,\nG 1,C C,*,2,0,\nG 1,D D,,0,3,", ',')
+}
+
+fn write_rows(rows: [List<Text>]) -> Text { rows.map(row => row.join(",")).join("\n") }
+
+test "rows that two quotes run together are refused where they begin, whatever the cells" {
+  first = each(0..4)
+  last = each(first + 1..5)
+  var rows = two_games()
+  rows[first][each(0..6)].insert(0, "\"")
+  rows[last][each(0..6)].add("\"")
+  expect mistake_in(write_rows(rows)) is some((line, _)) and line == first + 1
+}
+
+test "any line break is refused inside any name, and ignored around it" {
+  line_break = each(line_breaks)
+  row = each(1..5)
+  column = each(0, 1)
+  var rows = two_games()
+  name = rows[row][column]
+  rows[row][column] = "\"{name.replace(" ", "{line_break}")}\""
+  expect mistake_in(write_rows(rows)) is some((line, _)) and line == row + 1
+
+  rows[row][column] = "\"{line_break}{name}{line_break}\""
+  expect read_records(write_rows(rows)).map(record => record.key)
+    == read_records(write_rows(two_games())).map(record => record.key)
 }
 
 test "a row isn't skipped if anything is written in it" {
