@@ -20,7 +20,7 @@
 14. `--one-call` never adds or removes a ?.
 15. With `--shots`, a cell on the back that rests on too few ends is marked, unless the scoreboard settles that cell.
 16. A game is never counted again because the spaces in its names are of another kind or number.
-17. A scoresheet with an unfilled row in a played game never gives me an answer.
+17. A scoresheet with an unfilled row in a played game, or with rows run together, never gives me an answer.
 
 ## Other rules
 - "Too few" means that fewer ends than `--min-ends` are behind the advice, or that striking out one recorded end would change the call or leave nobody scoring. That goes even for a lead that can't be lost.

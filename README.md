@@ -65,7 +65,8 @@ A game that's in two files is refused, so that a stray copy of a sheet can't pas
 If two different games really do share their name, teams and every score, rename one.
 
 When names are compared, case is ignored, and so is white space around a name. Any run of it inside
-one counts as one ordinary space, but "Draw1A" differs from "Draw 1A".
+one counts as one ordinary space, but "Draw1A" differs from "Draw 1A". A name can't have any of
+Unicode's line breaks inside it, since that's how two stray quotes would join two games.
 
 ## One call
 

@@ -11,3 +11,9 @@ pub spec fn is_one_line(name: Str) -> Bool {
     Int(c) is not 0x0a | 0x0b | 0x0c | 0x0d | 0x85 | 0x2028 | 0x2029
   }
 }
+
+pub fn has_line_break(name: Str) -> Bool {
+  claim result == not is_one_line(name)
+
+  name.chars.any(c => c is '\n'..='\r' | '\u{85}' | '\u{2028}' | '\u{2029}')
+}

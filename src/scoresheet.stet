@@ -6,7 +6,7 @@
 import csv
 import unicode
 import ./game { End, Game, Points, Stones, Team }
-import ./names { is_one_line, name_key }
+import ./names { has_line_break, is_one_line, name_key }
 
 part proofs/scoresheet
 
@@ -15,6 +15,7 @@ pub type Problem =
   | bad_header
   | wrong_length
   | unnamed_game
+  | broken_name
   | repeated_game(first_line: Int)
   | no_opponent
   | unclear_hammer
@@ -40,6 +41,7 @@ pub fn Problem.message(self) -> Text {
     :bad_header => "the header has to be game,team,hammer,1,2,3 and so on, and may end with total"
     :wrong_length => "this row doesn't have one cell for each column of the header"
     :unnamed_game => "this game has no name"
+    :broken_name => "a name can't have a line break in it (look for a stray quote)"
     :repeated_game(first_line) => "there's already a game of this name, at line {first_line}"
     :no_opponent => "the next row has to be the other team in this game"
     :unclear_hammer => "exactly one of this game's teams needs a * in the hammer column"
@@ -167,6 +169,7 @@ fn pair_up(rows: [Row], layout: Layout) -> List<Game> {
       is_record_of(rows[2 * done], rows[2 * done + 1], layout, game)
     }
 
+    invariant every row in rows[..2 * at] { row.has_one_line_names() }
     invariant every done in 0..at { has_own_name(rows, done) }
     invariant every done in 0..at { first_lines.has(rows[2 * done].game_name()) }
     invariant every name, _ in first_lines {
@@ -174,12 +177,14 @@ fn pair_up(rows: [Row], layout: Layout) -> List<Game> {
     }
 
     top = rows[2 * at]
+    if top.has_broken_name() { fail top.mistake(:broken_name) }
     name = top.game_name()
     if name.is_empty() { fail top.mistake(:unnamed_game) }
     if first_lines.get(name) is some(line) { fail top.mistake(:repeated_game(line)) }
     first_lines[name] = top.line
 
     bottom = rows.get(2 * at + 1) else fail top.mistake(:no_opponent)
+    if bottom.has_broken_name() { fail bottom.mistake(:broken_name) }
     if bottom.game_name() != name { fail top.mistake(:no_opponent) }
     games.push(read_game(top, bottom, layout))
   }
@@ -200,6 +205,8 @@ pub fn read_rows(text: Str) -> List<Row> {
 }
 
 fn Row.mistake(self, problem: Problem) -> Mistake { Mistake { line: @line, problem } }
+
+fn Row.has_broken_name(self) -> Bool { @cells.first_items(2).any(name => has_line_break(name)) }
 
 fn Row.game_name(self) -> Text { name_key(@cells[0]) }
 

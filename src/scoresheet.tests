@@ -116,7 +116,7 @@ test "a damaged sheet is read or refused, with no panic" (position: u8, new_byte
 }
 
 test "a mistake is reported at its own line, after empty rows and a cell of two lines" {
-  first = "1,\"A\nB\",*,1,0,0\n\n,,,,,\n1,B,,0,0,0\n"
+  first = "1,\"A\n\",*,1,0,0\n\n,,,,,\n1,B,,0,0,0\n"
   expect mistake_in(header + first + "2,A,*,1,0,0\n2,B,,0,9,0") == (8, :bad_score(2))
 }
 
@@ -143,7 +143,7 @@ test "any line break is refused inside any name, and ignored around it" {
   var rows = two_games()
   name = rows[row][column]
   rows[row][column] = "\"{name.replace(" ", "{line_break}")}\""
-  expect mistake_in(write_rows(rows)) is some((line, _)) and line == row + 1
+  expect mistake_in(write_rows(rows)) == (row + 1, :broken_name)
 
   rows[row][column] = "\"{line_break}{name}{line_break}\""
   expect read_records(write_rows(rows)).map(record => record.key)

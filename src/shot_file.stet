@@ -4,7 +4,7 @@
 //     D,draw for one,80,,20
 //     B,hit to blank,15,75,10
 import ./game { Points, stones_per_team }
-import ./names { name_key }
+import ./names { has_line_break, name_key }
 import ./repeats { all_differ, first_repeat }
 import ./scoresheet { Row }
 import ./shots { Percent, Shot, is_key }
@@ -144,7 +144,7 @@ fn read_shot(row: Row, columns: [Points]) -> Shot {
   key = row.cells[0]
   name = row.cells[1]
   if not is_key(key) { fail mistake_at(row, :bad_key) }
-  if name.is_empty() or name.chars.any(is_line_break) { fail mistake_at(row, :bad_name) }
+  if name.is_empty() or has_line_break(name) { fail mistake_at(row, :bad_name) }
 
   var percents: [Percent; result_count] = [0; result_count]
   for at, points in columns {
@@ -160,7 +160,5 @@ fn read_shot(row: Row, columns: [Points]) -> Shot {
 fn read_percent(cell: Str) -> Percent? {
   if cell.is_empty() { 0 } else { Percent.of(try cell.parse_digits(10)) }
 }
-
-fn is_line_break(c: Char) -> Bool { c is '\n'..='\r' | '\u{85}' | '\u{2028}' | '\u{2029}' }
 
 fn mistake_at(row: Row, problem: Problem) -> Mistake { Mistake { line: row.line, problem } }
