@@ -1056,7 +1056,7 @@ test "advise still names all three calls if they're all certain to lose" with sc
   })
 }
 
-test "one call keeps the mark and the reason of the tie" with scenarios {
+test "one call keeps the mark of a tie that one end fewer would break against it" with scenarios {
   with_tool(() => {
     write_file("club.csv", six_games)
     expect run_command("advise club.csv --one-call --end 8 --lead -1 --shot 25 --min-ends 40")
@@ -1072,6 +1072,67 @@ test "one call keeps the mark and the reason of the tie" with scenarios {
         Advice: take one
         ? Too few recorded ends: this wouldn't stand with one fewer "gave up 2".
         """)
+  })
+}
+
+test "one call that would stand is marked for a tie" with scenarios {
+  with_tool(() => {
+    write_file("club.csv", example_bonspiel)
+    expect run_command("advise club.csv --one-call --end 7 --lead 3") == printed("""
+      End 7 of 8, up 3, with the last stone
+      The shot for two is made 50% of the time, and a miss gives up one.
+
+      Call        Win %  Exactly
+      take one     98.2  9427/9600
+      blank        97.9  9397/9600
+      go for two   96.9  167381/172800
+
+      Advice: take one
+      ? Too few recorded ends: a tie would be made or broken with one fewer "gave up 4".
+      """)
+    expect run_command("advise club.csv --end 7 --lead 3").stdout
+      .ends_with("this wouldn't stand with one fewer \"gave up 4\".\n")
+  })
+}
+
+test "one call's reason passes over a lower result that would only make a tie" with scenarios {
+  with_tool(() => {
+    write_file(
+      "club.csv",
+      """
+        game,team,hammer,1,2,3,4,5,6,7,8
+        G1,A,*,1,0,2,1,0,1,1,2
+        G1,B,,0,1,0,0,2,0,0,0
+        G2,A,*,2,0,0,0,1,0,2,0
+        G2,B,,0,1,1,2,0,2,0,0
+        """,
+    )
+    expect run_command("advise club.csv --one-call --end 7 --lead 0 --min-ends 0") == printed("""
+      End 7 of 8, level, with the last stone
+      The shot for two is made 50% of the time, and a miss gives up one.
+
+      Call        Win %  Exactly
+      take one     58.3  7/12
+      blank        66.7  2/3
+      go for two   65.6  21/32
+
+      Advice: blank
+      ? Too few recorded ends: this wouldn't stand with one fewer "scored 1".
+      """)
+
+    write_file("club.csv", example_bonspiel)
+    expect run_command("advise club.csv --one-call --end 5 --lead 2") == printed("""
+      End 5 of 8, up 2, with the last stone
+      The shot for two is made 50% of the time, and a miss gives up one.
+
+      Call        Win %  Exactly
+      take one     86.3  1909178453/2211840000
+      blank        86.3  1273240621/1474560000
+      go for two   84.3  4972601621/5898240000
+
+      Advice: blank
+      ? Too few recorded ends: this wouldn't stand with one fewer "scored 2".
+      """)
   })
 }
 
@@ -1141,6 +1202,7 @@ test "the card's front has one call, and its back is as usual" with scenarios {
       ? Too few recorded ends: the call rests on fewer than 40,
         or would change if one of them were struck out.
         On the back, it also marks a number that would then move by more than 5.
+        A tie that's made or broken counts as a change.
       """)
   })
 }
