@@ -1,7 +1,7 @@
 // Whether the club has recorded enough ends for a piece of advice to be trusted.
 import ./advice {
-  Call, Situation, best_calls, best_of, call_ways, results_add_up, ways_below, is_best,
-  number_needed, shot_needed, weighed_calls,
+  Call, Repertoire, Situation, best_calls, best_of, call_ways, given_of, results_add_up, ways_below,
+  is_best, number_needed, shot_needed, weighed_calls,
 }
 import ./game { Points, stones_per_team }
 import ./next_best { NextBest, cost_ways, has_calls_and_cost, is_next_best, next_best_of }
@@ -43,7 +43,7 @@ pub spec fn next_best_rests_on_few_ends(
     and ends_behind(tally, situation) < adviser.min_ends
 }
 
-// Whether striking out one end with this result would change the advice, or leave no table at all.
+// Whether striking out one end with this result would change the best calls, or leave no table.
 pub spec fn hangs_on(tally: Tally, situation: Situation, choices: [Call], struck: Points) -> Bool {
   if is_settled_by_scoreboard(tally, situation, choices) or tally.count(struck) == 0 {
     return false
@@ -53,6 +53,21 @@ pub spec fn hangs_on(tally: Tally, situation: Situation, choices: [Call], struck
   rest.decisive_ends() == 0 or any call: Call {
     is_best(rest, situation, choices, call) != is_best(tally, situation, choices, call)
   }
+}
+
+// Whether striking out one end with this result would change the calls that the skip is given, or
+// leave no table at all. One call can survive a change in the calls that tie with it.
+pub spec fn is_overturned_by(
+  tally: Tally,
+  situation: Situation,
+  repertoire: Repertoire,
+  struck: Points,
+) -> Bool {
+  if tally.count(struck) == 0 { return false }
+
+  rest = tally.without_one(struck)
+  rest.decisive_ends() == 0
+    or given_of(rest, situation, repertoire) != given_of(tally, situation, repertoire)
 }
 
 pub spec fn is_in_doubt(adviser: Adviser, situation: Situation, choices: [Call]) -> Bool {

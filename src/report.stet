@@ -1,7 +1,7 @@
 // What the commands print.
 import unicode
 import ./advice { Call, Repertoire, Situation, call_chance, calls_to_give, given_of }
-import ./evidence { Adviser, Doubt, is_in_doubt }
+import ./evidence { Adviser, Doubt, hangs_on, is_in_doubt, is_overturned_by, rests_on_few_ends }
 import ./game { Points, stones_per_team }
 import ./grid { Gap, Grid, format_grid, is_grid_of, lead_name, score_grid }
 import ./shots { Shot }
@@ -127,6 +127,14 @@ spec fn advice_line(tally: Tally, situation: Situation, repertoire: Repertoire) 
   "Advice: " + wordings.join(" or ") + "\n"
 }
 
+spec fn is_lowest(points: Points, holds: fn(Points) -> Bool) -> Bool {
+  holds(points) and every lower: Points { lower >= points or not holds(lower) }
+}
+
+spec fn mark_line(effect: [u8], struck: Points) -> [u8] {
+  "? Too few recorded ends: " + effect + " with one fewer \"" + result_name(struck) + "\".\n"
+}
+
 fn verdict(adviser: Adviser, situation: Situation, repertoire: Repertoire) -> Text {
   require situation.ends_left - 1 <= adviser.chances.ends()
   spec line = advice_line(adviser.chances.tally, situation, repertoire)
@@ -134,6 +142,22 @@ fn verdict(adviser: Adviser, situation: Situation, repertoire: Repertoire) -> Te
     result.starts_with(line + "? Too few recorded ends")
   } else {
     result == line
+  }
+
+  // Advice is only said not to stand if it wouldn't, and the lowest such result is named.
+  spec tally = adviser.chances.tally
+  spec choices = repertoire.calls()
+  claim if is_in_doubt(adviser, situation, choices)
+      and not rests_on_few_ends(adviser, situation, choices) {
+    any named: Points {
+      if any struck: Points { is_overturned_by(tally, situation, repertoire, struck) } {
+        is_lowest(named, struck => is_overturned_by(tally, situation, repertoire, struck))
+          and result == line + mark_line("this wouldn't stand", named)
+      } else {
+        is_lowest(named, struck => hangs_on(tally, situation, choices, struck))
+          and result == line + mark_line("a tie would be made or broken", named)
+      }
+    }
   }
 
   advice = adviser.advise(situation, repertoire.calls())

@@ -65,11 +65,13 @@ def shot_lines(shots):
     return [f"{key} shot {key}: {results(shot)}" for key, shot in shots.items()]
 
 
-def mark_lines(hangs_on, is_thin, ends_behind, min_ends):
-    reasons = [f'this wouldn\'t stand with one fewer "{result_name(each)}"' for each in hangs_on]
+def mark_lines(overturns, hangs_on, is_thin, ends_behind, min_ends):
+    reasons = [f'this wouldn\'t stand with one fewer "{result_name(each)}"' for each in overturns]
+    for each in hangs_on:
+        reasons.append(f'a tie would be made or broken with one fewer "{result_name(each)}"')
     if is_thin:
         reasons = [f"this rests on {ends_behind:,}, and needs {min_ends:,}"]
-    return [f"? Too few recorded ends: {reason}." for reason in reasons[:1]]
+    return [f"? Too few recorded ends: {reason}." for reason in reasons[:1] if is_thin or hangs_on]
 
 
 def check_grid(lines, ends, gap, cell, align_right=False):
@@ -147,7 +149,8 @@ def check_card(paths, records, ends, gap, shot, min_ends):
     one_heading, one_front, *rest = run("card", *paths, "--one-call", **options)
     check_grid(one_front, ends, gap, one_call_cell)
     one_key = [key[0], "Of calls that are as good, the front has the simplest.", key[2]]
-    expect_equal([one_heading, *rest], [heading, one_key, back_key, back, footnote])
+    one_footnote = [*footnote, "  A tie that's made or broken counts as a change."]
+    expect_equal([one_heading, *rest], [heading, one_key, back_key, back, one_footnote])
 
 
 def check_advice(paths, records, ends, end, lead, shot, min_ends):
@@ -166,8 +169,10 @@ def check_advice(paths, records, ends, end, lead, shot, min_ends):
 
     hangs_on = records.hangs_on(ends_left, lead, shot, ALL_CALLS)
     is_thin = records.is_thin(ends_left, lead, ALL_CALLS, min_ends)
-    expect_equal(marks, mark_lines(hangs_on, is_thin, records.ends_behind(ends_left), min_ends))
+    evidence = (is_thin, records.ends_behind(ends_left), min_ends)
+    expect_equal(marks, mark_lines(hangs_on, hangs_on, *evidence))
 
+    marks = mark_lines(records.overturns_one_call(ends_left, lead, shot), hangs_on, *evidence)
     given = " or ".join(WORDING[call] for call in records.one_call(ends_left, lead, shot))
     expected = [heading, [titles, *rows], [f"Advice: {given}", *marks]]
     expect_equal(run("advise", *paths, "--one-call", **options), expected)
@@ -202,8 +207,8 @@ def check_shots_advice(paths, records, shots, ends, end, lead, min_ends):
     expected = [["shot", key, percent(wins), fraction(wins)] for key, wins in stone.chances.items()]
     expect_equal([row.split() for row in rows], expected)
     expect_equal(advice, "Advice: " + " or ".join(f"shot {key}" for key in stone.best))
-    behind = records.ends_behind(stone.ends_left)
-    expect_equal(marks, mark_lines(stone.hangs_on(), stone.is_thin(min_ends), behind, min_ends))
+    evidence = (stone.is_thin(min_ends), records.ends_behind(stone.ends_left), min_ends)
+    expect_equal(marks, mark_lines(stone.hangs_on(), stone.hangs_on(), *evidence))
 
 
 def check(paths, rows, ends, gap, shot, min_ends, advise_leads, shots):

@@ -97,6 +97,16 @@ class Records:
             or self.without(struck).best(ends_left, lead, shot, choices) != calls
         ]
 
+    def overturns_one_call(self, ends_left, lead, shot):
+        """Returns each result of which one fewer would change the one call, or leave no score."""
+        call = self.one_call(ends_left, lead, shot)
+        return [
+            struck
+            for struck in sorted(self.results)
+            if self.without(struck).decisive == 0
+            or self.without(struck).one_call(ends_left, lead, shot) != call
+        ]
+
     def is_number_shaky(self, ends_left, lead):
         """Whether one end fewer would move the number on the back by more than 5."""
 
