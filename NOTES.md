@@ -21,9 +21,11 @@
 15. With `--shots`, a cell on the back that rests on too few ends is marked, unless the scoreboard settles that cell.
 16. A game is never counted again because the spaces in its names are of another kind or number.
 17. A scoresheet with an unfilled row in a played game, or with rows run together, never gives me an answer.
+18. What the reason for a ? says about striking out an end is true when I try it.
 
 ## Other rules
 - "Too few" means that fewer ends than `--min-ends` are behind the advice, or that striking out one recorded end would change the call or leave nobody scoring. That goes even for a lead that can't be lost.
+- Striking out an end takes one from that result's count in the tally. Later ends keep the hammer that they were played with.
 - Without `--shots`, a cell on the back is marked if its safe call is in doubt in that way, if its number rests on fewer ends than `--min-ends`, or if striking out one end would move the number by more than 5. No number counts as 101, before or after.
 - With `--shots`, a cell on the back is marked if its front is, if it rests on fewer ends than `--min-ends`, or if striking out one end would change its keys or move its exact cost by more than 5. Going to or from = is a change of keys.
 - What the scoreboard settles stays unmarked. That takes the last end or an extra end, and records with both a steal and a score by the hammer. Without `--shots`, both sides are then settled unless you're one down.
@@ -32,7 +34,7 @@
 - All ends are tallied together, whatever the end and the score.
 - Without `--shots` there are three calls, and none for three points. Taking one and blanking are certain. The two is made as often as `--shot` says, and a miss gives up one.
 - Of the calls that tie for the highest exact chance, `--one-call` gives the simplest: take one, then blank, then go for two. Where every call is certain to lose, it gives all three. Certain means a chance of exactly 0 on the records, even if the scoreboard leaves some hope.
-- With `--one-call`, a ? and its reason are still about all the calls that tie. So a call is marked if striking out one end would make or break a tie, even if it would still be the one that's given.
+- With `--one-call`, a ? is still about all the calls that tie. So a call is marked if striking out one end would make or break a tie, even if it would still be the one that's given.
 - `--one-call` can't be used with `--shots`, and only `card` and `advise` take it.
 - `--shots` replaces the three calls with a file's shots, which are always listed in the file's order. Later ends still go by the club's records.
 - In a shot file, a result may have a plus sign, so +1 and 1 are the same column. A percentage is only digits, and a key in lower case is refused.

@@ -78,7 +78,11 @@ blank, then go for two.
 
 - Only an exact tie counts. If two calls just round to the same Win %, you get the better one.
 - Where every call is certain to lose on your records, the front keeps its =, and `advise` names all three.
-- Every ? and its reason, the card's back and the chances are as without the option.
+- Every ?, the card's back and the chances are as without the option. So a tie that's made or broken
+  counts as a change, as the card's last line says.
+- `advise` only says that its call "wouldn't stand" if one end fewer would change that call, or leave
+  nobody scoring. It names the lowest such result, where "gave up 8" is the lowest of all. If there's
+  none, it says that "a tie would be made or broken". The reason about `--min-ends` comes before both.
 
 ## Your own shots
 

@@ -119,6 +119,12 @@ pub fn pocket_card(adviser: Adviser, repertoire: Repertoire, widest_gap: Gap) ->
       """
   }
 
+  tie_note = if repertoire is :three_calls(_, :give_simplest) {
+    "  A tie that's made or broken counts as a change.\n"
+  } else {
+    ""
+  }
+
   """
     TAKE ONE OR BLANK
     Your call with the last stone, from {recorded_ends(adviser.chances.tally.ends())}
@@ -127,7 +133,7 @@ pub fn pocket_card(adviser: Adviser, repertoire: Repertoire, widest_gap: Gap) ->
     ? Too few recorded ends: the call rests on fewer than {adviser.min_ends.with_commas()},
       or would change if one of them were struck out.
       On the back, it also marks a number that would then move by more than {max_steady_move}.
-
+    {tie_note}
     """
 }
 

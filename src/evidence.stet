@@ -1,7 +1,7 @@
 // Whether the club has recorded enough ends for a piece of advice to be trusted.
 import ./advice {
-  Call, Repertoire, Situation, best_calls, best_of, call_ways, given_of, results_add_up, ways_below,
-  is_best, number_needed, shot_needed, weighed_calls,
+  Call, Repertoire, Situation, best_calls, best_of, call_ways, calls_to_give, given_of,
+  results_add_up, ways_below, is_best, number_needed, shot_needed, weighed_calls,
 }
 import ./game { Points, stones_per_team }
 import ./next_best { NextBest, cost_ways, has_calls_and_cost, is_next_best, next_best_of }
@@ -15,7 +15,7 @@ pub const max_steady_move = 5
 
 pub type Doubt =
   | few_ends(Int)    // only this many recorded ends are behind the advice
-  | one_end(Points)  // it changes if one end with this result is struck out
+  | one_end(Points)  // the best calls change if one end with this result is struck out
 
 pub data Advice { calls: List<Call>, doubt: Doubt? }
 
@@ -68,6 +68,10 @@ pub spec fn is_overturned_by(
   rest = tally.without_one(struck)
   rest.decisive_ends() == 0
     or given_of(rest, situation, repertoire) != given_of(tally, situation, repertoire)
+}
+
+pub spec fn is_lowest(points: Points, holds: fn(Points) -> Bool) -> Bool {
+  holds(points) and every lower: Points { lower >= points or not holds(lower) }
 }
 
 pub spec fn is_in_doubt(adviser: Adviser, situation: Situation, choices: [Call]) -> Bool {
@@ -131,6 +135,9 @@ pub type Adviser {
   recounts: List<Recount>,
 }
   claim every recount in @recounts { recount.is_of(@chances) }
+  claim every at, recount in @recounts {
+    every earlier in 0..at { @recounts[earlier].struck < recount.struck }
+  }
   claim every struck: Points {
     @chances.tally.count(struck) == 0 or any recount in @recounts { recount.struck == struck }
   }
@@ -185,7 +192,9 @@ pub fn Adviser.advise(self, situation: Situation, choices: [Call]) -> Advice {
   claim (result.doubt is not none) == is_in_doubt(self, situation, choices)
   claim (result.doubt is :few_ends(_)) == rests_on_few_ends(self, situation, choices)
   claim if result.doubt is :few_ends(count) { count == ends_behind(tally, situation) }
-  claim if result.doubt is :one_end(struck) { hangs_on(tally, situation, choices, struck) }
+  claim if result.doubt is :one_end(named) {
+    is_lowest(named, struck => hangs_on(tally, situation, choices, struck))
+  }
 
   calls = best_calls(@chances, situation, choices)
   Advice { calls, doubt: @doubt(situation, choices, calls) }
@@ -206,6 +215,29 @@ fn Adviser.doubt(self, situation: Situation, choices: [Call], calls: [Call]) -> 
   }
 
   none
+}
+
+// Returns the lowest result of which one fewer would change the calls that the skip is given.
+pub fn Adviser.lowest_to_overturn(self, situation: Situation, repertoire: Repertoire) -> Points? {
+  require situation.ends_left - 1 <= @chances.ends()
+  spec tally = @chances.tally
+  claim match result {
+    some(named) =>
+      is_lowest(named, struck => is_overturned_by(tally, situation, repertoire, struck))
+    none => not any struck: Points { is_overturned_by(tally, situation, repertoire, struck) }
+  }
+
+  given = given_calls(@chances, situation, repertoire)
+  for recount in @recounts {
+    chances = recount.chances else return recount.struck
+    if given_calls(chances, situation, repertoire) != given { return recount.struck }
+  }
+
+  none
+}
+
+fn given_calls(chances: WinTable, situation: Situation, repertoire: Repertoire) -> List<Call> {
+  calls_to_give(chances, situation, repertoire, best_calls(chances, situation, repertoire.calls()))
 }
 
 // Only extra ends can follow the last end, and blanks have no bearing on who wins those.

@@ -1,7 +1,9 @@
 // What the commands print.
 import unicode
-import ./advice { Call, Repertoire, Situation, call_chance, calls_to_give, given_of }
-import ./evidence { Adviser, Doubt, hangs_on, is_in_doubt, is_overturned_by, rests_on_few_ends }
+import ./advice { Call, Repertoire, Situation, call_chance, call_ways, calls_to_give, given_of }
+import ./evidence {
+  Adviser, Doubt, hangs_on, is_in_doubt, is_lowest, is_overturned_by, rests_on_few_ends,
+}
 import ./game { Points, stones_per_team }
 import ./grid { Gap, Grid, format_grid, is_grid_of, lead_name, score_grid }
 import ./shots { Shot }
@@ -127,12 +129,27 @@ spec fn advice_line(tally: Tally, situation: Situation, repertoire: Repertoire) 
   "Advice: " + wordings.join(" or ") + "\n"
 }
 
-spec fn is_lowest(points: Points, holds: fn(Points) -> Bool) -> Bool {
-  holds(points) and every lower: Points { lower >= points or not holds(lower) }
+spec fn with_one_fewer(effect: [u8], struck: Points) -> [u8] {
+  effect + " with one fewer \"" + result_name(struck) + "\""
 }
 
-spec fn mark_line(effect: [u8], struck: Points) -> [u8] {
-  "? Too few recorded ends: " + effect + " with one fewer \"" + result_name(struck) + "\".\n"
+// Advice is only said not to stand if it wouldn't. Either reason names the lowest result that it's
+// true of.
+spec fn is_true_reason(
+  reason: [u8],
+  tally: Tally,
+  situation: Situation,
+  repertoire: Repertoire,
+) -> Bool {
+  any named: Points {
+    if any struck: Points { is_overturned_by(tally, situation, repertoire, struck) } {
+      is_lowest(named, struck => is_overturned_by(tally, situation, repertoire, struck))
+        and reason == with_one_fewer("this wouldn't stand", named)
+    } else {
+      is_lowest(named, struck => hangs_on(tally, situation, repertoire.calls(), struck))
+        and reason == with_one_fewer("a tie would be made or broken", named)
+    }
+  }
 }
 
 fn verdict(adviser: Adviser, situation: Situation, repertoire: Repertoire) -> Text {
@@ -144,19 +161,11 @@ fn verdict(adviser: Adviser, situation: Situation, repertoire: Repertoire) -> Te
     result == line
   }
 
-  // Advice is only said not to stand if it wouldn't, and the lowest such result is named.
-  spec tally = adviser.chances.tally
-  spec choices = repertoire.calls()
-  claim if is_in_doubt(adviser, situation, choices)
-      and not rests_on_few_ends(adviser, situation, choices) {
-    any named: Points {
-      if any struck: Points { is_overturned_by(tally, situation, repertoire, struck) } {
-        is_lowest(named, struck => is_overturned_by(tally, situation, repertoire, struck))
-          and result == line + mark_line("this wouldn't stand", named)
-      } else {
-        is_lowest(named, struck => hangs_on(tally, situation, choices, struck))
-          and result == line + mark_line("a tie would be made or broken", named)
-      }
+  claim if is_in_doubt(adviser, situation, repertoire.calls())
+      and not rests_on_few_ends(adviser, situation, repertoire.calls()) {
+    any reason: Text {
+      is_true_reason(reason, adviser.chances.tally, situation, repertoire)
+        and result == line + "? Too few recorded ends: " + reason + ".\n"
     }
   }
 
@@ -164,16 +173,45 @@ fn verdict(adviser: Adviser, situation: Situation, repertoire: Repertoire) -> Te
   calls = calls_to_give(adviser.chances, situation, repertoire, advice.calls)
   var text = "Advice: {calls.map(call => call.wording()).join(" or ")}\n"
   if advice.doubt is some(doubt) {
-    text.add("? Too few recorded ends: {explain(doubt, adviser.min_ends)}.\n")
+    text.add("? Too few recorded ends: {explain(doubt, adviser, situation, repertoire)}.\n")
   }
 
   text
 }
 
-fn explain(doubt: Doubt, min_ends: Int) -> Text {
+fn explain(doubt: Doubt, adviser: Adviser, situation: Situation, repertoire: Repertoire) -> Text {
+  spec tally = adviser.chances.tally
+  claim if doubt is :one_end(named)
+      and is_lowest(named, struck => hangs_on(tally, situation, repertoire.calls(), struck)) {
+    is_true_reason(result, tally, situation, repertoire)
+  }
+
   match doubt {
-    :few_ends(count) => "this rests on {count.with_commas()}, and needs {min_ends.with_commas()}"
-    :one_end(points) => "this wouldn't stand with one fewer \"{result_name(points)}\""
+    :few_ends(count) =>
+      "this rests on {count.with_commas()}, and needs {adviser.min_ends.with_commas()}"
+    :one_end(struck) => match adviser.lowest_to_overturn(situation, repertoire) {
+      some(lowest) => "this wouldn't stand with one fewer \"{result_name(lowest)}\""
+      none => "a tie would be made or broken with one fewer \"{result_name(struck)}\""
+    }
+  }
+}
+
+// Where a tie is the reason, the skip asked for one call, and striking out that end really does
+// make or break an exact tie between that call and another.
+pub proof fn tie_is_made_or_broken(
+  tally: Tally,
+  situation: Situation,
+  repertoire: Repertoire,
+  struck: Points,
+) {
+  require hangs_on(tally, situation, repertoire.calls(), struck)
+  require not is_overturned_by(tally, situation, repertoire, struck)
+  claim repertoire is :three_calls(_, :give_simplest)
+
+  spec rest = tally.without_one(struck)
+  claim given_of(tally, situation, repertoire) is [call] and any other in repertoire.calls() {
+    (call_ways(tally, situation, call) == call_ways(tally, situation, other))
+      != (call_ways(rest, situation, call) == call_ways(rest, situation, other))
   }
 }
 
