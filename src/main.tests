@@ -776,6 +776,15 @@ test "a shot file that's wrong or can't be read gives no answer" with scenarios 
   })
 }
 
+test "a shot's name can't tell the terminal to hide the ?" with scenarios {
+  command = each("card", "advise --end 6 --lead 3")
+  with_tool(() => {
+    write_file("shots.csv", "key,shot,1,0\nD,draw\u{1b}[8m,100,\nB,blank,,100\n")
+    expect run_command("{command} small.csv --shots shots.csv")
+      == refused(1, "shots.csv: line 2: a shot's name can't have a tab or other control character")
+  })
+}
+
 test "--shots can't be used with any --shot, even the default" with scenarios {
   command = each("card", "advise --end 1 --lead 0")
   shot = each(0, 50, 100)
