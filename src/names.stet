@@ -17,3 +17,8 @@ pub fn has_line_break(name: Str) -> Bool {
 
   name.chars.any(c => c is '\n'..='\r' | '\u{85}' | '\u{2028}' | '\u{2029}')
 }
+
+// A terminal obeys these characters, and doesn't show them.
+pub spec fn is_free_of_controls(name: Str) -> Bool {
+  every c in name.chars { 0x20 <= Int(c) < 0x7f or Int(c) > 0x9f }
+}

@@ -4,7 +4,7 @@
 //     D,draw for one,80,,20
 //     B,hit to blank,15,75,10
 import ./game { Points, stones_per_team }
-import ./names { has_line_break, name_key }
+import ./names { has_line_break, is_free_of_controls, name_key }
 import ./repeats { all_differ, first_repeat }
 import ./scoresheet { Row }
 import ./shots { Percent, Shot, is_key }
@@ -43,11 +43,12 @@ pub fn Problem.message(self) -> Text {
 }
 
 // Whether the row has this shot's key and name, and its percentage for each column's result. A
-// result with no column never happens.
+// result with no column never happens. The name is printed as it is, so it can't have controls.
 spec fn shows(row: Row, columns: [Points], shot: Shot) -> Bool {
   row.cells.size == 2 + columns.size
     and row.cells[0] == shot.key
     and row.cells[1] == shot.name
+    and is_free_of_controls(shot.name)
     and (every points: Points { columns.has(points) or shot.percent(points) == 0 })
     and every at, points in columns { shows_percent(row.cells[2 + at], shot.percent(points)) }
 }

@@ -54,6 +54,23 @@ test "a name is one line, and not empty" {
   expect mistake_in("{header}{two_shots}R,{name},100,,") == (4, :bad_name)
 }
 
+test "a name is refused for a control character, and for no other up to U+00FF" {
+  code = each(0..=0xff)
+  name = "a{Char(u8(code))}b"
+  text = "{header}{two_shots}R,\"{name.replace("\"", "\"\"")}\",100,,"
+  if code < 32 or 127 <= code < 160 {
+    expect mistake_in(text) is some((4, _))
+  } else {
+    expect read_shots(text)[2].name == name
+  }
+}
+
+test "around a name, a tab is ignored and an escape isn't" {
+  expect read_shots("{header}{two_shots}R,\traise\t,100,,")[2].name == "raise"
+  expect mistake_in("{header}{two_shots}R,{each("\u{1b}raise", "raise\u{1b}")},100,,")
+    is some((4, _))
+}
+
 test "a cell is a whole percentage" {
   cell = each("101", "-1", "+1", "1.0", "50%", "X", "99999999999999999999")
   expect mistake_in("{header}{two_shots}R,raise,99,,{cell}") == (4, :bad_percent(-1))
