@@ -38,7 +38,7 @@
 - `--one-call` can't be used with `--shots`, and only `card` and `advise` take it.
 - `--shots` replaces the three calls with a file's shots, which are always listed in the file's order. Later ends still go by the club's records.
 - In a shot file, a result may have a plus sign, so +1 and 1 are the same column. A percentage is only digits, and a key in lower case is refused.
-- A shot's name can't have any of Unicode's line breaks inside it. Other control characters are printed as they are, except that the table in `advise` replaces them.
+- A shot's name can't have any of Unicode's line breaks inside it. White space around it is ignored, even a tab. Marks that change the direction of text are printed as they are, except that the table in `advise` replaces or drops them.
 - A shot file with too many shots is refused at the tenth, and one with too few at its last row. The scoresheets are read first, so their mistakes are reported first.
 - A scoresheet is a CSV file with a row for each team, as README.md shows.
 - Recorded extra ends are tallied like any others, and games of different lengths can be mixed. `--ends` only sets the game that's advised on.

@@ -103,6 +103,8 @@ Give it to `card` or `advise`:
 - Cells are whole percentages, and an empty one is 0. Each row totals exactly 100.
 - There are 2 to 9 shots. Each has its own key, from A to Z or 0 to 9, and its own name, on one line.
   Names are compared as in a scoresheet, and printed as they were typed.
+- A name can't have a control character in it: U+0000 to U+001F, which includes the tab, or U+007F to
+  U+009F.
 
 The front of the card then has the best keys. The back has the next best, and how many wins in 100
 that costs: `DB? 2.4` means that D and B tie, 2.4 behind the best. Both show = if all the shots tie.

@@ -22,3 +22,9 @@ pub fn has_line_break(name: Str) -> Bool {
 pub spec fn is_free_of_controls(name: Str) -> Bool {
   every c in name.chars { 0x20 <= Int(c) < 0x7f or Int(c) > 0x9f }
 }
+
+pub fn has_control(name: Str) -> Bool {
+  claim result == not is_free_of_controls(name)
+
+  name.chars.any(c => c is '\u{0}'..='\u{1f}' | '\u{7f}'..='\u{9f}')
+}

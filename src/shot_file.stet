@@ -4,7 +4,7 @@
 //     D,draw for one,80,,20
 //     B,hit to blank,15,75,10
 import ./game { Points, stones_per_team }
-import ./names { has_line_break, is_free_of_controls, name_key }
+import ./names { has_control, has_line_break, is_free_of_controls, name_key }
 import ./repeats { all_differ, first_repeat }
 import ./scoresheet { Row }
 import ./shots { Percent, Shot, is_key }
@@ -19,6 +19,7 @@ pub type Problem =
   | repeated_result(Points)
   | bad_key
   | bad_name
+  | control_in_name
   | bad_percent(Points)
   | wrong_total(sum: Int)
   | repeated_key(first_line: Int)
@@ -34,6 +35,7 @@ pub fn Problem.message(self) -> Text {
     :repeated_result(points) => "there's already a column for {points}"
     :bad_key => "a key has to be one of A to Z or 0 to 9"
     :bad_name => "this shot needs a name, on one line"
+    :control_in_name => "a shot's name can't have a tab or other control character"
     :bad_percent(points) => "the cell under {points} has to be a whole percentage from 0 to 100"
     :wrong_total(sum) => "these percentages have to total 100, and not {sum}"
     :repeated_key(first_line) => "there's already a shot with this key, at line {first_line}"
@@ -146,6 +148,7 @@ fn read_shot(row: Row, columns: [Points]) -> Shot {
   name = row.cells[1]
   if not is_key(key) { fail mistake_at(row, :bad_key) }
   if name.is_empty() or has_line_break(name) { fail mistake_at(row, :bad_name) }
+  if has_control(name) { fail mistake_at(row, :control_in_name) }
 
   var percents: [Percent; result_count] = [0; result_count]
   for at, points in columns {

@@ -1,4 +1,4 @@
-import ./samples { shot_of, spaces }
+import ./samples { line_breaks, shot_of, spaces }
 
 const header = "key,shot,1,0,-1\n"
 const two_shots = "D,draw,80,,20\nH,hit,70,30,\n"
@@ -59,7 +59,8 @@ test "a name is refused for a control character, and for no other up to U+00FF" 
   name = "a{Char(u8(code))}b"
   text = "{header}{two_shots}R,\"{name.replace("\"", "\"\"")}\",100,,"
   if code < 32 or 127 <= code < 160 {
-    expect mistake_in(text) is some((4, _))
+    expect mistake_in(text)
+      == (4, if line_breaks.has(Char(u8(code))) { :bad_name } else { :control_in_name })
   } else {
     expect read_shots(text)[2].name == name
   }
@@ -68,7 +69,7 @@ test "a name is refused for a control character, and for no other up to U+00FF" 
 test "around a name, a tab is ignored and an escape isn't" {
   expect read_shots("{header}{two_shots}R,\traise\t,100,,")[2].name == "raise"
   expect mistake_in("{header}{two_shots}R,{each("\u{1b}raise", "raise\u{1b}")},100,,")
-    is some((4, _))
+    == (4, :control_in_name)
 }
 
 test "a cell is a whole percentage" {
