@@ -1,7 +1,7 @@
 # Notes
 
 ## Open questions about the spec
-- Should `--one-call` give the simpler call when it only shares the top Win % after rounding, as two calls at 62.5 or at >99.9 may? The ticket's words say so, but that call has a lower exact chance, which rule 6 forbids. So only an exact tie goes to the simplest.
+- Should one call be marked if all three calls tie, and one end fewer would make them all certain to lose? The advice would go from take one to all three, but the tie is the same, so rule 14 gives it no ?. For example, with the hammer scoring 7, 7 and 5 on record: `advise --one-call --end 6 --lead -2 --shot 100 --min-ends 0`.
 
 ## Rules that must always hold
 1. The last stone goes to the team that conceded, and stays put after a scoreless end.
@@ -33,7 +33,7 @@
 - A result that was never recorded has no chance, and that alone earns no mark.
 - All ends are tallied together, whatever the end and the score.
 - Without `--shots` there are three calls, and none for three points. Taking one and blanking are certain. The two is made as often as `--shot` says, and a miss gives up one.
-- Of the calls that tie for the highest exact chance, `--one-call` gives the simplest: take one, then blank, then go for two. Where every call is certain to lose, it gives all three. Certain means a chance of exactly 0 on the records, even if the scoreboard leaves some hope.
+- Of the calls that tie for the highest exact chance, `--one-call` gives the simplest: take one, then blank, then go for two. Rounding to the same Win % isn't a tie. Where every call is certain to lose, it gives all three. Certain means a chance of exactly 0 on the records, even if the scoreboard leaves some hope.
 - With `--one-call`, a ? is still about all the calls that tie. So a call is marked if striking out one end would make or break a tie, even if it would still be the one that's given.
 - `--one-call` can't be used with `--shots`, and only `card` and `advise` take it.
 - `--shots` replaces the three calls with a file's shots, which are always listed in the file's order. Later ends still go by the club's records.

@@ -130,6 +130,8 @@ hammer isn't marked, if yours have both. That can let off a front and not its ba
   copy of a game with one in its name, or in a team's, counts again.
 - A file that's cut short may go unnoticed, if the cut is between games or just before a row's last
   cell. Without totals, that can turn a score into a blank.
+- A shot file that's cut between rows is accepted without its last shots, so long as two are left.
+- A scoresheet that's cut to a shorter header, such as `game,team,hammer,1,2`, is accepted as no games.
 - Both rows of a game may name the same team, and an unplayed game counts as a game. Neither changes
   a chance.
 
@@ -148,12 +150,14 @@ running out of memory.
 - Each pair of rows below the header is read as the game that its cells show. Each game has a name of
   its own, one first hammer, at most one scorer in an end, no gap before a played end, and totals that
   add up.
+- No game with a played end has an unfilled row, and no game's or team's name has a line break in it.
 - The shots that are weighed are the rows of the named shot file, in order, with each percentage going
-  to its column's result. There are 2 to 9, and no key repeats.
+  to its column's result. There are 2 to 9, no key repeats, and no name has a control character.
 
 Those rules are about files that are accepted. That a good file is accepted is only tested. So are
 splitting the CSV into rows, skipping empty ones, reading a scoresheet's header, recognizing a repeated
-name or game, the rules for a shot's name, and the line and the wording of a refusal.
+name or game whatever its case and spaces, refusing stray quotes outside a name, the other rules for a
+shot's name, and the line and the wording of a refusal.
 
 **The chances and the advice.** It's proved that:
 
@@ -206,12 +210,16 @@ could still change an unmarked answer. It's proved that:
   only what's certain on the records is 0.0 or 100.0.
 - `advise` gives each call its own Win % and names the best, or the one call, with a ? just when the
   advice is marked.
+- Unless the reason for that ? is `--min-ends`, it says "wouldn't stand" just when one end fewer would
+  change the calls that are given or leave no table. Otherwise it says that a tie would be made or
+  broken, which is true, and only happens with `--one-call`. Either names the lowest such result.
 
 Those proofs stop at the cells, so lining them up in columns is only tested. So are:
 
 - Parsing the options, their defaults, and refusing wrong ones, such as `--one-call` with `--shots`.
 - Writing out the exact fractions, and printing `tally` and `table --exact`.
-- The card's legend, the lines that describe the shots, the reason for a ? and the other wording.
+- The card's legend and footnote, the lines that describe the shots, the names of results, the reason
+  about `--min-ends` and the other wording.
 - Which exit code a failure gets.
 
 **The tests** play out short games in full, and run the real command on a simulated machine.
