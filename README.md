@@ -134,6 +134,10 @@ hammer isn't marked, if yours have both. That can let off a front and not its ba
 - A scoresheet that's cut to a shorter header, such as `game,team,hammer,1,2`, is accepted as no games.
 - Both rows of a game may name the same team, and an unplayed game counts as a game. Neither changes
   a chance.
+- With `--one-call`, if all three calls tie, and one end fewer would leave them tied but certain to
+  lose, that alone earns no ?, since take one is still as good as any.
+- A shot's name may have marks that change the direction of text, such as U+202E. They're printed as
+  they are, except that the table in `advise` replaces or drops them.
 
 ## What's proved, and what's tested
 
