@@ -18,6 +18,46 @@ const one_steal = "game,team,hammer,1\nFinal,Aitken,*,0\nFinal,Brodie,,3\n"
 const only_blanks = "game,team,hammer,1\nFinal,Aitken,*,0\nFinal,Brodie,,0\n"
 const both_score = "game,team,hammer,1\nFinal,Aitken,*,1\nFinal,Brodie,,3\n"
 
+const two_games = """
+  game,team,hammer,1,2,3,4,5,6,7,8
+  G1,A,*,2,0,0,1,1,0,0,1
+  G1,B,,0,1,0,0,0,2,1,0
+  G2,A,,0,2,0,0,1,2,0,1
+  G2,B,*,1,0,0,1,0,0,3,0
+  """
+
+// 48 ends, of which 40 aren't blank.
+const six_games = """
+  game,team,hammer,1,2,3,4,5,6,7,8
+  G1,A,,1,0,0,2,0,0,3,0
+  G1,B,*,0,1,2,0,2,0,0,1
+  G2,A,*,1,0,0,2,1,0,2,1
+  G2,B,,0,0,0,0,0,1,0,0
+  G3,A,*,0,2,0,1,0,1,0,0
+  G3,B,,0,0,1,0,1,0,1,0
+  G4,A,,0,2,0,0,1,0,0,0
+  G4,B,*,2,0,1,1,0,1,2,1
+  G5,A,*,3,0,0,3,1,0,2,0
+  G5,B,,0,1,1,0,0,2,0,1
+  G6,A,,0,0,0,2,0,2,0,0
+  G6,B,*,0,1,0,0,1,0,0,2
+  """
+
+// With the last stone: four threes and four steals of one. Calls often tie on these records.
+const threes_and_steals = """
+  game,team,hammer,1,2,3,4,5,6,7,8
+  G1,A,*,3,0,3,0,0,0,0,0
+  G1,B,,0,3,0,3,1,1,1,1
+  """
+
+const example_bonspiel: [u8] = embed "../examples/bonspiel.csv"
+const example_shots: [u8] = embed "../examples/shots.csv"
+const draw_or_hit = "key,shot,1,0,-1\nD,draw,80,,20\nH,hit,70,30,\n"
+
+// Each command, with the options that it can't do without.
+const advice_commands: List<Text> = ["card", "advise --end 1 --lead 0"]
+const all_commands: List<Text> = ["tally", "table"] + advice_commands
+
 fn with_tool(scene: fn()) {
   scenarios.run(
     main,
@@ -37,6 +77,10 @@ fn printed(text: Str) -> CommandResult { CommandResult { stdout: "{text}\n" } }
 fn refused(exit_code: u8, message: Str) -> CommandResult {
   CommandResult { exit_code, stderr: "take-one: {message}\n" }
 }
+
+fn front_of(output: Str) -> Text { output.split_text("\n\n").list()[1] }
+
+fn back_of(output: Str) -> Text { output.split_text("\n\n").list()[4] }
 
 test "tally counts the ends of every file" with scenarios {
   with_tool(() => {
@@ -63,7 +107,7 @@ test "a game that wasn't played counts as a game, with no ends" with scenarios {
 }
 
 test "a half-entered game is refused at its unfilled row" with scenarios {
-  command = each("tally", "table", "card", "advise --end 1 --lead 0")
+  command = each(all_commands)
   with_tool(() => {
     write_file("club.csv", "game,team,hammer,1,2,3,4\nF,A,*,2,0,1,0\nF,B,,,,,\n")
     expect run_command("{command} club.csv") == refused(
@@ -103,7 +147,7 @@ test "one 0, X or total fills a row, and an unplayed game needs none" with scena
 }
 
 test "two stray quotes can't join two games" with scenarios {
-  command = each("tally", "table", "card", "advise --end 1 --lead 0")
+  command = each(all_commands)
   with_tool(() => {
     write_file(
       "club.csv",
@@ -135,7 +179,7 @@ test "one bad file stops the command, and is named" with scenarios {
 
 test "a file can't be named twice, whatever comes between" with scenarios {
   between = each("steal.csv", "steal.csv blanks.csv")
-  command = each("tally", "table", "card", "advise --end 1 --lead 0")
+  command = each(all_commands)
   with_tool(() => {
     expect run_command("{command} small.csv {between} ./small.csv")
       == refused(1, "./small.csv: this file was already named")
@@ -266,7 +310,7 @@ test "no game is counted twice, however it's written, and no other is refused" (
 }
 
 test "every command uses all of its files, in any order" with scenarios {
-  command = each("tally", "table", "card", "advise --end 1 --lead 0")
+  command = each(all_commands)
   with_tool(() => {
     write_file("all.csv", small_sheet + "\nA,A,*,0,,,\nA,B,,3,,,\nB,A,*,0,,,\nB,B,,0,,,\n")
     together = run_command("{command} all.csv")
@@ -499,40 +543,7 @@ test "the back of the card marks a safe call that hangs on one end" with scenari
 test "the back of the card marks a number that one end would move far" with scenarios {
   with_tool(() => {
     // The example's first 14 games. Without the steal of four, the 40 for four down would be 31.
-    write_file(
-      "club.csv",
-      """
-        game,team,hammer,1,2,3,4,5,6,7,8,9,10,total
-        Draw 1A,Aitken,,1,1,1,0,0,1,1,0,2,,7
-        Draw 1A,Laidlaw,*,0,0,0,2,1,0,0,2,0,,5
-        Draw 1B,Brodie,*,0,1,0,1,0,0,0,X,,,2
-        Draw 1B,Kerr,,0,0,0,0,3,0,3,X,,,6
-        Draw 1C,Cowan,,0,2,0,0,2,0,0,1,0,0,5
-        Draw 1C,Jardine,*,3,0,1,0,0,0,1,0,0,2,7
-        Draw 1D,Dalgleish,,0,1,0,1,0,0,0,X,,,2
-        Draw 1D,Imrie,*,2,0,1,0,0,0,3,X,,,6
-        Draw 1E,Erskine,,4,3,1,0,1,0,1,X,,,10
-        Draw 1E,Hay,*,0,0,0,3,0,1,0,X,,,4
-        Draw 1F,Forsyth,*,2,0,0,0,0,0,3,X,,,5
-        Draw 1F,Galloway,,0,0,0,1,0,0,0,X,,,1
-        Draw 2A,Aitken,*,1,1,0,0,1,0,0,X,,,3
-        Draw 2A,Kerr,,0,0,2,3,0,0,2,X,,,7
-        Draw 2B,Laidlaw,,0,1,0,0,0,1,0,X,,,2
-        Draw 2B,Jardine,*,1,0,0,1,2,0,3,X,,,7
-        Draw 2C,Brodie,*,0,0,1,0,2,0,5,X,,,8
-        Draw 2C,Imrie,,0,1,0,2,0,1,0,X,,,4
-        Draw 2D,Cowan,*,1,0,1,3,0,1,2,X,,,8
-        Draw 2D,Hay,,0,1,0,0,0,0,0,X,,,1
-        Draw 2E,Dalgleish,,4,0,0,0,2,0,0,1,,,7
-        Draw 2E,Galloway,*,0,0,1,3,0,2,0,0,,,6
-        Draw 2F,Erskine,,0,0,1,0,0,0,2,0,,,3
-        Draw 2F,Forsyth,*,1,1,0,1,0,0,0,1,,,4
-        Draw 3A,Aitken,,0,2,2,0,2,1,0,1,,,8
-        Draw 3A,Jardine,*,1,0,0,2,0,0,1,0,,,4
-        Draw 3B,Kerr,*,0,1,0,0,0,1,2,1,0,,5
-        Draw 3B,Imrie,,1,0,1,1,2,0,0,0,2,,7
-        """,
-    )
+    write_file("club.csv", example_bonspiel.utf8_lossy().lines()[..1 + 2 * 14].join("\n"))
     expect run_command("card club.csv") == printed("""
       TAKE ONE OR BLANK
       Your call with the last stone, from 108 recorded ends
@@ -573,10 +584,6 @@ test "the back of the card marks a number that one end would move far" with scen
   })
 }
 
-fn front_of(output: Str) -> Text { output.split_text("\n\n").list()[1] }
-
-fn back_of(output: Str) -> Text { output.split_text("\n\n").list()[4] }
-
 test "a move of 6 is marked, and a move of 5 isn't" with scenarios {
   with_tool(() => {
     // With one steal fewer, the 62 would be 56, and the 47 would be 42.
@@ -609,14 +616,7 @@ test "a move of 6 is marked, and a move of 5 isn't" with scenarios {
 test "a cell with no number is marked if one end fewer would give it one" with scenarios {
   with_tool(() => {
     // With one three fewer, one up in the first end would have a 76.
-    write_file(
-      "club.csv",
-      """
-        game,team,hammer,1,2,3,4,5,6,7,8
-        G1,A,*,3,0,3,0,0,0,0,0
-        G1,B,,0,3,0,3,1,1,1,1
-        """,
-    )
+    write_file("club.csv", threes_and_steals)
     output = run_command("card club.csv --ends 2 --gap 1 --min-ends 0").stdout
     expect front_of(output) == """
       End     1   2    Extra
@@ -677,18 +677,6 @@ test "a reader that goes away ends the tool with 141" with scenarios {
 }
 
 // ## A skip's own shots
-
-const example_bonspiel: [u8] = embed "../examples/bonspiel.csv"
-const example_shots: [u8] = embed "../examples/shots.csv"
-const draw_or_hit = "key,shot,1,0,-1\nD,draw,80,,20\nH,hit,70,30,\n"
-
-const two_games = """
-  game,team,hammer,1,2,3,4,5,6,7,8
-  G1,A,*,2,0,0,1,1,0,0,1
-  G1,B,,0,1,0,0,0,2,1,0
-  G2,A,,0,2,0,0,1,2,0,1
-  G2,B,*,1,0,0,1,0,0,3,0
-  """
 
 test "advise finds a shot for three, which the scoreboard settles" with scenarios {
   with_tool(() => {
@@ -761,7 +749,7 @@ test "advise keeps the file's order, and names every shot that ties" with scenar
 }
 
 test "a shot file that's wrong or can't be read gives no answer" with scenarios {
-  command = each("card", "advise --end 1 --lead 0")
+  command = each(advice_commands)
   with_tool(() => {
     write_file("club.csv", two_games)
     write_file("shots.csv", "key,shot,2,1,-1\nD,draw,,80,20\nR,raise,33,33,33\n")
@@ -786,7 +774,7 @@ test "a shot's name can't tell the terminal to hide the ?" with scenarios {
 }
 
 test "--shots can't be used with any --shot, even the default" with scenarios {
-  command = each("card", "advise --end 1 --lead 0")
+  command = each(advice_commands)
   shot = each(0, 50, 100)
   with_tool(() => {
     write_file("shots.csv", draw_or_hit)
@@ -919,23 +907,6 @@ test "a tiny cost isn't printed as nothing, and a tie can be marked" with scenar
       """
   })
 }
-
-// 48 ends, of which 40 aren't blank.
-const six_games = """
-  game,team,hammer,1,2,3,4,5,6,7,8
-  G1,A,,1,0,0,2,0,0,3,0
-  G1,B,*,0,1,2,0,2,0,0,1
-  G2,A,*,1,0,0,2,1,0,2,1
-  G2,B,,0,0,0,0,0,1,0,0
-  G3,A,*,0,2,0,1,0,1,0,0
-  G3,B,,0,0,1,0,1,0,1,0
-  G4,A,,0,2,0,0,1,0,0,0
-  G4,B,*,2,0,1,1,0,1,2,1
-  G5,A,*,3,0,0,3,1,0,2,0
-  G5,B,,0,1,1,0,0,2,0,1
-  G6,A,,0,0,0,2,0,2,0,0
-  G6,B,*,0,1,0,0,1,0,0,2
-  """
 
 test "--min-ends marks a back that isn't settled, even if its front is" with scenarios {
   with_tool(() => {
@@ -1218,14 +1189,7 @@ test "the card's front has one call, and its back is as usual" with scenarios {
 
 test "a front with one call keeps the marks of its ties" with scenarios {
   with_tool(() => {
-    write_file(
-      "club.csv",
-      """
-        game,team,hammer,1,2,3,4,5,6,7,8
-        G1,A,*,3,0,3,0,0,0,0,0
-        G1,B,,0,3,0,3,1,1,1,1
-        """,
-    )
+    write_file("club.csv", threes_and_steals)
 
     // Without the option, level in end 1 is =?, and one down is =? and then 12?.
     expect front_of(run_command("card club.csv --one-call --ends 2 --gap 1 --min-ends 0").stdout)
@@ -1239,7 +1203,7 @@ test "a front with one call keeps the marks of its ties" with scenarios {
 }
 
 test "--one-call can't be used with --shots" with scenarios {
-  command = each("card", "advise --end 1 --lead 0")
+  command = each(advice_commands)
   shot = each("", " --shot 50")
   with_tool(() => {
     write_file("shots.csv", draw_or_hit)
