@@ -1,6 +1,6 @@
 // The advise command, with the three calls.
 import server/scenarios { run_command, write_file }
-import ../main { printed, with_tool }
+import ../main { printed, refused, two_games, with_tool }
 
 test "advise shows the exact chance of each call" with scenarios {
   with_tool(() => {
@@ -59,5 +59,49 @@ test "any end after the last is an extra end, which has to be level" with scenar
     expect not_level.exit_code == 2 and not_level.stderr.contains("when the score is level")
     expect run_command("advise small.csv --end 0 --lead 0").exit_code == 2
     expect run_command("advise small.csv --end 1 --lead 0 --shot 101").exit_code == 2
+  })
+}
+
+test "an extra end with a lead gets no answer" with scenarios {
+  with_tool(() => {
+    write_file("club.csv", two_games)
+    expect run_command("advise club.csv --end 9 --lead 1")
+      == refused(2, "an extra end is only played when the score is level (see --help)")
+  })
+}
+
+test "an extra end is marked if no steal is on record" with scenarios {
+  with_tool(() => {
+    write_file("club.csv", "game,team,hammer,1,2,3,4,5\nG1,A,*,1,0,0,1,0\nG1,B,,0,2,0,0,1\n")
+    expect run_command("advise club.csv --end 11 --lead 0") == printed("""
+      An extra end, level, with the last stone
+      The shot for two is made 50% of the time, and a miss gives up one.
+
+      Call        Win %  Exactly
+      take one    100.0  1/1
+      blank       100.0  1/1
+      go for two   50.0  1/2
+
+      Advice: take one or blank
+      ? Too few recorded ends: this rests on 4, and needs 100.
+      """)
+  })
+}
+
+test "one down in the last end, even a certain two isn't settled" with scenarios {
+  with_tool(() => {
+    write_file("club.csv", two_games)
+    expect run_command("advise club.csv --end 8 --lead -1 --shot 100") == printed("""
+      End 8 of 8, down 1, with the last stone
+      The shot for two is made 100% of the time, and a miss gives up one.
+
+      Call        Win %  Exactly
+      take one     21.4  3/14
+      blank         0.0  0/1
+      go for two  100.0  1/1
+
+      Advice: go for two
+      ? Too few recorded ends: this rests on 14, and needs 100.
+      """)
   })
 }

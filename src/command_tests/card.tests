@@ -174,6 +174,24 @@ test "the back stays unmarked where the scoreboard settles the advice" with scen
   })
 }
 
+test "one down in the last end, the safe call is settled though the number isn't" with scenarios {
+  with_tool(() => {
+    // Without the one steal in these 20 ends, a blank would tie with the one, and the 6 would be 1.
+    write_file(
+      "club.csv",
+      """
+        game,team,hammer,1,2,3,4,5,6,7,8,9,10
+        G1,A,*,1,0,1,0,1,0,1,0,1,0
+        G1,B,,0,1,0,1,0,1,0,1,0,2
+        G2,A,*,1,0,1,0,1,0,1,0,1,1
+        G2,B,,0,1,0,1,0,1,0,1,0,0
+        """,
+    )
+    output = run_command("card club.csv --ends 1 --gap 1 --min-ends 0").stdout
+    expect back_of(output).ends_with("down 1  1   6")
+  })
+}
+
 test "a marked 100 has a space before it, in a wider column" with scenarios {
   with_tool(() => {
     write_file(

@@ -147,6 +147,25 @@ test "one call's reason passes over a lower result that would only make a tie" w
   })
 }
 
+test "a tie of all three isn't marked just because one end fewer would leave no hope"
+    with scenarios {
+  with_tool(() => {
+    write_file("club.csv", "game,team,hammer,1,2,3\nG1,A,*,7,0,5\nG1,B,,0,7,0\n")
+    expect run_command("advise club.csv --one-call --end 6 --lead -2 --shot 100 --min-ends 0")
+      == printed("""
+        End 6 of 8, down 2, with the last stone
+        The shot for two is made 100% of the time, and a miss gives up one.
+
+        Call        Win %  Exactly
+        take one     22.2  2/9
+        blank        22.2  2/9
+        go for two   22.2  2/9
+
+        Advice: take one
+        """)
+  })
+}
+
 test "the card's front has one call, and its back is as usual" with scenarios {
   with_tool(() => {
     write_file("club.csv", six_games)

@@ -21,6 +21,15 @@ test "a shot file that's wrong or can't be read gives no answer" with scenarios 
   })
 }
 
+test "scoresheets that give no table are reported before a wrong shot file" with scenarios {
+  with_tool(() => {
+    write_file("club.csv", "game,team,hammer,1,2\nG1,A,*,0,0\nG1,B,,0,0\n")
+    write_file("shots.csv", "key,shot,1\nD,draw,99\n")
+    expect run_command("card club.csv --shots shots.csv")
+      == refused(1, "nobody scores in these scoresheets, so a tie could never be settled")
+  })
+}
+
 test "a shot's name can't tell the terminal to hide the ?" with scenarios {
   command = each("card", "advise --end 6 --lead 3")
   with_tool(() => {
@@ -46,6 +55,26 @@ test "advise finds a shot for three, which the scoreboard settles" with scenario
       double for three    5.4  3/56
 
       Advice: double for three
+      """)
+  })
+}
+
+test "one down in the last end, a certain two from a file is settled" with scenarios {
+  with_tool(() => {
+    write_file("club.csv", two_games)
+    write_file("shots.csv", "key,shot,2,1,0\n1,take one,,100,\nB,blank,,,100\n2,go for two,100,,\n")
+    expect run_command("advise club.csv --end 8 --lead -1 --shots shots.csv") == printed("""
+      End 8 of 8, down 1, with the last stone
+      1 take one: 100% scored 1
+      B blank: 100% blanked
+      2 go for two: 100% scored 2
+
+      Call        Win %  Exactly
+      take one     21.4  3/14
+      blank         0.0  0/1
+      go for two  100.0  1/1
+
+      Advice: go for two
       """)
   })
 }
