@@ -1,7 +1,7 @@
 // The pocket card. Its front has the best call at each score. Its back is for when the shot for two
 // is harder or easier than usual, or isn't there at all. With a skip's own shots, the back has the
 // next best.
-import ./advice {
+import ./calls {
   Call, Repertoire, Situation, Ties, best_of, calls_to_give, given_of, is_best, is_lost, safe_calls,
   shot_needed, weighed_calls,
 }

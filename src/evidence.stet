@@ -1,5 +1,5 @@
 // Whether the club has recorded enough ends for a piece of advice to be trusted.
-import ./advice {
+import ./calls {
   Call, Repertoire, Situation, best_calls, best_of, call_ways, calls_to_give, given_of,
   results_add_up, ways_below, is_best, number_needed, shot_needed, weighed_calls,
 }

@@ -1,4 +1,4 @@
-import ./advice { three_calls }
+import ./calls { three_calls }
 import ./samples { described, small_tally, tally_of }
 import ./shots { Percent }
 

@@ -2,7 +2,7 @@
 import cli
 import io
 import system
-import ./advice { Repertoire, Situation, Ties }
+import ./calls { Repertoire, Situation, Ties }
 import ./card
 import ./evidence { Adviser }
 import ./game { Game }

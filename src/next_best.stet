@@ -1,5 +1,5 @@
 // What to play if the best shot isn't there, and what that costs.
-import ./advice { Call, Situation, best_calls, best_of, call_chance, call_ways, is_best }
+import ./calls { Call, Situation, best_calls, best_of, call_chance, call_ways, is_best }
 import ./chance { Chance }
 import ./tally { Tally }
 import ./win_table { WinTable, all_ways }

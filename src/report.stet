@@ -1,6 +1,6 @@
 // What the commands print.
 import unicode
-import ./advice { Call, Repertoire, Situation, call_chance, call_ways, calls_to_give, given_of }
+import ./calls { Call, Repertoire, Situation, call_chance, call_ways, calls_to_give, given_of }
 import ./evidence {
   Adviser, Doubt, hangs_on, is_in_doubt, is_lowest, is_overturned_by, rests_on_few_ends,
 }

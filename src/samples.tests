@@ -1,5 +1,5 @@
 // Tallies, shots and names for the tests of several modules.
-import ./advice { Call }
+import ./calls { Call }
 import ./game { Points }
 import ./shots { Percent, Shot }
 import ./tally { Tally }

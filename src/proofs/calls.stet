@@ -1,5 +1,5 @@
 // Why one sum over the results of an end gives the chance of any call.
-part of advice
+part of calls
 
 // How often a call has a result below `limit`.
 pub spec fn percent_below(call: Call, limit: Int) -> Int {

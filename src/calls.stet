@@ -6,7 +6,7 @@ import ./shots { Percent, Shot }
 import ./tally { Tally }
 import ./win_table { Position, WinTable, all_ways, ways_grow, ways_total, winning_ways }
 
-part proofs/advice
+part proofs/calls
 
 pub type Call =
   | take_one
