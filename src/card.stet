@@ -6,14 +6,14 @@ import ./calls {
   shot_needed, weighed_calls,
 }
 import ./evidence {
-  Adviser, ends_behind, has_same_next_best, settled_next_best_ignores_records, is_in_doubt,
-  max_steady_move, next_best_hangs_on, next_best_rests_on_few_ends, number_hangs_on,
-  rests_on_few_ends,
+  Adviser, ends_behind, is_in_doubt, max_steady_move, next_best_hangs_on,
+  next_best_rests_on_few_ends, number_hangs_on, rests_on_few_ends,
 }
 import ./game { Points }
 import ./grid { Gap, Grid, format_grid, is_grid_of, score_grid }
 import ./next_best { NextBest, next_best_of }
 import ./report { assumptions, recorded_ends }
+import ./scoreboard { has_same_next_best, settled_next_best_ignores_records }
 import ./shots { Percent }
 import ./tally { Tally }
 import ./win_table { WinTable }
