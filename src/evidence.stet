@@ -3,8 +3,9 @@ import ./calls {
   Call, Repertoire, Situation, best_calls, best_of, calls_to_give, given_of, is_best, number_needed,
   shot_needed, weighed_calls,
 }
-import ./game { Points, stones_per_team }
+import ./game { Points }
 import ./next_best { NextBest, cost_ways, has_calls_and_cost, next_best_of }
+import ./recounts { Recounts }
 import ./scoreboard { is_next_best_settled, is_settled_by_scoreboard }
 import ./tally { Tally }
 import ./win_table { WinTable, all_ways, some_way_exists }
@@ -119,51 +120,14 @@ spec fn next_best_moves(tally: Tally, rest: Tally, situation: Situation, choices
 
 // ## The adviser
 
-// The table as it would be without one recorded end, or none if that was the only decisive one.
-type Recount { struck: Points, chances: WinTable? }
-
-spec fn Recount.is_of(self, full: WinTable) -> Bool {
-  full.tally.count(@struck) > 0 and match @chances {
-    some(chances) =>
-      chances.ends() == full.ends() and chances.tally == full.tally.without_one(@struck)
-    none => full.tally.without_one(@struck).decisive_ends() == 0
-  }
-}
-
-pub type Adviser {
-  pub readonly chances: WinTable,
-  pub readonly min_ends: Size,
-  recounts: List<Recount>,
-}
-  claim every recount in @recounts { recount.is_of(@chances) }
-  claim every at, recount in @recounts {
-    every earlier in 0..at { @recounts[earlier].struck < recount.struck }
-  }
-  claim every struck: Points {
-    @chances.tally.count(struck) == 0 or any recount in @recounts { recount.struck == struck }
-  }
+pub type Adviser { pub readonly chances: WinTable, pub readonly min_ends: Size, recounts: Recounts }
+  claim @recounts.are_of(@chances)
 
 pub fn Adviser.new(take chances: WinTable, min_ends: Size) -> Adviser {
   claim result.chances == old chances and result.min_ends == min_ends
 
-  var recounts = List<Recount>()
-  for struck in -stones_per_team..=stones_per_team {
-    if chances.tally.count(struck) > 0 { recounts.push(recount_without(chances, struck)) }
-  }
-
+  recounts = Recounts.of(chances)
   Adviser { chances, min_ends, recounts }
-}
-
-fn recount_without(full: WinTable, struck: Points) -> Recount {
-  require full.tally.count(struck) > 0
-  claim result.struck == struck and result.is_of(full)
-
-  rest = full.tally.without_one(struck)
-  chances = WinTable.new(rest, full.ends()) catch win_table.NoDecisiveEnd(_) {
-    return Recount { struck, chances: none }
-  }
-
-  Recount { struck, chances }
 }
 
 pub fn Adviser.advise(self, situation: Situation, choices: [Call]) -> Advice {
@@ -208,14 +172,10 @@ fn Adviser.doubt(self, situation: Situation, choices: [Call], calls: [Call]) -> 
   behind = @evidence_for(situation)
   if behind < @min_ends { return :few_ends(behind) }
 
-  for recount in @recounts {
-    proof same_best_calls(tally.without_one(recount.struck), tally, situation, choices)
-    if not (recount.chances is some(chances) and best_calls(chances, situation, choices) == calls) {
-      return :one_end(recount.struck)
-    }
-  }
-
-  none
+  :one_end(try @recounts.lowest_to_change(recount => {
+    proof same_best_calls(recount.tally, tally, situation, choices)
+    best_calls(recount, situation, choices) != calls
+  }))
 }
 
 // Returns the lowest result of which one fewer would change the calls that the skip is given.
@@ -229,12 +189,7 @@ pub fn Adviser.lowest_to_overturn(self, situation: Situation, repertoire: Repert
   }
 
   given = given_calls(@chances, situation, repertoire)
-  for recount in @recounts {
-    chances = recount.chances else return recount.struck
-    if given_calls(chances, situation, repertoire) != given { return recount.struck }
-  }
-
-  none
+  @recounts.lowest_to_change(recount => given_calls(recount, situation, repertoire) != given)
 }
 
 fn given_calls(chances: WinTable, situation: Situation, repertoire: Repertoire) -> List<Call> {
@@ -254,12 +209,9 @@ pub fn Adviser.is_number_shaky(self, situation: Situation) -> Bool {
   if is_settled_by_scoreboard(@chances.tally, situation, weighed_calls) { return false }
 
   number = comparable_number(@chances, situation)
-  for recount in @recounts {
-    chances = recount.chances else return true
-    if (comparable_number(chances, situation) - number).abs() > max_steady_move { return true }
-  }
-
-  false
+  @recounts.lowest_to_change(recount => {
+    (comparable_number(recount, situation) - number).abs() > max_steady_move
+  }) is not none
 }
 
 // No number counts as one more than the highest.
@@ -286,14 +238,11 @@ pub fn Adviser.is_next_best_shaky(self, situation: Situation, choices: [Call]) -
   if is_next_best_settled(@chances.tally, situation, choices) { return false }
 
   next = NextBest.of(@chances, situation, choices)
-  for recount in @recounts {
-    chances = recount.chances else return true
-    recounted = NextBest.of(chances, situation, choices)
-    proof steady_unless_it_moves(@chances.tally, chances.tally, situation, choices, next, recounted)
-    if not is_steady(next, recounted) { return true }
-  }
-
-  false
+  @recounts.lowest_to_change(recount => {
+    recounted = NextBest.of(recount, situation, choices)
+    proof steady_unless_it_moves(@chances.tally, recount.tally, situation, choices, next, recounted)
+    not is_steady(next, recounted)
+  }) is not none
 }
 
 fn is_steady(next: NextBest?, recounted: NextBest?) -> Bool {
