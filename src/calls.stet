@@ -47,10 +47,6 @@ pub fn three_calls(shot: Percent) -> List<Call> { [:take_one, :blank, :go_for_tw
 
 pub const safe_calls: List<Call> = [:take_one, :blank]
 
-// The calls that the number on the back of the card weighs. The two's own percentage has no bearing
-// on that number.
-pub const weighed_calls: List<Call> = [:take_one, :blank, :go_for_two(50)]
-
 // Which calls are given when several are as good.
 pub type Ties = give_all | give_simplest
 

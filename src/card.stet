@@ -2,18 +2,21 @@
 // is harder or easier than usual, or isn't there at all. With a skip's own shots, the back has the
 // next best.
 import ./calls {
-  Call, Repertoire, Situation, Ties, best_of, calls_to_give, given_of, is_best, is_lost, safe_calls,
-  shot_needed, weighed_calls,
+  Call, Repertoire, Situation, Ties, best_calls, best_of, calls_to_give, given_of, is_best, is_lost,
+  safe_calls, shot_needed,
 }
 import ./evidence {
-  Adviser, ends_behind, is_in_doubt, max_steady_move, next_best_hangs_on,
-  next_best_rests_on_few_ends, number_hangs_on, rests_on_few_ends,
+  Adviser, ends_behind, is_in_doubt, lacks_evidence, max_steady_move, next_best_hangs_on,
+  number_hangs_on, rests_on_few_ends,
 }
 import ./game { Points }
 import ./grid { Gap, Grid, format_grid, is_grid_of, score_grid }
 import ./next_best { NextBest, next_best_of }
 import ./report { assumptions, recorded_ends }
-import ./scoreboard { has_same_next_best, settled_next_best_ignores_records }
+import ./scoreboard {
+  has_same_next_best, settled_next_best_ignores_records, settles_next_best, settles_safe_call,
+  settles_three_calls,
+}
 import ./shots { Percent }
 import ./tally { Tally }
 import ./win_table { WinTable }
@@ -50,28 +53,38 @@ spec fn given_symbols(tally: Tally, situation: Situation, repertoire: Repertoire
 
 spec fn front_text(adviser: Adviser, situation: Situation, repertoire: Repertoire) -> [u8] {
   given_symbols(adviser.chances.tally, situation, repertoire)
-    + if is_in_doubt(adviser, situation, repertoire.calls()) { "?" } else { "" }
+    + if is_in_doubt(adviser, situation, repertoire) { "?" } else { "" }
 }
 
-// The back is marked if its safe call is in doubt, or if its number rests on too few ends or hangs
-// on one of them.
+spec fn is_safe_call_in_doubt(adviser: Adviser, situation: Situation) -> Bool {
+  not settles_safe_call(adviser.chances.tally, situation)
+    and lacks_evidence(adviser, situation, [:take_one, :blank])
+}
+
+spec fn is_number_in_doubt(adviser: Adviser, situation: Situation) -> Bool {
+  tally = adviser.chances.tally
+  if settles_three_calls(tally, situation) { return false }
+  rests_on_few_ends(adviser, situation)
+    or any struck: Points { number_hangs_on(tally, situation, struck) }
+}
+
 spec fn safe_text(adviser: Adviser, situation: Situation) -> [u8] {
-  is_marked = is_in_doubt(adviser, situation, [:take_one, :blank])
-    or rests_on_few_ends(adviser, situation, weighed_calls)
-    or any struck: Points { number_hangs_on(adviser.chances.tally, situation, struck) }
+  is_marked = is_safe_call_in_doubt(adviser, situation) or is_number_in_doubt(adviser, situation)
   best_symbols(adviser.chances.tally, situation, [:take_one, :blank])
     + if is_marked { "?" } else { "" }
 }
 
-// With a skip's own shots, the back is marked if the front is, or if it rests on too few ends or
-// hangs on one of them.
-spec fn next_best_mark(adviser: Adviser, situation: Situation, choices: [Call]) -> [u8] {
-  is_marked = is_in_doubt(adviser, situation, choices)
-    or next_best_rests_on_few_ends(adviser, situation, choices)
-    or any struck: Points {
-      next_best_hangs_on(adviser.chances.tally, situation, choices, struck)
-    }
+spec fn is_next_best_in_doubt(adviser: Adviser, situation: Situation, choices: [Call]) -> Bool {
+  tally = adviser.chances.tally
+  if settles_next_best(tally, situation, choices) { return false }
+  rests_on_few_ends(adviser, situation)
+    or any struck: Points { next_best_hangs_on(tally, situation, choices, struck) }
+}
 
+// With a skip's own shots, the back is also marked if the front is.
+spec fn next_best_mark(adviser: Adviser, situation: Situation, repertoire: Repertoire) -> [u8] {
+  is_marked = is_in_doubt(adviser, situation, repertoire)
+    or is_next_best_in_doubt(adviser, situation, repertoire.calls())
   if is_marked { "?" } else { "" }
 }
 
@@ -155,15 +168,15 @@ fn front_grid(adviser: Adviser, repertoire: Repertoire, widest_gap: Gap) -> Grid
 fn back_grid(adviser: Adviser, repertoire: Repertoire, widest_gap: Gap) -> Grid {
   claim is_grid_of(result, adviser.chances.ends(), widest_gap, (ends_left, lead) => {
     match repertoire {
-      :three_calls(_, _) => back_cell(adviser, Situation { ends_left, lead })
-      :from_file(_) => next_best_cell(adviser, Situation { ends_left, lead }, repertoire.calls())
+      :three_calls(_, _) => safe_call_cell(adviser, Situation { ends_left, lead })
+      :from_file(_) => next_best_cell(adviser, Situation { ends_left, lead }, repertoire)
     }
   })
 
   score_grid(adviser.chances.ends(), widest_gap, (ends_left, lead) => {
     match repertoire {
-      :three_calls(_, _) => back_cell(adviser, Situation { ends_left, lead })
-      :from_file(_) => next_best_cell(adviser, Situation { ends_left, lead }, repertoire.calls())
+      :three_calls(_, _) => safe_call_cell(adviser, Situation { ends_left, lead })
+      :from_file(_) => next_best_cell(adviser, Situation { ends_left, lead }, repertoire)
     }
   })
 }
@@ -172,51 +185,72 @@ fn front_cell(adviser: Adviser, situation: Situation, repertoire: Repertoire) ->
   require situation.ends_left - 1 <= adviser.chances.ends()
   claim result == front_text(adviser, situation, repertoire)
 
-  choices = repertoire.calls()
-  advice = adviser.advise(situation, choices)
+  advice = adviser.advise(situation, repertoire)
   calls = calls_to_give(adviser.chances, situation, repertoire, advice.calls)
-  symbols(calls, choices, is_marked: advice.doubt is not none)
+  symbols_among(calls, repertoire.calls()) + mark_if(advice.doubt is not none)
 }
 
-fn back_cell(adviser: Adviser, situation: Situation) -> Text {
+fn safe_call_cell(adviser: Adviser, situation: Situation) -> Text {
   require situation.ends_left - 1 <= adviser.chances.ends()
   claim result == match shot_needed(adviser.chances, situation) {
     none => safe_text(adviser, situation)
     some(needed) => set_apart(safe_text(adviser, situation), signed_decimal(needed))
   }
 
-  advice = adviser.advise(situation, safe_calls)
-
-  // The number can rest on a thin record even where the safe call is plain from the scoreboard.
-  is_thin = adviser.advise(situation, weighed_calls).doubt is :few_ends(_)
-  is_marked = advice.doubt is not none or is_thin or adviser.is_number_shaky(situation)
-  safe = symbols(advice.calls, safe_calls, is_marked)
+  best = best_calls(adviser.chances, situation, safe_calls)
+  is_marked = doubts_safe_call(adviser, situation, best) or doubts_number(adviser, situation)
+  safe = symbols_among(best, safe_calls) + mark_if(is_marked)
   needed = shot_needed(adviser.chances, situation) else return safe
   number = "{needed}"
   "{safe} ".pad_end(5 - number.size) + number
 }
 
-fn next_best_cell(adviser: Adviser, situation: Situation, choices: [Call]) -> Text {
+fn doubts_safe_call(adviser: Adviser, situation: Situation, best: [Call]) -> Bool {
   require situation.ends_left - 1 <= adviser.chances.ends()
-  spec keys = written_as(next_best_of(adviser.chances.tally, situation, choices))
-  spec mark = next_best_mark(adviser, situation, choices)
-  claim result == match NextBest.of(adviser.chances, situation, choices) {
+  proved require best == best_of(adviser.chances.tally, situation, safe_calls)
+  claim result == is_safe_call_in_doubt(adviser, situation)
+
+  if settles_safe_call(adviser.chances.tally, situation) { return false }
+  adviser.has_few_ends(situation)
+    or adviser.lowest_that_best_hangs_on(situation, safe_calls, best) is not none
+}
+
+fn doubts_number(adviser: Adviser, situation: Situation) -> Bool {
+  if settles_three_calls(adviser.chances.tally, situation) { return false }
+  adviser.has_few_ends(situation) or adviser.number_hangs_on_an_end(situation)
+}
+
+fn next_best_cell(adviser: Adviser, situation: Situation, repertoire: Repertoire) -> Text {
+  require situation.ends_left - 1 <= adviser.chances.ends()
+  spec keys = written_as(next_best_of(adviser.chances.tally, situation, repertoire.calls()))
+  spec mark = next_best_mark(adviser, situation, repertoire)
+  claim result == match NextBest.of(adviser.chances, situation, repertoire.calls()) {
     none => "=" + mark
     some(next) => keys + mark + " " + next.cost.percent()
   }
 
-  is_marked = adviser.advise(situation, choices).doubt is not none
-    or adviser.is_next_best_thin(situation, choices)
-    or adviser.is_next_best_shaky(situation, choices)
+  choices = repertoire.calls()
+  is_marked = adviser.advise(situation, repertoire).doubt is not none
+    or doubts_next_best(adviser, situation, choices)
   match NextBest.of(adviser.chances, situation, choices) {
-    none => symbols(choices, choices, is_marked)
-    some(next) => "{symbols(next.calls, choices, is_marked)} {next.cost.percent()}"
+    none => "={mark_if(is_marked)}"
+    some(next) => "{symbols(next.calls)}{mark_if(is_marked)} {next.cost.percent()}"
   }
 }
 
-fn symbols(calls: [Call], choices: [Call], is_marked: Bool) -> Text {
-  written = if calls == choices { "=" } else { calls.map(call => call.symbol()).join("") }
-  if is_marked { written + "?" } else { written }
+fn doubts_next_best(adviser: Adviser, situation: Situation, choices: [Call]) -> Bool {
+  if settles_next_best(adviser.chances.tally, situation, choices) { return false }
+  adviser.has_few_ends(situation) or adviser.next_best_hangs_on_an_end(situation, choices)
+}
+
+fn symbols(calls: [Call]) -> Text { calls.map(call => call.symbol()).join("") }
+
+fn symbols_among(calls: [Call], choices: [Call]) -> Text {
+  if calls == choices { "=" } else { symbols(calls) }
+}
+
+fn mark_if(is_marked: Bool) -> Str {
+  if is_marked { "?" } else { "" }
 }
 
 // ## What a skip can rely on
@@ -232,7 +266,7 @@ pub proof fn unmarked_number_is_steady(
   require situation.ends_left > 1 or situation.lead == -1
   require adviser.chances.tally.count(struck) > 0
   require recount.tally == adviser.chances.tally.without_one(struck)
-  claim if not back_cell(adviser, situation).has('?') {
+  claim if not safe_call_cell(adviser, situation).has('?') {
     printed = shot_needed(adviser.chances, situation) else 101
     recounted = shot_needed(recount, situation) else 101
     printed - 5 <= recounted <= printed + 5
@@ -249,7 +283,7 @@ pub proof fn settled_cell_is_unmarked(
   require situation.ends_left == 1, situation.lead != -1
   require adviser.chances.tally.scored_ends() > 0, adviser.chances.tally.stolen_ends() > 0
   claim not front_cell(adviser, situation, :three_calls(shot, ties)).has('?')
-  claim not back_cell(adviser, situation).has('?')
+  claim not safe_call_cell(adviser, situation).has('?')
 }
 
 // Asking for one call neither hides a warning nor raises one.
@@ -260,21 +294,22 @@ pub proof fn one_call_keeps_the_mark(adviser: Adviser, situation: Situation, sho
 }
 
 // With too few ends, a skip is warned of any next best or cost that other records would change.
-pub proof fn thin_next_best_is_marked(
+pub proof fn next_best_on_few_ends_is_marked(
   adviser: Adviser,
   situation: Situation,
-  choices: [Call],
+  repertoire: Repertoire,
   theirs: Tally,
 ) {
   require situation.ends_left - 1 <= adviser.chances.ends()
-  require choices.any(call => call is :described(_))
   require ends_behind(adviser.chances.tally, situation) < adviser.min_ends
   require theirs.scored_ends() > 0, theirs.stolen_ends() > 0
-  claim next_best_cell(adviser, situation, choices).has('?')
+
+  spec choices = repertoire.calls()
+  claim next_best_cell(adviser, situation, repertoire).has('?')
     or (situation.ends_left == 1
       and has_same_next_best(adviser.chances.tally, theirs, situation, choices))
 
-  if not next_best_rests_on_few_ends(adviser, situation, choices) {
+  if settles_next_best(adviser.chances.tally, situation, choices) {
     settled_next_best_ignores_records(adviser.chances.tally, theirs, situation, choices)
   }
 }

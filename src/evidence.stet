@@ -1,12 +1,12 @@
 // Whether the club has recorded enough ends for a piece of advice to be trusted.
 import ./calls {
   Call, Repertoire, Situation, best_calls, best_of, calls_to_give, given_of, is_best, number_needed,
-  shot_needed, weighed_calls,
+  shot_needed,
 }
 import ./game { Points }
 import ./next_best { NextBest, cost_ways, has_calls_and_cost, next_best_of }
 import ./recounts { Recounts }
-import ./scoreboard { is_next_best_settled, is_settled_by_scoreboard }
+import ./scoreboard { settles_advice }
 import ./tally { Tally }
 import ./win_table { WinTable, all_ways, some_way_exists }
 
@@ -29,27 +29,18 @@ pub spec fn ends_behind(tally: Tally, situation: Situation) -> Int {
   tally.ends() - if situation.ends_left == 1 { tally.count(0) } else { 0 }
 }
 
-pub spec fn rests_on_few_ends(adviser: Adviser, situation: Situation, choices: [Call]) -> Bool {
-  tally = adviser.chances.tally
-  not is_settled_by_scoreboard(tally, situation, choices)
-    and ends_behind(tally, situation) < adviser.min_ends
-}
-
-pub spec fn next_best_rests_on_few_ends(
-  adviser: Adviser,
-  situation: Situation,
-  choices: [Call],
-) -> Bool {
-  tally = adviser.chances.tally
-  not is_next_best_settled(tally, situation, choices)
-    and ends_behind(tally, situation) < adviser.min_ends
+pub spec fn rests_on_few_ends(adviser: Adviser, situation: Situation) -> Bool {
+  ends_behind(adviser.chances.tally, situation) < adviser.min_ends
 }
 
 // Whether striking out one end with this result would change the best calls, or leave no table.
-pub spec fn hangs_on(tally: Tally, situation: Situation, choices: [Call], struck: Points) -> Bool {
-  if is_settled_by_scoreboard(tally, situation, choices) or tally.count(struck) == 0 {
-    return false
-  }
+pub spec fn best_hangs_on(
+  tally: Tally,
+  situation: Situation,
+  choices: [Call],
+  struck: Points,
+) -> Bool {
+  if tally.count(struck) == 0 { return false }
 
   rest = tally.without_one(struck)
   rest.decisive_ends() == 0 or any call: Call {
@@ -76,17 +67,22 @@ pub spec fn is_lowest(points: Points, holds: fn(Points) -> Bool) -> Bool {
   holds(points) and every lower: Points { lower >= points or not holds(lower) }
 }
 
-pub spec fn is_in_doubt(adviser: Adviser, situation: Situation, choices: [Call]) -> Bool {
-  rests_on_few_ends(adviser, situation, choices)
-    or any struck: Points { hangs_on(adviser.chances.tally, situation, choices, struck) }
+// Whether the best of these choices rests on too few ends, or hangs on one of them.
+pub spec fn lacks_evidence(adviser: Adviser, situation: Situation, choices: [Call]) -> Bool {
+  rests_on_few_ends(adviser, situation) or any struck: Points {
+    best_hangs_on(adviser.chances.tally, situation, choices, struck)
+  }
+}
+
+pub spec fn is_in_doubt(adviser: Adviser, situation: Situation, repertoire: Repertoire) -> Bool {
+  not settles_advice(adviser.chances.tally, situation, repertoire)
+    and lacks_evidence(adviser, situation, repertoire.calls())
 }
 
 // Whether striking out one end with this result would move the number that's needed for the two by
 // more than 5, or leave no table at all.
 pub spec fn number_hangs_on(tally: Tally, situation: Situation, struck: Points) -> Bool {
-  if is_settled_by_scoreboard(tally, situation, weighed_calls) or tally.count(struck) == 0 {
-    return false
-  }
+  if tally.count(struck) == 0 { return false }
 
   rest = tally.without_one(struck)
   rest.decisive_ends() == 0
@@ -101,7 +97,7 @@ pub spec fn next_best_hangs_on(
   choices: [Call],
   struck: Points,
 ) -> Bool {
-  if is_next_best_settled(tally, situation, choices) or tally.count(struck) == 0 { return false }
+  if tally.count(struck) == 0 { return false }
 
   rest = tally.without_one(struck)
   rest.decisive_ends() == 0 or next_best_moves(tally, rest, situation, choices)
@@ -130,16 +126,16 @@ pub fn Adviser.new(take chances: WinTable, min_ends: Size) -> Adviser {
   Adviser { chances, min_ends, recounts }
 }
 
-pub fn Adviser.advise(self, situation: Situation, choices: [Call]) -> Advice {
+pub fn Adviser.advise(self, situation: Situation, repertoire: Repertoire) -> Advice {
   require situation.ends_left - 1 <= @chances.ends()
   claim every call: Call {
-    result.calls.has(call) == is_best(@chances.tally, situation, choices, call)
+    result.calls.has(call) == is_best(@chances.tally, situation, repertoire.calls(), call)
   }
 
-  claim result.calls == best_of(@chances.tally, situation, choices)
+  claim result.calls == best_of(@chances.tally, situation, repertoire.calls())
 
   spec tally = @chances.tally
-  spec rests_on_records = not is_settled_by_scoreboard(tally, situation, choices)
+  spec rests_on_records = not settles_advice(tally, situation, repertoire)
   claim rests_on_records or result.doubt is none
   claim if rests_on_records and tally.ends() < @min_ends { result.doubt is :few_ends(_) }
   claim if result.doubt is :few_ends(_) { rests_on_records and tally.decisive_ends() < @min_ends }
@@ -148,34 +144,30 @@ pub fn Adviser.advise(self, situation: Situation, choices: [Call]) -> Advice {
   claim if rests_on_records and result.doubt is none {
     every struck: Points, call: Call {
       if tally.count(struck) > 0 {
-        result.calls.has(call) == is_best(tally.without_one(struck), situation, choices, call)
+        result.calls.has(call)
+          == is_best(tally.without_one(struck), situation, repertoire.calls(), call)
       }
     }
   }
 
   // The mark is given just when it's due, and with a true reason.
-  claim (result.doubt is not none) == is_in_doubt(self, situation, choices)
-  claim (result.doubt is :few_ends(_)) == rests_on_few_ends(self, situation, choices)
+  claim (result.doubt is not none) == is_in_doubt(self, situation, repertoire)
+  claim (result.doubt is :few_ends(_)) == (rests_on_records and rests_on_few_ends(self, situation))
   claim if result.doubt is :few_ends(count) { count == ends_behind(tally, situation) }
   claim if result.doubt is :one_end(named) {
-    is_lowest(named, struck => hangs_on(tally, situation, choices, struck))
+    is_lowest(named, struck => best_hangs_on(tally, situation, repertoire.calls(), struck))
   }
 
-  calls = best_calls(@chances, situation, choices)
-  Advice { calls, doubt: @doubt(situation, choices, calls) }
+  calls = best_calls(@chances, situation, repertoire.calls())
+  Advice { calls, doubt: @doubt(situation, repertoire, calls) }
 }
 
-fn Adviser.doubt(self, situation: Situation, choices: [Call], calls: [Call]) -> Doubt? {
-  tally = @chances.tally
-  if is_settled_by_scoreboard(tally, situation, choices) { return none }
+fn Adviser.doubt(self, situation: Situation, repertoire: Repertoire, best: [Call]) -> Doubt? {
+  proved require best == best_of(@chances.tally, situation, repertoire.calls())
 
-  behind = @evidence_for(situation)
-  if behind < @min_ends { return :few_ends(behind) }
-
-  :one_end(try @recounts.lowest_to_change(recount => {
-    proof same_best_calls(recount.tally, tally, situation, choices)
-    best_calls(recount, situation, choices) != calls
-  }))
+  if settles_advice(@chances.tally, situation, repertoire) { return none }
+  if @has_few_ends(situation) { return :few_ends(@ends_for(situation)) }
+  :one_end(try @lowest_that_best_hangs_on(situation, repertoire.calls(), best))
 }
 
 // Returns the lowest result of which one fewer would change the calls that the skip is given.
@@ -197,16 +189,40 @@ fn given_calls(chances: WinTable, situation: Situation, repertoire: Repertoire) 
 }
 
 // Only extra ends can follow the last end, and blanks have no bearing on who wins those.
-fn Adviser.evidence_for(self, situation: Situation) -> Int {
+fn Adviser.ends_for(self, situation: Situation) -> Int {
   if situation.ends_left == 1 { @chances.tally.decisive_ends() } else { @chances.tally.ends() }
 }
 
-// Whether the number that's needed for the two hangs on one recorded end.
-pub fn Adviser.is_number_shaky(self, situation: Situation) -> Bool {
+pub fn Adviser.has_few_ends(self, situation: Situation) -> Bool {
+  claim result == rests_on_few_ends(self, situation)
+
+  @ends_for(situation) < @min_ends
+}
+
+// Returns the lowest result that the best calls hang on, if there's any.
+pub fn Adviser.lowest_that_best_hangs_on(
+  self,
+  situation: Situation,
+  choices: [Call],
+  best: [Call],
+) -> Points? {
+  require situation.ends_left - 1 <= @chances.ends()
+  proved require best == best_of(@chances.tally, situation, choices)
+  spec tally = @chances.tally
+  claim match result {
+    some(named) => is_lowest(named, struck => best_hangs_on(tally, situation, choices, struck))
+    none => not any struck: Points { best_hangs_on(tally, situation, choices, struck) }
+  }
+
+  @recounts.lowest_to_change(recount => {
+    proof same_best_calls(recount.tally, tally, situation, choices)
+    best_calls(recount, situation, choices) != best
+  })
+}
+
+pub fn Adviser.number_hangs_on_an_end(self, situation: Situation) -> Bool {
   require situation.ends_left - 1 <= @chances.ends()
   claim result == any struck: Points { number_hangs_on(@chances.tally, situation, struck) }
-
-  if is_settled_by_scoreboard(@chances.tally, situation, weighed_calls) { return false }
 
   number = comparable_number(@chances, situation)
   @recounts.lowest_to_change(recount => {
@@ -219,23 +235,11 @@ fn comparable_number(chances: WinTable, situation: Situation) -> Int {
   shot_needed(chances, situation) else 101
 }
 
-// Whether the next best calls, or their cost, rest on fewer ends than the minimum. They can even
-// where the scoreboard settles the best.
-pub fn Adviser.is_next_best_thin(self, situation: Situation, choices: [Call]) -> Bool {
-  claim result == next_best_rests_on_few_ends(self, situation, choices)
-
-  @evidence_for(situation) < @min_ends
-    and not is_next_best_settled(@chances.tally, situation, choices)
-}
-
-// Whether the next best calls, or their cost, hang on one recorded end.
-pub fn Adviser.is_next_best_shaky(self, situation: Situation, choices: [Call]) -> Bool {
+pub fn Adviser.next_best_hangs_on_an_end(self, situation: Situation, choices: [Call]) -> Bool {
   require situation.ends_left - 1 <= @chances.ends()
   claim result == any struck: Points {
     next_best_hangs_on(@chances.tally, situation, choices, struck)
   }
-
-  if is_next_best_settled(@chances.tally, situation, choices) { return false }
 
   next = NextBest.of(@chances, situation, choices)
   @recounts.lowest_to_change(recount => {

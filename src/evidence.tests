@@ -1,10 +1,9 @@
-import ./calls { three_calls }
-import ./samples { described, small_tally, tally_of }
+import ./samples { shot_of, small_tally, tally_of }
 import ./shots { Percent }
 
 fn doubt_about(tally: Tally, ends_left: Size, lead: i32, min_ends: Size = 100) -> Doubt? {
   adviser = Adviser.new(WinTable.new(tally, ends_left - 1), min_ends)
-  adviser.advise(Situation { ends_left, lead }, three_calls(50)).doubt
+  adviser.advise(Situation { ends_left, lead }, :three_calls(50, :give_all)).doubt
 }
 
 // 100 ends, of which 80 are decisive.
@@ -39,12 +38,16 @@ test "with no steal on record, even a level last end is in doubt" {
   expect doubt_about(tally_of([(1, 5)]), 1, 0) == :few_ends(5)
 }
 
-fn last_end_doubt(tally: Tally, lead: i32, choices: [Call]) -> Doubt? {
-  Adviser.new(WinTable.new(tally, 0), 100).advise(Situation { ends_left: 1, lead }, choices).doubt
+fn last_end_doubt(tally: Tally, lead: i32, repertoire: Repertoire) -> Doubt? {
+  adviser = Adviser.new(WinTable.new(tally, 0), 100)
+  adviser.advise(Situation { ends_left: 1, lead }, repertoire).doubt
 }
 
-fn draw_or_hit(hit_scores: Percent) -> List<Call> {
-  [described("D", [(1, 80), (-1, 20)]), described("H", [(1, hit_scores), (0, 100 - hit_scores)])]
+fn draw_or_hit(hit_scores: Percent) -> Repertoire {
+  :from_file([
+    shot_of("D", "draw", [(1, 80), (-1, 20)]),
+    shot_of("H", "hit", [(1, hit_scores), (0, 100 - hit_scores)]),
+  ])
 }
 
 test "described shots aren't settled if the best turns on the extra end" {
@@ -57,38 +60,11 @@ test "described shots are settled if they only tie when an extra end is certain"
 }
 
 test "one down can be settled for described shots, and never for the three calls" {
-  certain = [described("1", [(1, 100)]), described("B", [(0, 100)]), described("2", [(2, 100)])]
+  certain = Repertoire.from_file([
+    shot_of("1", "take one", [(1, 100)]),
+    shot_of("B", "blank", [(0, 100)]),
+    shot_of("2", "go for two", [(2, 100)]),
+  ])
   expect last_end_doubt(small_tally(), -1, certain) is none
-  expect last_end_doubt(small_tally(), -1, three_calls(100)) == :few_ends(5)
-}
-
-// Whether the next best is shaky when level in the last end, where a certain one is best.
-fn is_shaky_below_a_certain_one(tally: Tally, others: [Call]) -> Bool {
-  var choices: List<Call> = [described("C", [(1, 100)])]
-  choices.extend(others)
-  adviser = Adviser.new(WinTable.new(tally, 0), 100)
-  adviser.is_next_best_shaky(Situation { ends_left: 1, lead: 0 }, choices)
-}
-
-test "a cost that one end moves by exactly 5 is steady, and by any more is shaky" {
-  // Without the one steal, a blank would win 100 times in 100, and not 80.
-  expect not is_shaky_below_a_certain_one(small_tally(), [described("H", [(0, 25), (-1, 75)])])
-  expect is_shaky_below_a_certain_one(small_tally(), [described("H", [(0, 26), (-1, 74)])])
-}
-
-test "a next best is shaky if one end changes its keys, however little its cost moves" {
-  // Without the one steal, the hit would tie with the certain one, or else pass the draw.
-  hit = described("H", [(1, 90), (0, 10)])
-  expect is_shaky_below_a_certain_one(small_tally(), [hit])
-
-  draw = described("D", [(1, 89), (-1, 11)])
-  risky_hit = described("H", [(1, 80), (0, 10), (-1, 10)])
-  expect is_shaky_below_a_certain_one(small_tally(), [draw, risky_hit])
-}
-
-test "a next best that the scoreboard settles isn't shaky, even without the only steal" {
-  // The hit would only catch up with the draw if an extra end were certain.
-  draw = described("D", [(1, 90), (-1, 10)])
-  hit = described("H", [(1, 80), (0, 10), (-1, 10)])
-  expect not is_shaky_below_a_certain_one(small_tally(), [draw, hit])
+  expect last_end_doubt(small_tally(), -1, :three_calls(100, :give_all)) == :few_ends(5)
 }

@@ -2,7 +2,8 @@
 import unicode
 import ./calls { Call, Repertoire, Situation, call_chance, call_ways, calls_to_give, given_of }
 import ./evidence {
-  Adviser, Doubt, hangs_on, is_in_doubt, is_lowest, is_overturned_by, rests_on_few_ends,
+  Advice, Adviser, Doubt, best_hangs_on, is_in_doubt, is_lowest, is_overturned_by,
+  rests_on_few_ends,
 }
 import ./game { Points, stones_per_team }
 import ./grid { Gap, Grid, format_grid, is_grid_of, lead_name, score_grid }
@@ -146,7 +147,7 @@ spec fn is_true_reason(
       is_lowest(named, struck => is_overturned_by(tally, situation, repertoire, struck))
         and reason == with_one_fewer("this wouldn't stand", named)
     } else {
-      is_lowest(named, struck => hangs_on(tally, situation, repertoire.calls(), struck))
+      is_lowest(named, struck => best_hangs_on(tally, situation, repertoire.calls(), struck))
         and reason == with_one_fewer("a tie would be made or broken", named)
     }
   }
@@ -155,21 +156,21 @@ spec fn is_true_reason(
 fn verdict(adviser: Adviser, situation: Situation, repertoire: Repertoire) -> Text {
   require situation.ends_left - 1 <= adviser.chances.ends()
   spec line = advice_line(adviser.chances.tally, situation, repertoire)
-  claim if is_in_doubt(adviser, situation, repertoire.calls()) {
+  claim if is_in_doubt(adviser, situation, repertoire) {
     result.starts_with(line + "? Too few recorded ends")
   } else {
     result == line
   }
 
-  claim if is_in_doubt(adviser, situation, repertoire.calls())
-      and not rests_on_few_ends(adviser, situation, repertoire.calls()) {
+  claim if is_in_doubt(adviser, situation, repertoire)
+      and not rests_on_few_ends(adviser, situation) {
     any reason: Text {
       is_true_reason(reason, adviser.chances.tally, situation, repertoire)
         and result == line + "? Too few recorded ends: " + reason + ".\n"
     }
   }
 
-  advice = adviser.advise(situation, repertoire.calls())
+  advice = adviser.advise(situation, repertoire)
   calls = calls_to_give(adviser.chances, situation, repertoire, advice.calls)
   var text = "Advice: {calls.map(call => call.wording()).join(" or ")}\n"
   if advice.doubt is some(doubt) {
@@ -182,7 +183,7 @@ fn verdict(adviser: Adviser, situation: Situation, repertoire: Repertoire) -> Te
 fn explain(doubt: Doubt, adviser: Adviser, situation: Situation, repertoire: Repertoire) -> Text {
   spec tally = adviser.chances.tally
   claim if doubt is :one_end(named)
-      and is_lowest(named, struck => hangs_on(tally, situation, repertoire.calls(), struck)) {
+      and is_lowest(named, struck => best_hangs_on(tally, situation, repertoire.calls(), struck)) {
     is_true_reason(result, tally, situation, repertoire)
   }
 
@@ -204,7 +205,7 @@ pub proof fn tie_is_made_or_broken(
   repertoire: Repertoire,
   struck: Points,
 ) {
-  require hangs_on(tally, situation, repertoire.calls(), struck)
+  require best_hangs_on(tally, situation, repertoire.calls(), struck)
   require not is_overturned_by(tally, situation, repertoire, struck)
   claim repertoire is :three_calls(_, :give_simplest)
 

@@ -1,38 +1,60 @@
 // What the scoreboard settles, so that it needs no mark however few ends are on record.
 import ./calls {
-  Call, Situation, best_calls, best_of, call_ways, is_best, results_add_up, ways_below,
+  Call, Repertoire, Situation, best_calls, best_of, call_ways, is_best, results_add_up, safe_calls,
+  ways_below,
 }
 import ./game { stones_per_team }
 import ./next_best { cost_ways, is_next_best, next_best_of }
+import ./shots { Percent }
 import ./tally { Tally }
 import ./win_table { WinTable, all_ways }
 
 part proofs/scoreboard
 
+// ## The rules
+
 // In the last end, the records only matter for who wins an extra end. But a tally in which one side
 // never scores calls extra ends certain, which can tip any call.
-pub fn is_settled_by_scoreboard(tally: Tally, situation: Situation, choices: [Call]) -> Bool {
-  if situation.ends_left > 1 or tally.scored_ends() == 0 or tally.stolen_ends() == 0 {
-    return false
-  }
-
-  if choices.any(call => call is :described(_)) {
-    return choices.any(call => is_always_best(call, choices, situation.lead))
-  }
-
-  // The three calls only turn on an extra end when we're one down and weighing the two against it.
-  choices.has(:take_one)
-    and not (situation.lead == -1 and choices.any(call => call is :go_for_two(_)))
+fn can_settle(tally: Tally, situation: Situation) -> Bool {
+  situation.ends_left == 1 and tally.scored_ends() > 0 and tally.stolen_ends() > 0
 }
 
-// Whether the best calls, the next best and their cost are all the same on any records in which
-// both sides have scored.
-pub fn is_next_best_settled(tally: Tally, situation: Situation, choices: [Call]) -> Bool {
-  if not is_settled_by_scoreboard(tally, situation, choices) { return false }
+// The two rules differ when we're one down. A certain two is then settled if it's a shot from a
+// file, and not if it's one of the three calls.
+pub fn settles_advice(tally: Tally, situation: Situation, repertoire: Repertoire) -> Bool {
+  match repertoire {
+    :three_calls(_, _) => settles_three_calls(tally, situation)
+    :from_file(_) => settles_own_shots(tally, situation, repertoire.calls())
+  }
+}
+
+// The three calls only turn on an extra end when we're one down and weighing the two against it.
+// This holds however often the two is made, so it covers the number on the back of the card too.
+pub fn settles_three_calls(tally: Tally, situation: Situation) -> Bool {
+  can_settle(tally, situation) and situation.lead != -1
+}
+
+// Even one down, a point that ties beats a blank that loses, whoever tends to win extra ends.
+pub fn settles_safe_call(tally: Tally, situation: Situation) -> Bool {
+  can_settle(tally, situation)
+}
+
+// A skip's own shots are settled if one of them is best on any records in which both sides have
+// scored.
+fn settles_own_shots(tally: Tally, situation: Situation, choices: [Call]) -> Bool {
+  can_settle(tally, situation)
+    and choices.any(call => is_always_best(call, choices, situation.lead))
+}
+
+// Whether the best shots, the next best and their cost are all the same on any such records.
+pub fn settles_next_best(tally: Tally, situation: Situation, choices: [Call]) -> Bool {
+  if not settles_own_shots(tally, situation, choices) { return false }
 
   choices.all(call => is_always_best(call, choices, situation.lead))
     or choices.any(best => choices.any(next => is_always_next(best, next, choices, situation.lead)))
 }
+
+// ## Comparing shots on any records
 
 fn is_always_best(call: Call, choices: [Call], lead: i32) -> Bool {
   choices.all(other => is_never_worse(call, other, lead))
@@ -69,33 +91,46 @@ fn last_end_percent(call: Call, lead: i32, hammer_wins: Bool) -> Int {
   percent
 }
 
+// ## What a skip can rely on
+
 // The advice that's let off as settled is for the last end, and is the same for any other records
 // in which both sides have scored.
 pub proof fn settled_advice_ignores_records(
   ours: WinTable,
   theirs: WinTable,
   situation: Situation,
-  choices: [Call],
+  repertoire: Repertoire,
   call: Call,
 ) {
-  require is_settled_by_scoreboard(ours.tally, situation, choices)
+  require settles_advice(ours.tally, situation, repertoire)
   require theirs.tally.scored_ends() > 0, theirs.tally.stolen_ends() > 0
   claim situation.ends_left == 1
+
+  spec choices = repertoire.calls()
   claim best_calls(ours, situation, choices).has(call)
     == best_calls(theirs, situation, choices).has(call)
 
-  settled_call(ours.tally, situation, choices, call)
-
-  // Both tables give the scoreboard's call, so they agree.
-  settled_call(theirs.tally, situation, choices, call)
+  if repertoire is :three_calls(shot, _) {
+    best_of_three_calls(ours.tally, situation, shot, call)
+    best_of_three_calls(theirs.tally, situation, shot, call)
+  } else {
+    best_of_own_shots(ours.tally, situation, choices, call)
+    best_of_own_shots(theirs.tally, situation, choices, call)
+  }
 }
 
-// A last end or an extra end with a skip's own shots, on records in which both sides have scored.
-spec fn could_be_settled(tally: Tally, situation: Situation, choices: [Call]) -> Bool {
-  situation.ends_left == 1
-    and tally.scored_ends() > 0
-    and tally.stolen_ends() > 0
-    and choices.any(call => call is :described(_))
+// So is a safe call that's let off.
+pub proof fn settled_safe_call_ignores_records(
+  ours: WinTable,
+  theirs: WinTable,
+  situation: Situation,
+  call: Call,
+) {
+  require settles_safe_call(ours.tally, situation)
+  require theirs.tally.scored_ends() > 0, theirs.tally.stolen_ends() > 0
+  claim situation.ends_left == 1
+  claim best_calls(ours, situation, safe_calls).has(call)
+    == best_calls(theirs, situation, safe_calls).has(call)
 }
 
 // Whether the next best calls in the last end, and their exact cost, are the same on both records.
@@ -114,17 +149,18 @@ pub spec fn has_same_next_best(
 pub proof fn advice_that_ignores_records_is_settled(
   ours: Tally,
   situation: Situation,
-  choices: [Call],
+  repertoire: Repertoire,
 ) {
-  require could_be_settled(ours, situation, choices)
+  require can_settle(ours, situation), repertoire is :from_file(shots) and shots.size > 0
   require every theirs: Tally {
-    if could_be_settled(theirs, situation, choices) {
-      best_of(ours, situation, choices) == best_of(theirs, situation, choices)
+    if can_settle(theirs, situation) {
+      best_of(ours, situation, repertoire.calls()) == best_of(theirs, situation, repertoire.calls())
     }
   }
 
-  claim is_settled_by_scoreboard(ours, situation, choices)
+  claim settles_advice(ours, situation, repertoire)
 
+  choices = repertoire.calls()
   some_call_is_best(ours, situation, choices)
   best = best_of(ours, situation, choices)[0]
 
@@ -144,9 +180,8 @@ pub proof fn settled_next_best_ignores_records(
   situation: Situation,
   choices: [Call],
 ) {
-  require is_next_best_settled(ours, situation, choices),
-    could_be_settled(theirs, situation, choices)
-  claim is_settled_by_scoreboard(ours, situation, choices)
+  require settles_next_best(ours, situation, choices), can_settle(theirs, situation)
+  claim settles_own_shots(ours, situation, choices)
   claim has_same_next_best(ours, theirs, situation, choices)
 
   lead = situation.lead
@@ -176,18 +211,14 @@ pub proof fn next_best_that_ignores_records_is_settled(
   situation: Situation,
   choices: [Call],
 ) {
-  require could_be_settled(ours, situation, choices),
-    is_settled_by_scoreboard(ours, situation, choices)
+  require settles_own_shots(ours, situation, choices)
   require every theirs: Tally {
-    if could_be_settled(theirs, situation, choices) {
-      has_same_next_best(ours, theirs, situation, choices)
-    }
+    if can_settle(theirs, situation) { has_same_next_best(ours, theirs, situation, choices) }
   }
 
-  claim is_next_best_settled(ours, situation, choices)
+  claim settles_next_best(ours, situation, choices)
 
-  prove could_be_settled(mostly_scored(), situation, choices)
-    and could_be_settled(mostly_stolen(), situation, choices)
+  prove can_settle(mostly_scored(), situation) and can_settle(mostly_stolen(), situation)
   prove has_same_next_best(ours, mostly_scored(), situation, choices)
   prove has_same_next_best(ours, mostly_stolen(), situation, choices)
 

@@ -1,32 +1,26 @@
 // Why the scoreboard alone settles most calls in the last end.
 part of scoreboard
 
-// What the scoreboard says of each call in the last end, where it settles the matter.
-spec fn is_scoreboard_call(situation: Situation, choices: [Call], call: Call) -> Bool {
-  lead = situation.lead
-  if choices.any(other => other is :described(_)) { return is_always_best(call, choices, lead) }
+proof fn best_of_three_calls(tally: Tally, situation: Situation, shot: Percent, call: Call) {
+  require settles_three_calls(tally, situation)
 
-  two_is_only_hope = lead == -2 and any other in choices { other is :go_for_two(shot) and shot > 0 }
-  match call {
+  spec lead = situation.lead
+  spec two_is_only_hope = lead == -2 and shot > 0
+  claim is_best(tally, situation, [:take_one, :blank, :go_for_two(shot)], call) == match call {
     :take_one => not two_is_only_hope
     :blank => not two_is_only_hope and lead != 0 and lead != -1
-    :go_for_two(shot) if lead == -2 => not any other in choices {
-      other is :go_for_two(surer) and surer > shot
-    }
-    :go_for_two(shot) => lead < -2 or lead >= 2 or shot == 100
+    :go_for_two(made) => made == shot and (lead <= -2 or lead >= 2 or shot == 100)
     :described(_) => false
   }
 }
 
-proof fn settled_call(tally: Tally, situation: Situation, choices: [Call], call: Call) {
-  require is_settled_by_scoreboard(tally, situation, choices)
+proof fn best_of_own_shots(tally: Tally, situation: Situation, choices: [Call], call: Call) {
+  require settles_own_shots(tally, situation, choices)
   claim is_best(tally, situation, choices, call)
-    == (choices.has(call) and is_scoreboard_call(situation, choices, call))
+    == (choices.has(call) and is_always_best(call, choices, situation.lead))
 
-  if choices.any(other => other is :described(_)) {
-    prove every one: Call, other: Call { are_in_order(tally, situation, one, other) } by {
-      never_worse_on_any_records(tally, situation, one, other)
-    }
+  prove every one: Call, other: Call { are_in_order(tally, situation, one, other) } by {
+    never_worse_on_any_records(tally, situation, one, other)
   }
 }
 
@@ -77,18 +71,18 @@ proof fn never_worse_on_any_records(tally: Tally, situation: Situation, call: Ca
 }
 
 proof fn all_tie(tally: Tally, situation: Situation, choices: [Call]) {
-  require could_be_settled(tally, situation, choices)
+  require can_settle(tally, situation)
   require choices.all(call => is_always_best(call, choices, situation.lead))
   claim next_best_of(tally, situation, choices).size == 0
     and cost_ways(tally, situation, choices) == 0
 
   prove every call in choices { is_best(tally, situation, choices, call) } by {
-    settled_call(tally, situation, choices, call)
+    best_of_own_shots(tally, situation, choices, call)
   }
 }
 
 proof fn always_next(tally: Tally, situation: Situation, choices: [Call], best: Call, next: Call) {
-  require could_be_settled(tally, situation, choices), choices.has(best), choices.has(next)
+  require can_settle(tally, situation), choices.has(best), choices.has(next)
   require is_always_next(best, next, choices, situation.lead)
 
   spec lead = situation.lead
@@ -161,18 +155,17 @@ proof fn lopsided_ways(situation: Situation, call: Call) {
 }
 
 proof fn lopsided_records_settle_next_best(situation: Situation, choices: [Call]) {
-  require could_be_settled(mostly_scored(), situation, choices)
-  require is_settled_by_scoreboard(mostly_scored(), situation, choices)
+  require settles_own_shots(mostly_scored(), situation, choices)
   require has_same_next_best(mostly_scored(), mostly_stolen(), situation, choices)
-  claim is_next_best_settled(mostly_scored(), situation, choices)
+  claim settles_next_best(mostly_scored(), situation, choices)
 
   lead = situation.lead
   prove every call in choices {
     is_best(mostly_scored(), situation, choices, call) == is_always_best(call, choices, lead)
       and is_best(mostly_stolen(), situation, choices, call) == is_always_best(call, choices, lead)
   } by {
-    settled_call(mostly_scored(), situation, choices, call)
-    settled_call(mostly_stolen(), situation, choices, call)
+    best_of_own_shots(mostly_scored(), situation, choices, call)
+    best_of_own_shots(mostly_stolen(), situation, choices, call)
   }
 
   others = choices.filter(call => not is_always_best(call, choices, lead))
