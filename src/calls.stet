@@ -205,13 +205,8 @@ pub spec fn number_needed(tally: Tally, situation: Situation) -> Int {
 // a certain two isn't.
 pub fn shot_needed(chances: WinTable, situation: Situation) -> Percent? {
   require situation.ends_left - 1 <= chances.ends()
-  claim match result {
-    none => not is_worth_the_risk(chances.tally, situation, 100)
-    some(needed) => (needed == 0 or not is_worth_the_risk(chances.tally, situation, needed - 1))
-      and every shot in needed..101 { is_worth_the_risk(chances.tally, situation, shot) }
-  }
 
-  // Below the number, or if there's none, a safe call is always at least as good.
+  // The risk pays from the number up. Below it, or if there's none, a safe call is no worse.
   claim every shot: Percent {
     is_worth_the_risk(chances.tally, situation, shot) == (result is some(needed) and shot >= needed)
   } by {

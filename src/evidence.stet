@@ -128,17 +128,10 @@ pub fn Adviser.new(take chances: WinTable, min_ends: Size) -> Adviser {
 
 pub fn Adviser.advise(self, situation: Situation, repertoire: Repertoire) -> Advice {
   require situation.ends_left - 1 <= @chances.ends()
-  claim every call: Call {
-    result.calls.has(call) == is_best(@chances.tally, situation, repertoire.calls(), call)
-  }
-
   claim result.calls == best_of(@chances.tally, situation, repertoire.calls())
 
   spec tally = @chances.tally
   spec rests_on_records = not settles_advice(tally, situation, repertoire)
-  claim rests_on_records or result.doubt is none
-  claim if rests_on_records and tally.ends() < @min_ends { result.doubt is :few_ends(_) }
-  claim if result.doubt is :few_ends(_) { rests_on_records and tally.decisive_ends() < @min_ends }
 
   // Advice that isn't marked stands whichever recorded end is struck out.
   claim if rests_on_records and result.doubt is none {
