@@ -4,7 +4,7 @@ import ./chance { Chance }
 import ./game { Points, stones_per_team }
 import ./shots { Percent, Shot }
 import ./tally { Tally }
-import ./win_table { Position, WinTable, all_ways, ways_grow, ways_total, winning_ways }
+import ./win_table { Position, WinTable, all_ways, ways_grow, winning_ways }
 
 part proofs/calls
 
@@ -153,40 +153,6 @@ pub fn best_calls(chances: WinTable, situation: Situation, choices: [Call]) -> L
   best
 }
 
-pub spec fn is_lost(tally: Tally, situation: Situation, choices: [Call]) -> Bool {
-  every call in choices { call_ways(tally, situation, call) == 0 }
-}
-
-// The best calls, or just the simplest of them if the skip wants one call and has any hope.
-pub spec fn given_of(tally: Tally, situation: Situation, repertoire: Repertoire) -> [Call] {
-  choices = repertoire.calls()
-  if repertoire is :three_calls(shot, :give_simplest) and not is_lost(tally, situation, choices) {
-    if is_best(tally, situation, choices, :take_one) { return [:take_one] }
-    if is_best(tally, situation, choices, :blank) { return [:blank] }
-    return [:go_for_two(shot)]
-  }
-
-  best_of(tally, situation, choices)
-}
-
-// Returns those of the best calls that the skip is given. They tie exactly, since a call that only
-// rounds to the same percentage is a worse one.
-pub fn calls_to_give(
-  chances: WinTable,
-  situation: Situation,
-  repertoire: Repertoire,
-  best: [Call],
-) -> List<Call> {
-  require situation.ends_left - 1 <= chances.ends()
-  proved require best == best_of(chances.tally, situation, repertoire.calls())
-  claim result == given_of(chances.tally, situation, repertoire)
-
-  if repertoire is not :three_calls(_, :give_simplest) { return best }
-  proof first_best_is_simplest(chances.tally, situation, repertoire)
-  simplest = best[0]
-  if call_chance(chances, situation, simplest).part.is_zero() { best } else { [simplest] }
-}
-
 fn beats(chances: WinTable, situation: Situation, call: Call, other: Call) -> Bool {
   require situation.ends_left - 1 <= chances.ends()
   claim result
@@ -270,24 +236,5 @@ pub proof fn never_blanks_the_game_away(
   require situation.ends_left == 1, situation.lead < 0, three_calls(shot).has(other)
   claim if best_calls(chances, situation, three_calls(shot)).has(:blank) {
     call_chance(chances, situation, other).part.value() == 0
-  }
-}
-
-// A skip who asks for one call and has any hope gets just one, and gives up no chance by playing
-// it.
-pub proof fn one_call_costs_nothing(
-  chances: WinTable,
-  situation: Situation,
-  shot: Percent,
-  other: Call,
-) {
-  require situation.ends_left - 1 <= chances.ends(), three_calls(shot).has(other)
-
-  spec best = best_calls(chances, situation, three_calls(shot))
-  spec given = calls_to_give(chances, situation, :three_calls(shot, :give_simplest), best)
-  spec other_ways = call_chance(chances, situation, other).part.value()
-  claim given.size == 1 or (given == three_calls(shot) and other_ways == 0)
-  claim every call in given {
-    call_chance(chances, situation, call).part.value() >= other_ways
   }
 }

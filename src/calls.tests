@@ -58,29 +58,3 @@ test "a shot that ties the game keeps the last stone only if it gave up the poin
   expect call_chance(chances, Situation { ends_left: 1, lead: -8 }, shot).fraction() == "1/10"
   expect call_chance(chances, Situation { ends_left: 1, lead: 8 }, shot).fraction() == "9/10"
 }
-
-fn one_call(tally: Tally, ends_left: Size, lead: i32, shot: Percent = 50) -> List<Call> {
-  chances = WinTable.new(tally, ends_left)
-  situation = Situation { ends_left, lead }
-  repertoire = Repertoire.three_calls(shot, :give_simplest)
-  calls_to_give(chances, situation, repertoire, best_calls(chances, situation, repertoire.calls()))
-}
-
-test "take one is simplest, then blank, then go for two" {
-  expect one_call(small_tally(), 1, each(1, 2, i32.max_value())) == [:take_one]
-  expect one_call(small_tally(), 1, -1, shot: 20) == [:take_one]
-  expect one_call(small_tally(), 2, 0, shot: 75) == [:blank]
-  expect one_call(small_tally(), 2, 0, shot: 76) == [:go_for_two(76)]
-}
-
-test "there's no one call when the scoreboard or the records leave no hope" {
-  expect one_call(small_tally(), 1, each(-3, i32.min_value())) == three_calls(50)
-  expect one_call(small_tally(), 1, -2, shot: 0) == three_calls(0)
-
-  // With no steal on record, tying the game only loses the extra end.
-  expect one_call(tally_of([(1, 5)]), 1, -2) == three_calls(50)
-}
-
-test "the slightest hope earns one call" {
-  expect one_call(tally_of([(1, 1 << 55), (-1, 1)]), 1, -1, shot: 0) == [:take_one]
-}

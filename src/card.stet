@@ -1,13 +1,13 @@
 // The pocket card. Its front has the best call at each score. Its back is for when the shot for two
 // is harder or easier than usual, or isn't there at all. With a skip's own shots, the back has the
 // next best.
+import ./advice { Advice, given_of, is_in_doubt, is_lost }
 import ./calls {
-  Call, Repertoire, Situation, Ties, best_calls, best_of, calls_to_give, given_of, is_best, is_lost,
-  safe_calls, shot_needed,
+  Call, Repertoire, Situation, Ties, best_calls, best_of, is_best, safe_calls, shot_needed,
 }
 import ./evidence {
-  Adviser, ends_behind, is_in_doubt, lacks_evidence, max_steady_move, next_best_hangs_on,
-  number_hangs_on, rests_on_few_ends,
+  Adviser, ends_behind, lacks_evidence, max_steady_move, next_best_hangs_on, number_hangs_on,
+  rests_on_few_ends,
 }
 import ./game { Points }
 import ./grid { Gap, Grid, format_grid, is_grid_of, score_grid }
@@ -185,9 +185,8 @@ fn front_cell(adviser: Adviser, situation: Situation, repertoire: Repertoire) ->
   require situation.ends_left - 1 <= adviser.chances.ends()
   claim result == front_text(adviser, situation, repertoire)
 
-  advice = adviser.advise(situation, repertoire)
-  calls = calls_to_give(adviser.chances, situation, repertoire, advice.calls)
-  symbols_among(calls, repertoire.calls()) + mark_if(advice.doubt is not none)
+  advice = Advice.of(adviser, situation, repertoire)
+  symbols_among(advice.calls, repertoire.calls()) + mark_if(advice.doubt is not none)
 }
 
 fn safe_call_cell(adviser: Adviser, situation: Situation) -> Text {
@@ -216,6 +215,9 @@ fn doubts_safe_call(adviser: Adviser, situation: Situation, best: [Call]) -> Boo
 }
 
 fn doubts_number(adviser: Adviser, situation: Situation) -> Bool {
+  require situation.ends_left - 1 <= adviser.chances.ends()
+  claim result == is_number_in_doubt(adviser, situation)
+
   if settles_three_calls(adviser.chances.tally, situation) { return false }
   adviser.has_few_ends(situation) or adviser.number_hangs_on_an_end(situation)
 }
@@ -230,7 +232,7 @@ fn next_best_cell(adviser: Adviser, situation: Situation, repertoire: Repertoire
   }
 
   choices = repertoire.calls()
-  is_marked = adviser.advise(situation, repertoire).doubt is not none
+  is_marked = Advice.of(adviser, situation, repertoire).doubt is not none
     or doubts_next_best(adviser, situation, choices)
   match NextBest.of(adviser.chances, situation, choices) {
     none => "={mark_if(is_marked)}"
@@ -239,6 +241,9 @@ fn next_best_cell(adviser: Adviser, situation: Situation, repertoire: Repertoire
 }
 
 fn doubts_next_best(adviser: Adviser, situation: Situation, choices: [Call]) -> Bool {
+  require situation.ends_left - 1 <= adviser.chances.ends()
+  claim result == is_next_best_in_doubt(adviser, situation, choices)
+
   if settles_next_best(adviser.chances.tally, situation, choices) { return false }
   adviser.has_few_ends(situation) or adviser.next_best_hangs_on_an_end(situation, choices)
 }

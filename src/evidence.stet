@@ -1,12 +1,8 @@
 // Whether the club has recorded enough ends for a piece of advice to be trusted.
-import ./calls {
-  Call, Repertoire, Situation, best_calls, best_of, calls_to_give, given_of, is_best, number_needed,
-  shot_needed,
-}
+import ./calls { Call, Situation, best_calls, best_of, is_best, number_needed, shot_needed }
 import ./game { Points }
 import ./next_best { NextBest, cost_ways, has_calls_and_cost, next_best_of }
 import ./recounts { Recounts }
-import ./scoreboard { settles_advice }
 import ./tally { Tally }
 import ./win_table { WinTable, all_ways, some_way_exists }
 
@@ -14,12 +10,6 @@ part proofs/evidence
 
 // How far striking out one end may move the number on the back of the card, and leave it unmarked.
 pub const max_steady_move = 5
-
-pub type Doubt =
-  | few_ends(Int)    // only this many recorded ends are behind the advice
-  | one_end(Points)  // the best calls change if one end with this result is struck out
-
-pub data Advice { calls: List<Call>, doubt: Doubt? }
 
 // ## What "too few" means
 
@@ -48,21 +38,6 @@ pub spec fn best_hangs_on(
   }
 }
 
-// Whether striking out one end with this result would change the calls that the skip is given, or
-// leave no table at all. One call can survive a change in the calls that tie with it.
-pub spec fn is_overturned_by(
-  tally: Tally,
-  situation: Situation,
-  repertoire: Repertoire,
-  struck: Points,
-) -> Bool {
-  if tally.count(struck) == 0 { return false }
-
-  rest = tally.without_one(struck)
-  rest.decisive_ends() == 0
-    or given_of(rest, situation, repertoire) != given_of(tally, situation, repertoire)
-}
-
 pub spec fn is_lowest(points: Points, holds: fn(Points) -> Bool) -> Bool {
   holds(points) and every lower: Points { lower >= points or not holds(lower) }
 }
@@ -72,11 +47,6 @@ pub spec fn lacks_evidence(adviser: Adviser, situation: Situation, choices: [Cal
   rests_on_few_ends(adviser, situation) or any struck: Points {
     best_hangs_on(adviser.chances.tally, situation, choices, struck)
   }
-}
-
-pub spec fn is_in_doubt(adviser: Adviser, situation: Situation, repertoire: Repertoire) -> Bool {
-  not settles_advice(adviser.chances.tally, situation, repertoire)
-    and lacks_evidence(adviser, situation, repertoire.calls())
 }
 
 // Whether striking out one end with this result would move the number that's needed for the two by
@@ -116,7 +86,11 @@ spec fn next_best_moves(tally: Tally, rest: Tally, situation: Situation, choices
 
 // ## The adviser
 
-pub type Adviser { pub readonly chances: WinTable, pub readonly min_ends: Size, recounts: Recounts }
+pub type Adviser {
+  pub readonly chances: WinTable,
+  pub readonly min_ends: Size,
+  pub readonly recounts: Recounts,
+}
   claim @recounts.are_of(@chances)
 
 pub fn Adviser.new(take chances: WinTable, min_ends: Size) -> Adviser {
@@ -126,63 +100,8 @@ pub fn Adviser.new(take chances: WinTable, min_ends: Size) -> Adviser {
   Adviser { chances, min_ends, recounts }
 }
 
-pub fn Adviser.advise(self, situation: Situation, repertoire: Repertoire) -> Advice {
-  require situation.ends_left - 1 <= @chances.ends()
-  claim result.calls == best_of(@chances.tally, situation, repertoire.calls())
-
-  spec tally = @chances.tally
-  spec rests_on_records = not settles_advice(tally, situation, repertoire)
-
-  // Advice that isn't marked stands whichever recorded end is struck out.
-  claim if rests_on_records and result.doubt is none {
-    every struck: Points, call: Call {
-      if tally.count(struck) > 0 {
-        result.calls.has(call)
-          == is_best(tally.without_one(struck), situation, repertoire.calls(), call)
-      }
-    }
-  }
-
-  // The mark is given just when it's due, and with a true reason.
-  claim (result.doubt is not none) == is_in_doubt(self, situation, repertoire)
-  claim (result.doubt is :few_ends(_)) == (rests_on_records and rests_on_few_ends(self, situation))
-  claim if result.doubt is :few_ends(count) { count == ends_behind(tally, situation) }
-  claim if result.doubt is :one_end(named) {
-    is_lowest(named, struck => best_hangs_on(tally, situation, repertoire.calls(), struck))
-  }
-
-  calls = best_calls(@chances, situation, repertoire.calls())
-  Advice { calls, doubt: @doubt(situation, repertoire, calls) }
-}
-
-fn Adviser.doubt(self, situation: Situation, repertoire: Repertoire, best: [Call]) -> Doubt? {
-  proved require best == best_of(@chances.tally, situation, repertoire.calls())
-
-  if settles_advice(@chances.tally, situation, repertoire) { return none }
-  if @has_few_ends(situation) { return :few_ends(@ends_for(situation)) }
-  :one_end(try @lowest_that_best_hangs_on(situation, repertoire.calls(), best))
-}
-
-// Returns the lowest result of which one fewer would change the calls that the skip is given.
-pub fn Adviser.lowest_to_overturn(self, situation: Situation, repertoire: Repertoire) -> Points? {
-  require situation.ends_left - 1 <= @chances.ends()
-  spec tally = @chances.tally
-  claim match result {
-    some(named) =>
-      is_lowest(named, struck => is_overturned_by(tally, situation, repertoire, struck))
-    none => not any struck: Points { is_overturned_by(tally, situation, repertoire, struck) }
-  }
-
-  given = given_calls(@chances, situation, repertoire)
-  @recounts.lowest_to_change(recount => given_calls(recount, situation, repertoire) != given)
-}
-
-fn given_calls(chances: WinTable, situation: Situation, repertoire: Repertoire) -> List<Call> {
-  calls_to_give(chances, situation, repertoire, best_calls(chances, situation, repertoire.calls()))
-}
-
 // Only extra ends can follow the last end, and blanks have no bearing on who wins those.
-fn Adviser.ends_for(self, situation: Situation) -> Int {
+pub fn Adviser.ends_for(self, situation: Situation) -> Int {
   if situation.ends_left == 1 { @chances.tally.decisive_ends() } else { @chances.tally.ends() }
 }
 

@@ -1,10 +1,8 @@
 // What the commands print.
 import unicode
-import ./calls { Call, Repertoire, Situation, call_chance, call_ways, calls_to_give, given_of }
-import ./evidence {
-  Advice, Adviser, Doubt, best_hangs_on, is_in_doubt, is_lowest, is_overturned_by,
-  rests_on_few_ends,
-}
+import ./advice { Advice, Doubt, given_of, is_in_doubt, is_overturned_by }
+import ./calls { Call, Repertoire, Situation, call_chance }
+import ./evidence { Adviser, best_hangs_on, is_lowest, rests_on_few_ends }
 import ./game { Points, stones_per_team }
 import ./grid { Gap, Grid, format_grid, is_grid_of, lead_name, score_grid }
 import ./shots { Shot }
@@ -170,49 +168,24 @@ fn verdict(adviser: Adviser, situation: Situation, repertoire: Repertoire) -> Te
     }
   }
 
-  advice = adviser.advise(situation, repertoire)
-  calls = calls_to_give(adviser.chances, situation, repertoire, advice.calls)
-  var text = "Advice: {calls.map(call => call.wording()).join(" or ")}\n"
+  advice = Advice.of(adviser, situation, repertoire)
+  var text = "Advice: {advice.calls.map(call => call.wording()).join(" or ")}\n"
   if advice.doubt is some(doubt) {
-    text.add("? Too few recorded ends: {explain(doubt, adviser, situation, repertoire)}.\n")
+    reason = explain(doubt, adviser.min_ends)
+    prove doubt is :few_ends(_)
+      or is_true_reason(reason, adviser.chances.tally, situation, repertoire)
+    text.add("? Too few recorded ends: {reason}.\n")
   }
 
   text
 }
 
-fn explain(doubt: Doubt, adviser: Adviser, situation: Situation, repertoire: Repertoire) -> Text {
-  spec tally = adviser.chances.tally
-  claim if doubt is :one_end(named)
-      and is_lowest(named, struck => best_hangs_on(tally, situation, repertoire.calls(), struck)) {
-    is_true_reason(result, tally, situation, repertoire)
-  }
-
+fn explain(doubt: Doubt, min_ends: Size) -> Text {
   match doubt {
-    :few_ends(count) =>
-      "this rests on {count.with_commas()}, and needs {adviser.min_ends.with_commas()}"
-    :one_end(struck) => match adviser.lowest_to_overturn(situation, repertoire) {
-      some(lowest) => "this wouldn't stand with one fewer \"{result_name(lowest)}\""
-      none => "a tie would be made or broken with one fewer \"{result_name(struck)}\""
-    }
-  }
-}
-
-// Where a tie is the reason, the skip asked for one call, and striking out that end really does
-// make or break an exact tie between that call and another.
-pub proof fn tie_is_made_or_broken(
-  tally: Tally,
-  situation: Situation,
-  repertoire: Repertoire,
-  struck: Points,
-) {
-  require best_hangs_on(tally, situation, repertoire.calls(), struck)
-  require not is_overturned_by(tally, situation, repertoire, struck)
-  claim repertoire is :three_calls(_, :give_simplest)
-
-  spec rest = tally.without_one(struck)
-  claim given_of(tally, situation, repertoire) is [call] and any other in repertoire.calls() {
-    (call_ways(tally, situation, call) == call_ways(tally, situation, other))
-      != (call_ways(rest, situation, call) == call_ways(rest, situation, other))
+    :few_ends(count) => "this rests on {count.with_commas()}, and needs {min_ends.with_commas()}"
+    :overturned_by(struck) => "this wouldn't stand with one fewer \"{result_name(struck)}\""
+    :tie_changed_by(struck) =>
+      "a tie would be made or broken with one fewer \"{result_name(struck)}\""
   }
 }
 

@@ -1,7 +1,7 @@
 // Why comparing two answers tells whether one hangs on a recorded end.
 part of evidence
 
-proof fn same_best_calls(ours: Tally, theirs: Tally, situation: Situation, choices: [Call]) {
+pub proof fn same_best_calls(ours: Tally, theirs: Tally, situation: Situation, choices: [Call]) {
   claim (best_of(ours, situation, choices) == best_of(theirs, situation, choices))
     == every call: Call {
       is_best(ours, situation, choices, call) == is_best(theirs, situation, choices, call)

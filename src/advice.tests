@@ -3,7 +3,7 @@ import ./shots { Percent }
 
 fn doubt_about(tally: Tally, ends_left: Size, lead: i32, min_ends: Size = 100) -> Doubt? {
   adviser = Adviser.new(WinTable.new(tally, ends_left - 1), min_ends)
-  adviser.advise(Situation { ends_left, lead }, :three_calls(50, :give_all)).doubt
+  Advice.of(adviser, Situation { ends_left, lead }, :three_calls(50, :give_all)).doubt
 }
 
 // 100 ends, of which 80 are decisive.
@@ -22,12 +22,12 @@ test "blanks are no evidence about an extra end" {
 test "advice that hangs on one freak end is marked, however many there are" {
   // Seven down with two to play, the only hope is a two and then the club's one steal of five.
   tally = tally_of([(2, 3000), (1, 3000), (-1, 2000), (-5, 1)])
-  expect doubt_about(tally, 2, -7) == :one_end(-5)
+  expect doubt_about(tally, 2, -7) == :overturned_by(-5)
   expect doubt_about(tally, 2, -2) is none
 }
 
 test "the only decisive end can't be trusted, even with no minimum" {
-  expect doubt_about(tally_of([(1, 1), (0, 9)]), 3, 0, min_ends: 0) == :one_end(1)
+  expect doubt_about(tally_of([(1, 1), (0, 9)]), 3, 0, min_ends: 0) == :overturned_by(1)
 }
 
 test "advice that the scoreboard settles needs no records" {
@@ -40,7 +40,7 @@ test "with no steal on record, even a level last end is in doubt" {
 
 fn last_end_doubt(tally: Tally, lead: i32, repertoire: Repertoire) -> Doubt? {
   adviser = Adviser.new(WinTable.new(tally, 0), 100)
-  adviser.advise(Situation { ends_left: 1, lead }, repertoire).doubt
+  Advice.of(adviser, Situation { ends_left: 1, lead }, repertoire).doubt
 }
 
 fn draw_or_hit(hit_scores: Percent) -> Repertoire {
@@ -67,4 +67,28 @@ test "one down can be settled for described shots, and never for the three calls
   ])
   expect last_end_doubt(small_tally(), -1, certain) is none
   expect last_end_doubt(small_tally(), -1, :three_calls(100, :give_all)) == :few_ends(5)
+}
+
+fn one_call(tally: Tally, ends_left: Size, lead: i32, shot: Percent = 50) -> List<Call> {
+  adviser = Adviser.new(WinTable.new(tally, ends_left), 100)
+  Advice.of(adviser, Situation { ends_left, lead }, :three_calls(shot, :give_simplest)).calls
+}
+
+test "take one is simplest, then blank, then go for two" {
+  expect one_call(small_tally(), 1, each(1, 2, i32.max_value())) == [:take_one]
+  expect one_call(small_tally(), 1, -1, shot: 20) == [:take_one]
+  expect one_call(small_tally(), 2, 0, shot: 75) == [:blank]
+  expect one_call(small_tally(), 2, 0, shot: 76) == [:go_for_two(76)]
+}
+
+test "there's no one call when the scoreboard or the records leave no hope" {
+  expect one_call(small_tally(), 1, each(-3, i32.min_value())) == three_calls(50)
+  expect one_call(small_tally(), 1, -2, shot: 0) == three_calls(0)
+
+  // With no steal on record, tying the game only loses the extra end.
+  expect one_call(tally_of([(1, 5)]), 1, -2) == three_calls(50)
+}
+
+test "the slightest hope earns one call" {
+  expect one_call(tally_of([(1, 1 << 55), (-1, 1)]), 1, -1, shot: 0) == [:take_one]
 }
