@@ -4,7 +4,7 @@ import ./calls {
   Call, Repertoire, Situation, best_calls, best_of, call_chance, call_ways, is_best, three_calls,
 }
 import ./evidence {
-  Adviser, best_hangs_on, ends_behind, is_lowest, lacks_evidence, rests_on_few_ends,
+  Evidence, best_hangs_on, ends_behind, is_lowest, lacks_evidence, rests_on_few_ends,
   same_best_calls,
 }
 import ./game { Points }
@@ -41,9 +41,9 @@ pub spec fn given_of(tally: Tally, situation: Situation, repertoire: Repertoire)
   best_of(tally, situation, choices)
 }
 
-pub spec fn is_in_doubt(adviser: Adviser, situation: Situation, repertoire: Repertoire) -> Bool {
-  not settles_advice(adviser.chances.tally, situation, repertoire)
-    and lacks_evidence(adviser, situation, repertoire.calls())
+pub spec fn is_in_doubt(evidence: Evidence, situation: Situation, repertoire: Repertoire) -> Bool {
+  not settles_advice(evidence.chances.tally, situation, repertoire)
+    and lacks_evidence(evidence, situation, repertoire.calls())
 }
 
 // Whether striking out one end with this result would change the calls that the skip is given, or
@@ -75,9 +75,9 @@ spec fn Doubt.is_true_of(self, tally: Tally, situation: Situation, repertoire: R
 
 // ## Advising
 
-pub fn Advice.of(adviser: Adviser, situation: Situation, repertoire: Repertoire) -> Advice {
-  require situation.ends_left - 1 <= adviser.chances.ends()
-  spec tally = adviser.chances.tally
+pub fn Advice.of(evidence: Evidence, situation: Situation, repertoire: Repertoire) -> Advice {
+  require situation.ends_left - 1 <= evidence.chances.ends()
+  spec tally = evidence.chances.tally
   spec rests_on_records = not settles_advice(tally, situation, repertoire)
   claim result.calls == given_of(tally, situation, repertoire)
 
@@ -92,15 +92,15 @@ pub fn Advice.of(adviser: Adviser, situation: Situation, repertoire: Repertoire)
   }
 
   // The mark is given just when it's due, and with a true reason.
-  claim (result.doubt is not none) == is_in_doubt(adviser, situation, repertoire)
+  claim (result.doubt is not none) == is_in_doubt(evidence, situation, repertoire)
   claim (result.doubt is :few_ends(_))
-    == (rests_on_records and rests_on_few_ends(adviser, situation))
+    == (rests_on_records and rests_on_few_ends(evidence, situation))
   claim if result.doubt is some(doubt) { doubt.is_true_of(tally, situation, repertoire) }
 
-  best = best_calls(adviser.chances, situation, repertoire.calls())
+  best = best_calls(evidence.chances, situation, repertoire.calls())
   Advice {
-    calls: calls_to_give(adviser.chances, situation, repertoire, best),
-    doubt: find_doubt(adviser, situation, repertoire, best),
+    calls: calls_to_give(evidence.chances, situation, repertoire, best),
+    doubt: find_doubt(evidence, situation, repertoire, best),
   }
 }
 
@@ -123,40 +123,42 @@ fn calls_to_give(
 }
 
 fn find_doubt(
-  adviser: Adviser,
+  evidence: Evidence,
   situation: Situation,
   repertoire: Repertoire,
   best: [Call],
 ) -> Doubt? {
-  require situation.ends_left - 1 <= adviser.chances.ends()
-  proved require best == best_of(adviser.chances.tally, situation, repertoire.calls())
+  require situation.ends_left - 1 <= evidence.chances.ends()
+  proved require best == best_of(evidence.chances.tally, situation, repertoire.calls())
 
-  if settles_advice(adviser.chances.tally, situation, repertoire) { return none }
-  if adviser.has_few_ends(situation) { return :few_ends(adviser.ends_for(situation)) }
+  if settles_advice(evidence.chances.tally, situation, repertoire) { return none }
+  if evidence.has_few_ends(situation) { return :few_ends(evidence.ends_for(situation)) }
 
-  struck = try adviser.lowest_that_best_hangs_on(situation, repertoire.calls(), best)
-  proof any_change_overturns(adviser.chances.tally, situation, repertoire)
+  struck = try evidence.lowest_that_best_hangs_on(situation, repertoire.calls(), best)
+  proof any_change_overturns(evidence.chances.tally, situation, repertoire)
   if repertoire is not :three_calls(_, :give_simplest) { return :overturned_by(struck) }
 
   // One call is marked whenever the best calls are, even if it would still be the one that's given.
-  match lowest_to_overturn(adviser, situation, repertoire) {
+  match lowest_to_overturn(evidence, situation, repertoire) {
     some(lowest) => :overturned_by(lowest)
     none => :tie_changed_by(struck)
   }
 }
 
 // Returns the lowest result of which one fewer would change the calls that the skip is given.
-fn lowest_to_overturn(adviser: Adviser, situation: Situation, repertoire: Repertoire) -> Points? {
-  require situation.ends_left - 1 <= adviser.chances.ends()
-  spec tally = adviser.chances.tally
+fn lowest_to_overturn(evidence: Evidence, situation: Situation, repertoire: Repertoire) -> Points? {
+  require situation.ends_left - 1 <= evidence.chances.ends()
+  spec tally = evidence.chances.tally
   claim match result {
     some(named) =>
       is_lowest(named, struck => is_overturned_by(tally, situation, repertoire, struck))
     none => not any struck: Points { is_overturned_by(tally, situation, repertoire, struck) }
   }
 
-  given = given_calls(adviser.chances, situation, repertoire)
-  adviser.recounts.lowest_to_change(recount => given_calls(recount, situation, repertoire) != given)
+  given = given_calls(evidence.chances, situation, repertoire)
+  evidence.recounts.lowest_to_change(
+    recount => given_calls(recount, situation, repertoire) != given
+  )
 }
 
 fn given_calls(chances: WinTable, situation: Situation, repertoire: Repertoire) -> List<Call> {

@@ -2,8 +2,8 @@ import ./samples { shot_of, small_tally, tally_of }
 import ./shots { Percent }
 
 fn doubt_about(tally: Tally, ends_left: Size, lead: i32, min_ends: Size = 100) -> Doubt? {
-  adviser = Adviser.new(WinTable.new(tally, ends_left - 1), min_ends)
-  Advice.of(adviser, Situation { ends_left, lead }, :three_calls(50, :give_all)).doubt
+  evidence = Evidence.new(WinTable.new(tally, ends_left - 1), min_ends)
+  Advice.of(evidence, Situation { ends_left, lead }, :three_calls(50, :give_all)).doubt
 }
 
 // 100 ends, of which 80 are decisive.
@@ -39,8 +39,8 @@ test "with no steal on record, even a level last end is in doubt" {
 }
 
 fn last_end_doubt(tally: Tally, lead: i32, repertoire: Repertoire) -> Doubt? {
-  adviser = Adviser.new(WinTable.new(tally, 0), 100)
-  Advice.of(adviser, Situation { ends_left: 1, lead }, repertoire).doubt
+  evidence = Evidence.new(WinTable.new(tally, 0), 100)
+  Advice.of(evidence, Situation { ends_left: 1, lead }, repertoire).doubt
 }
 
 fn draw_or_hit(hit_scores: Percent) -> Repertoire {
@@ -70,8 +70,8 @@ test "one down can be settled for described shots, and never for the three calls
 }
 
 fn one_call(tally: Tally, ends_left: Size, lead: i32, shot: Percent = 50) -> List<Call> {
-  adviser = Adviser.new(WinTable.new(tally, ends_left), 100)
-  Advice.of(adviser, Situation { ends_left, lead }, :three_calls(shot, :give_simplest)).calls
+  evidence = Evidence.new(WinTable.new(tally, ends_left), 100)
+  Advice.of(evidence, Situation { ends_left, lead }, :three_calls(shot, :give_simplest)).calls
 }
 
 test "take one is simplest, then blank, then go for two" {

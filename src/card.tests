@@ -5,8 +5,8 @@ import ./samples { described, small_tally }
 fn is_doubted_below_a_certain_one(tally: Tally, others: [Call]) -> Bool {
   var choices: List<Call> = [described("C", [(1, 100)])]
   choices.extend(others)
-  adviser = Adviser.new(WinTable.new(tally, 0), min_ends: 0)
-  doubts_next_best(adviser, Situation { ends_left: 1, lead: 0 }, choices)
+  evidence = Evidence.new(WinTable.new(tally, 0), min_ends: 0)
+  doubts_next_best(evidence, Situation { ends_left: 1, lead: 0 }, choices)
 }
 
 test "a cost that one end moves by exactly 5 is steady, and by any more is in doubt" {

@@ -1,4 +1,5 @@
-// Whether the club has recorded enough ends for a piece of advice to be trusted.
+// Whether the club has recorded enough ends for an answer to be trusted. It hasn't if the answer
+// rests on few ends, or hangs on any one of them.
 import ./calls { Call, Situation, best_calls, best_of, is_best, number_needed, shot_needed }
 import ./game { Points }
 import ./next_best { NextBest, cost_ways, has_calls_and_cost, next_best_of }
@@ -19,8 +20,8 @@ pub spec fn ends_behind(tally: Tally, situation: Situation) -> Int {
   tally.ends() - if situation.ends_left == 1 { tally.count(0) } else { 0 }
 }
 
-pub spec fn rests_on_few_ends(adviser: Adviser, situation: Situation) -> Bool {
-  ends_behind(adviser.chances.tally, situation) < adviser.min_ends
+pub spec fn rests_on_few_ends(evidence: Evidence, situation: Situation) -> Bool {
+  ends_behind(evidence.chances.tally, situation) < evidence.min_ends
 }
 
 // Whether striking out one end with this result would change the best calls, or leave no table.
@@ -43,9 +44,9 @@ pub spec fn is_lowest(points: Points, holds: fn(Points) -> Bool) -> Bool {
 }
 
 // Whether the best of these choices rests on too few ends, or hangs on one of them.
-pub spec fn lacks_evidence(adviser: Adviser, situation: Situation, choices: [Call]) -> Bool {
-  rests_on_few_ends(adviser, situation) or any struck: Points {
-    best_hangs_on(adviser.chances.tally, situation, choices, struck)
+pub spec fn lacks_evidence(evidence: Evidence, situation: Situation, choices: [Call]) -> Bool {
+  rests_on_few_ends(evidence, situation) or any struck: Points {
+    best_hangs_on(evidence.chances.tally, situation, choices, struck)
   }
 }
 
@@ -84,35 +85,36 @@ spec fn next_best_moves(tally: Tally, rest: Tally, situation: Situation, choices
     or 100 * move.abs() > 5 * rest_whole * whole
 }
 
-// ## The adviser
+// ## Weighing the evidence
 
-pub type Adviser {
+// The club's win table, and how many recorded ends the skip wants behind an answer.
+pub type Evidence {
   pub readonly chances: WinTable,
   pub readonly min_ends: Size,
   pub readonly recounts: Recounts,
 }
   claim @recounts.are_of(@chances)
 
-pub fn Adviser.new(take chances: WinTable, min_ends: Size) -> Adviser {
+pub fn Evidence.new(take chances: WinTable, min_ends: Size) -> Evidence {
   claim result.chances == old chances and result.min_ends == min_ends
 
   recounts = Recounts.of(chances)
-  Adviser { chances, min_ends, recounts }
+  Evidence { chances, min_ends, recounts }
 }
 
 // Only extra ends can follow the last end, and blanks have no bearing on who wins those.
-pub fn Adviser.ends_for(self, situation: Situation) -> Int {
+pub fn Evidence.ends_for(self, situation: Situation) -> Int {
   if situation.ends_left == 1 { @chances.tally.decisive_ends() } else { @chances.tally.ends() }
 }
 
-pub fn Adviser.has_few_ends(self, situation: Situation) -> Bool {
+pub fn Evidence.has_few_ends(self, situation: Situation) -> Bool {
   claim result == rests_on_few_ends(self, situation)
 
   @ends_for(situation) < @min_ends
 }
 
 // Returns the lowest result that the best calls hang on, if there's any.
-pub fn Adviser.lowest_that_best_hangs_on(
+pub fn Evidence.lowest_that_best_hangs_on(
   self,
   situation: Situation,
   choices: [Call],
@@ -132,7 +134,7 @@ pub fn Adviser.lowest_that_best_hangs_on(
   })
 }
 
-pub fn Adviser.number_hangs_on_an_end(self, situation: Situation) -> Bool {
+pub fn Evidence.number_hangs_on_an_end(self, situation: Situation) -> Bool {
   require situation.ends_left - 1 <= @chances.ends()
   claim result == any struck: Points { number_hangs_on(@chances.tally, situation, struck) }
 
@@ -147,7 +149,7 @@ fn comparable_number(chances: WinTable, situation: Situation) -> Int {
   shot_needed(chances, situation) else 101
 }
 
-pub fn Adviser.next_best_hangs_on_an_end(self, situation: Situation, choices: [Call]) -> Bool {
+pub fn Evidence.next_best_hangs_on_an_end(self, situation: Situation, choices: [Call]) -> Bool {
   require situation.ends_left - 1 <= @chances.ends()
   claim result == any struck: Points {
     next_best_hangs_on(@chances.tally, situation, choices, struck)

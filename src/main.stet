@@ -4,7 +4,7 @@ import io
 import system
 import ./calls { Repertoire, Situation, Ties }
 import ./card
-import ./evidence { Adviser }
+import ./evidence { Evidence }
 import ./game { Game }
 import ./grid { Gap, max_gap }
 import ./repeats { Repeat, all_differ, first_repeat }
@@ -202,10 +202,10 @@ fn load_repertoire(shot: Percent?, shots: cli.File?, one_call: Bool) -> Repertoi
 
 fn advise(files: Files, options: AdviseOptions) -> Text {
   claim if succeeds {
-    any report.advice_report(adviser, situation, repertoire, end_name) returned text {
+    any report.advice_report(evidence, situation, repertoire, end_name) returned text {
       text == result
-        and is_from(adviser.chances.tally, files)
-        and adviser.min_ends == options.min_ends
+        and is_from(evidence.chances.tally, files)
+        and evidence.min_ends == options.min_ends
         and situation.lead == options.lead
         and is_asked_for(repertoire, options.shot, options.shots, options.one_call)
         and situation.ends_left == 1 + max(options.ends - options.end, 0)
@@ -225,18 +225,18 @@ fn advise(files: Files, options: AdviseOptions) -> Text {
   }
 
   situation = Situation { ends_left, lead: options.lead }
-  adviser = Adviser.new(load_table(files, ends_left - 1), options.min_ends)
+  evidence = Evidence.new(load_table(files, ends_left - 1), options.min_ends)
   repertoire = load_repertoire(options.shot, options.shots, options.one_call)
-  report.advice_report(adviser, situation, repertoire, end_name)
+  report.advice_report(evidence, situation, repertoire, end_name)
 }
 
 fn answer(command: Command) -> Text {
   // Each command answers from all of its files, with its options as they were given.
   claim if succeeds and command is :card(files, options) {
-    any card.pocket_card(adviser, repertoire, gap) returned text {
+    any card.pocket_card(evidence, repertoire, gap) returned text {
       text == result
-        and is_from(adviser.chances.tally, files)
-        and (adviser.chances.ends(), adviser.min_ends) == (options.ends, options.min_ends)
+        and is_from(evidence.chances.tally, files)
+        and (evidence.chances.ends(), evidence.min_ends) == (options.ends, options.min_ends)
         and gap == options.gap
         and is_asked_for(repertoire, options.shot, options.shots, options.one_call)
     }
@@ -272,9 +272,9 @@ fn answer(command: Command) -> Text {
 
   match command {
     :card(files, options) => {
-      adviser = Adviser.new(load_table(files, options.ends), options.min_ends)
+      evidence = Evidence.new(load_table(files, options.ends), options.min_ends)
       repertoire = load_repertoire(options.shot, options.shots, options.one_call)
-      card.pocket_card(adviser, repertoire, options.gap)
+      card.pocket_card(evidence, repertoire, options.gap)
     }
     :tally(files) => {
       games = load_games(files)

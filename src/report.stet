@@ -2,7 +2,7 @@
 import unicode
 import ./advice { Advice, Doubt, given_of, is_in_doubt, is_overturned_by }
 import ./calls { Call, Repertoire, Situation, call_chance }
-import ./evidence { Adviser, best_hangs_on, is_lowest, rests_on_few_ends }
+import ./evidence { Evidence, best_hangs_on, is_lowest, rests_on_few_ends }
 import ./game { Points, stones_per_team }
 import ./grid { Gap, Grid, format_grid, is_grid_of, lead_name, score_grid }
 import ./shots { Shot }
@@ -78,22 +78,22 @@ fn both_fractions(chances: WinTable, ends_left: Size, lead: Int) -> Text {
 
 // `end_name` is how the heading begins, such as "End 7 of 8".
 pub fn advice_report(
-  adviser: Adviser,
+  evidence: Evidence,
   situation: Situation,
   repertoire: Repertoire,
   end_name: Str,
 ) -> Text {
-  require situation.ends_left - 1 <= adviser.chances.ends()
+  require situation.ends_left - 1 <= evidence.chances.ends()
   claim result.starts_with("{end_name}, {lead_name(situation.lead)}, ")
-  claim result.contains(format_calls(call_rows(adviser.chances, situation, repertoire.calls())))
-  claim result.ends_with(verdict(adviser, situation, repertoire))
+  claim result.contains(format_calls(call_rows(evidence.chances, situation, repertoire.calls())))
+  claim result.ends_with(verdict(evidence, situation, repertoire))
 
   """
     {end_name}, {lead_name(situation.lead)}, with the last stone
     {assumptions(repertoire)}
 
-    {format_calls(call_rows(adviser.chances, situation, repertoire.calls()))}
-    {verdict(adviser, situation, repertoire)}
+    {format_calls(call_rows(evidence.chances, situation, repertoire.calls()))}
+    {verdict(evidence, situation, repertoire)}
     """
 }
 
@@ -151,29 +151,29 @@ spec fn is_true_reason(
   }
 }
 
-fn verdict(adviser: Adviser, situation: Situation, repertoire: Repertoire) -> Text {
-  require situation.ends_left - 1 <= adviser.chances.ends()
-  spec line = advice_line(adviser.chances.tally, situation, repertoire)
-  claim if is_in_doubt(adviser, situation, repertoire) {
+fn verdict(evidence: Evidence, situation: Situation, repertoire: Repertoire) -> Text {
+  require situation.ends_left - 1 <= evidence.chances.ends()
+  spec line = advice_line(evidence.chances.tally, situation, repertoire)
+  claim if is_in_doubt(evidence, situation, repertoire) {
     result.starts_with(line + "? Too few recorded ends")
   } else {
     result == line
   }
 
-  claim if is_in_doubt(adviser, situation, repertoire)
-      and not rests_on_few_ends(adviser, situation) {
+  claim if is_in_doubt(evidence, situation, repertoire)
+      and not rests_on_few_ends(evidence, situation) {
     any reason: Text {
-      is_true_reason(reason, adviser.chances.tally, situation, repertoire)
+      is_true_reason(reason, evidence.chances.tally, situation, repertoire)
         and result == line + "? Too few recorded ends: " + reason + ".\n"
     }
   }
 
-  advice = Advice.of(adviser, situation, repertoire)
+  advice = Advice.of(evidence, situation, repertoire)
   var text = "Advice: {advice.calls.map(call => call.wording()).join(" or ")}\n"
   if advice.doubt is some(doubt) {
-    reason = explain(doubt, adviser.min_ends)
+    reason = explain(doubt, evidence.min_ends)
     prove doubt is :few_ends(_)
-      or is_true_reason(reason, adviser.chances.tally, situation, repertoire)
+      or is_true_reason(reason, evidence.chances.tally, situation, repertoire)
     text.add("? Too few recorded ends: {reason}.\n")
   }
 

@@ -65,13 +65,14 @@ def shot_lines(shots):
     return [f"{key} shot {key}: {results(shot)}" for key, shot in shots.items()]
 
 
-def mark_lines(overturns, hangs_on, is_thin, ends_behind, min_ends):
+def mark_lines(overturns, hangs_on, has_few_ends, ends_behind, min_ends):
     reasons = [f'this wouldn\'t stand with one fewer "{result_name(each)}"' for each in overturns]
     for each in hangs_on:
         reasons.append(f'a tie would be made or broken with one fewer "{result_name(each)}"')
-    if is_thin:
+    if has_few_ends:
         reasons = [f"this rests on {ends_behind:,}, and needs {min_ends:,}"]
-    return [f"? Too few recorded ends: {reason}." for reason in reasons[:1] if is_thin or hangs_on]
+    is_marked = has_few_ends or hangs_on
+    return [f"? Too few recorded ends: {reason}." for reason in reasons[:1] if is_marked]
 
 
 def check_grid(lines, ends, gap, cell, align_right=False):
@@ -119,14 +120,15 @@ def check_percent_tables(paths, records, ends, gap):
 
 
 def check_card(paths, records, ends, gap, shot, min_ends):
-    def cell(ends_left, lead, choices, is_shaky=False):
+    def cell(ends_left, lead, choices, number_hangs=False):
         calls = records.best(ends_left, lead, shot, choices)
-        is_thin = records.is_thin(ends_left, lead, ALL_CALLS, min_ends)
-        is_marked = is_thin or is_shaky or bool(records.hangs_on(ends_left, lead, shot, choices))
+        has_few_ends = records.has_few_ends(ends_left, lead, ALL_CALLS, min_ends)
+        call_hangs = bool(records.hangs_on(ends_left, lead, shot, choices))
+        is_marked = has_few_ends or number_hangs or call_hangs
         return ("=" if calls == choices else calls) + "?" * is_marked
 
     def back_cell(ends_left, lead):
-        safe = cell(ends_left, lead, SAFE_CALLS, records.is_number_shaky(ends_left, lead))
+        safe = cell(ends_left, lead, SAFE_CALLS, records.number_hangs_on_an_end(ends_left, lead))
         needed = records.shot_needed(ends_left, lead)
         if needed is None:
             return safe
@@ -168,8 +170,8 @@ def check_advice(paths, records, ends, end, lead, shot, min_ends):
     expect_equal(advice, "Advice: " + " or ".join(WORDING[call] for call in calls))
 
     hangs_on = records.hangs_on(ends_left, lead, shot, ALL_CALLS)
-    is_thin = records.is_thin(ends_left, lead, ALL_CALLS, min_ends)
-    evidence = (is_thin, records.ends_behind(ends_left), min_ends)
+    has_few_ends = records.has_few_ends(ends_left, lead, ALL_CALLS, min_ends)
+    evidence = (has_few_ends, records.ends_behind(ends_left), min_ends)
     expect_equal(marks, mark_lines(hangs_on, hangs_on, *evidence))
 
     marks = mark_lines(records.overturns_one_call(ends_left, lead, shot), hangs_on, *evidence)
@@ -207,7 +209,7 @@ def check_shots_advice(paths, records, shots, ends, end, lead, min_ends):
     expected = [["shot", key, percent(wins), fraction(wins)] for key, wins in stone.chances.items()]
     expect_equal([row.split() for row in rows], expected)
     expect_equal(advice, "Advice: " + " or ".join(f"shot {key}" for key in stone.best))
-    evidence = (stone.is_thin(min_ends), records.ends_behind(stone.ends_left), min_ends)
+    evidence = (stone.has_few_ends(min_ends), records.ends_behind(stone.ends_left), min_ends)
     expect_equal(marks, mark_lines(stone.hangs_on(), stone.hangs_on(), *evidence))
 
 

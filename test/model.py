@@ -1,5 +1,5 @@
-"""A plain model of the rules in SPEC.md and NOTES.md, for cross_check.py. It uses fractions, and
-shares nothing with the program."""
+"""A plain model of the rules in SPEC.md, README.md and NOTES.md, for cross_check.py. It uses
+fractions, and shares nothing with the program."""
 from collections import Counter
 from fractions import Fraction
 from functools import cache
@@ -77,7 +77,7 @@ class Records:
         weighs_an_extra_end = lead == -1 and "2" in choices
         return ends_left == 1 and self.scored > 0 and self.stolen > 0 and not weighs_an_extra_end
 
-    def is_thin(self, ends_left, lead, choices, min_ends):
+    def has_few_ends(self, ends_left, lead, choices, min_ends):
         is_settled = self.is_settled(ends_left, lead, choices)
         return not is_settled and self.ends_behind(ends_left) < min_ends
 
@@ -107,7 +107,7 @@ class Records:
             or self.without(struck).one_call(ends_left, lead, shot) != call
         ]
 
-    def is_number_shaky(self, ends_left, lead):
+    def number_hangs_on_an_end(self, ends_left, lead):
         """Whether one end fewer would move the number on the back by more than 5."""
 
         def number(records):
@@ -155,7 +155,7 @@ class LastStone:
         results = sorted(self.records.results)
         return {struck: self.on(self.records.without(struck)) for struck in results}
 
-    def is_thin(self, min_ends):
+    def has_few_ends(self, min_ends):
         is_settled = self.is_settled(lambda stone: stone.best)
         return not is_settled and self.records.ends_behind(self.ends_left) < min_ends
 
@@ -166,7 +166,7 @@ class LastStone:
         return [struck for struck, stone in recounts if not stone or stone.best != self.best]
 
     def is_front_marked(self, min_ends):
-        return self.is_thin(min_ends) or bool(self.hangs_on())
+        return self.has_few_ends(min_ends) or bool(self.hangs_on())
 
     def is_back_marked(self, min_ends):
         if self.is_settled(lambda stone: (stone.best, stone.next_best, stone.cost)):
