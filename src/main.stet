@@ -116,7 +116,7 @@ fn load_games(files: Files) -> List<Game> {
 
     text = read_new_file(file, edit seen)
     records.append(scoresheet.read_records(text) catch e {
-      fail Refusal.bad_records("{file.text()}: line {e.line}: {e.problem.message()}")
+      fail Refusal.bad_records("{file.text()}: line {e.line}: {e.message}")
     })
 
     file_of.grow_to(records.size, at)
@@ -196,7 +196,7 @@ fn load_repertoire(shot: Percent?, shots: cli.File?, one_call: Bool) -> Repertoi
   file = shots else return :three_calls(shot else default_shot, ties)
   text = io.read_text(file.path()) catch e { fail Refusal.unreadable("{e.unquoted()}") }
   :from_file(shot_file.read_shots(text) catch e {
-    fail Refusal.bad_records("{file.text()}: line {e.line}: {e.problem.message()}")
+    fail Refusal.bad_records("{file.text()}: line {e.line}: {e.message}")
   })
 }
 

@@ -3,17 +3,14 @@
 //     game,team,hammer,1,2,3,4,total
 //     Final,Aitken,*,2,0,0,X,2
 //     Final,Brodie,,0,0,1,X,1
-import csv
-import unicode
-import ./game { End, Game, Points, Stones, Team }
+import ./csv_rows { Explained, Mistake, Row, RowProblem, read_rows }
+import ./game { End, Game, Points, Stones, Team, opponent }
 import ./names { has_line_break, is_one_line, name_key }
 
 part proofs/scoresheet
 
 pub type Problem =
-  | not_csv(csv.ErrorKind)
   | bad_header
-  | wrong_length
   | unnamed_game
   | broken_name
   | repeated_game(first_line: Int)
@@ -33,31 +30,28 @@ pub data Record { line: Int, game: Game, key: GameKey }
 // each year's bonspiel has its own final.
 pub data GameKey { name: Text, first_hammer: Text, opponent: Text, results: List<Points> }
 
-pub data Mistake { line: Int, problem: Problem }
-
-pub fn Problem.message(self) -> Text {
-  match self {
-    :not_csv(kind) => "{kind.message()}"
-    :bad_header => "the header has to be game,team,hammer,1,2,3 and so on, and may end with total"
-    :wrong_length => "this row doesn't have one cell for each column of the header"
-    :unnamed_game => "this game has no name"
-    :broken_name => "a name can't have a line break in it (look for a stray quote)"
-    :repeated_game(first_line) => "there's already a game of this name, at line {first_line}"
-    :no_opponent => "the next row has to be the other team in this game"
-    :unclear_hammer => "exactly one of this game's teams needs a * in the hammer column"
-    :unfilled_row => "this team's scores aren't filled in (write a 0 if it never scored)"
-    :bad_score(end) => "end {end} has to be a score from 0 to 8, or X if it wasn't played"
-    :both_scored(end) => "both teams scored in end {end}"
-    :half_played(end) => "end {end} has a score for one team and X for the other"
-    :after_gap(end) => "end {end} comes after one that wasn't played (write 0 for a blank end)"
-    :wrong_total(sum) => "the total should be {sum}, which is what the ends add up to"
+pub Problem is Explained {
+  fn message(self) -> Text {
+    match self {
+      :bad_header => "the header has to be game,team,hammer,1,2,3 and so on, and may end with total"
+      :unnamed_game => "this game has no name"
+      :broken_name => "a name can't have a line break in it (look for a stray quote)"
+      :repeated_game(first_line) => "there's already a game of this name, at line {first_line}"
+      :no_opponent => "the next row has to be the other team in this game"
+      :unclear_hammer => "exactly one of this game's teams needs a * in the hammer column"
+      :unfilled_row => "this team's scores aren't filled in (write a 0 if it never scored)"
+      :bad_score(end) => "end {end} has to be a score from 0 to 8, or X if it wasn't played"
+      :both_scored(end) => "both teams scored in end {end}"
+      :half_played(end) => "end {end} has a score for one team and X for the other"
+      :after_gap(end) => "end {end} comes after one that wasn't played (write 0 for a blank end)"
+      :wrong_total(sum) => "the total should be {sum}, which is what the ends add up to"
+    }
   }
 }
 
 // The game, the team and the hammer come before the first end.
 const leading_columns = 3
 
-pub data Row { line: Int, cells: List<Text> } where cells.size > 0
 type Layout { ends: Size, has_total: Bool }
 
 // What's written for one team in one end.
@@ -82,50 +76,50 @@ spec fn stones_for(end: End, team: Team) -> Int {
   if end is :scored(scorer, stones) and scorer == team { stones } else { 0 }
 }
 
-spec fn Row.shows(self, layout: Layout, game: Game, team: Team) -> Bool {
+spec fn shows(row: Row, layout: Layout, game: Game, team: Team) -> Bool {
   total = 3 + layout.ends
-  @cells.size == total + (if layout.has_total { 1 } else { 0 })
-    and @cells[2] == (if team == game.first_hammer { "*" } else { "" })
+  row.cells.size == total + (if layout.has_total { 1 } else { 0 })
+    and row.cells[2] == (if team == game.first_hammer { "*" } else { "" })
     and game.ends.size <= layout.ends
-    and (every at, end in game.ends { shows_score(@cells[3 + at], stones_for(end, team)) })
-    and (every at in game.ends.size..layout.ends { shows_unplayed(@cells[3 + at]) })
-    and if layout.has_total and @cells[total] != "" {
-      @cells[total].to_int() is some(n) and n == game.ends.sum(end => stones_for(end, team))
+    and (every at, end in game.ends { shows_score(row.cells[3 + at], stones_for(end, team)) })
+    and (every at in game.ends.size..layout.ends { shows_unplayed(row.cells[3 + at]) })
+    and if layout.has_total and row.cells[total] != "" {
+      row.cells[total].to_int() is some(n) and n == game.ends.sum(end => stones_for(end, team))
     }
 }
 
 // A row with nothing after its hammer column may just not have been typed yet.
-spec fn Row.is_filled_in(self) -> Bool {
-  any at in 3..@cells.size { @cells[at] != "" }
+spec fn is_filled_in(row: Row) -> Bool {
+  any at in 3..row.cells.size { row.cells[at] != "" }
 }
 
 spec fn is_record_of(top: Row, bottom: Row, layout: Layout, game: Game) -> Bool {
-  top.shows(layout, game, :top)
-    and bottom.shows(layout, game, :bottom)
-    and (game.ends.size == 0 or (top.is_filled_in() and bottom.is_filled_in()))
+  shows(top, layout, game, :top)
+    and shows(bottom, layout, game, :bottom)
+    and (game.ends.size == 0 or (is_filled_in(top) and is_filled_in(bottom)))
     and every at in 0..game.ends.size { top.cells[3 + at] != "" or bottom.cells[3 + at] != "" }
 }
 
 // Whether the rows below the header are these games, with two rows each and a name of their own.
 spec fn is_sheet_of(rows: [Row], layout: Layout, games: [Game]) -> Bool {
   rows.size == 2 * games.size
-    and (every row in rows { row.has_one_line_names() })
+    and (every row in rows { has_one_line_names(row) })
     and every at, game in games {
       is_record_of(rows[2 * at], rows[2 * at + 1], layout, game) and has_own_name(rows, at)
     }
 }
 
 // Rows that stray quotes have run together can only pass for one if the join is inside a name.
-spec fn Row.has_one_line_names(self) -> Bool {
-  is_one_line(@cells[0]) and (@cells.size < 2 or is_one_line(@cells[1]))
+spec fn has_one_line_names(row: Row) -> Bool {
+  is_one_line(row.cells[0]) and (row.cells.size < 2 or is_one_line(row.cells[1]))
 }
 
 spec fn has_own_name(rows: [Row], game: Int) -> Bool {
   if not 0 <= 2 * game < rows.size - 1 { return false }
-  name = rows[2 * game].game_name()
+  name = game_name(rows[2 * game])
   name != ""
-    and rows[2 * game + 1].game_name() == name
-    and every earlier in 0..game { rows[2 * earlier].game_name() != name }
+    and game_name(rows[2 * game + 1]) == name
+    and every earlier in 0..game { game_name(rows[2 * earlier]) != name }
 }
 
 // ## Reading
@@ -140,7 +134,7 @@ pub fn read_records(text: Str) -> List<Record> {
   }
 
   rows = read_rows(text)
-  header = rows.first() else fail Mistake { line: 1, problem: :bad_header }
+  header = rows.first() else fail Mistake.at(1, Problem.bad_header)
   games = pair_up(rows[1..], read_layout(header))
   List.filled_by(games.size, at => record_of(games[at], rows[2 * at + 1], rows[2 * at + 2]))
 }
@@ -148,9 +142,9 @@ pub fn read_records(text: Str) -> List<Record> {
 fn record_of(game: Game, top: Row, bottom: Row) -> Record {
   (with_hammer, without) = if game.first_hammer == :top { (top, bottom) } else { (bottom, top) }
   key = GameKey {
-    name: top.game_name(),
-    first_hammer: with_hammer.team_name(),
-    opponent: without.team_name(),
+    name: game_name(top),
+    first_hammer: team_name(with_hammer),
+    opponent: team_name(without),
     results: game.results(),
   }
 
@@ -169,48 +163,34 @@ fn pair_up(rows: [Row], layout: Layout) -> List<Game> {
       is_record_of(rows[2 * done], rows[2 * done + 1], layout, game)
     }
 
-    invariant every row in rows[..2 * at] { row.has_one_line_names() }
+    invariant every row in rows[..2 * at] { has_one_line_names(row) }
     invariant every done in 0..at { has_own_name(rows, done) }
-    invariant every done in 0..at { first_lines.has(rows[2 * done].game_name()) }
+    invariant every done in 0..at { first_lines.has(game_name(rows[2 * done])) }
     invariant every name, _ in first_lines {
-      any done in 0..at { rows[2 * done].game_name() == name }
+      any done in 0..at { game_name(rows[2 * done]) == name }
     }
 
     top = rows[2 * at]
-    if top.has_broken_name() { fail top.mistake(:broken_name) }
-    name = top.game_name()
-    if name.is_empty() { fail top.mistake(:unnamed_game) }
-    if first_lines.get(name) is some(line) { fail top.mistake(:repeated_game(line)) }
+    if has_broken_name(top) { fail top.mistake(Problem.broken_name) }
+    name = game_name(top)
+    if name.is_empty() { fail top.mistake(Problem.unnamed_game) }
+    if first_lines.get(name) is some(line) { fail top.mistake(Problem.repeated_game(line)) }
     first_lines[name] = top.line
 
-    bottom = rows.get(2 * at + 1) else fail top.mistake(:no_opponent)
-    if bottom.has_broken_name() { fail bottom.mistake(:broken_name) }
-    if bottom.game_name() != name { fail top.mistake(:no_opponent) }
+    bottom = rows.get(2 * at + 1) else fail top.mistake(Problem.no_opponent)
+    if has_broken_name(bottom) { fail bottom.mistake(Problem.broken_name) }
+    if game_name(bottom) != name { fail top.mistake(Problem.no_opponent) }
     games.push(read_game(top, bottom, layout))
   }
 
   games
 }
 
-// Leaves out rows with nothing in them, which a spreadsheet may have between games.
-pub fn read_rows(text: Str) -> List<Row> {
-  var reader = csv.reader(text, ','), rows = List<Row>()
-  loop {
-    has_row = reader.next() catch e { fail Mistake { line: e.line, problem: :not_csv(e.kind) } }
-    if not has_row { return rows }
+fn has_broken_name(row: Row) -> Bool { row.cells.first_items(2).any(name => has_line_break(name)) }
 
-    cells: List<Text> = reader.row.map(cell => copy unicode.trim(cell))
-    if cells.any(cell => not cell.is_empty()) { rows.push(Row { line: reader.line, cells }) }
-  }
-}
+fn game_name(row: Row) -> Text { name_key(row.cells[0]) }
 
-fn Row.mistake(self, problem: Problem) -> Mistake { Mistake { line: @line, problem } }
-
-fn Row.has_broken_name(self) -> Bool { @cells.first_items(2).any(name => has_line_break(name)) }
-
-fn Row.game_name(self) -> Text { name_key(@cells[0]) }
-
-fn Row.team_name(self) -> Text { name_key(@cells[1]) }
+fn team_name(row: Row) -> Text { name_key(row.cells[1]) }
 
 // An unknown column is refused and not skipped, since it might hold an extra end.
 fn read_layout(header: Row) -> Layout {
@@ -221,7 +201,7 @@ fn read_layout(header: Row) -> Layout {
   var expected: List<Text> = ["game", "team", "hammer"]
   for end in 1..=ends { expected.push("{end}") }
   if has_total { expected.push("total") }
-  if ends < 1 or names != expected { fail header.mistake(:bad_header) }
+  if ends < 1 or names != expected { fail header.mistake(Problem.bad_header) }
 
   Layout { ends, has_total }
 }
@@ -235,8 +215,8 @@ fn read_game(top: Row, bottom: Row, layout: Layout) -> Game {
 
   upper = read_line_score(top, layout)
   lower = read_line_score(bottom, layout)
-  if top.is_unfilled() and lower.has_played_end() { fail top.mistake(:unfilled_row) }
-  if bottom.is_unfilled() and upper.has_played_end() { fail bottom.mistake(:unfilled_row) }
+  if is_unfilled(top) and lower.has_played_end() { fail top.mistake(Problem.unfilled_row) }
+  if is_unfilled(bottom) and upper.has_played_end() { fail bottom.mistake(Problem.unfilled_row) }
 
   prove every game: Game {
     is_record_of(top, bottom, layout, game) == joins_to(upper, lower, game)
@@ -247,44 +227,44 @@ fn read_game(top: Row, bottom: Row, layout: Layout) -> Game {
   join_line_scores(upper, lower)
 }
 
-fn Row.is_unfilled(self) -> Bool { @cells[leading_columns..].all(cell => cell.is_empty()) }
+fn is_unfilled(row: Row) -> Bool { row.cells[leading_columns..].all(cell => cell.is_empty()) }
 
 fn LineScore.has_played_end(self) -> Bool { @entries.any(entry => entry is :zero | :stones(_)) }
 
 fn read_line_score(row: Row, layout: Layout) -> LineScore {
   claim if succeeds {
-    row.has_entries(layout, result.entries) and result.has_hammer == (row.cells[2] == "*")
+    has_entries(row, layout, result.entries) and result.has_hammer == (row.cells[2] == "*")
   }
 
   claim every game: Game, team: Team {
-    if row.shows(layout, game, team) { succeeds }
+    if shows(row, layout, game, team) { succeeds }
   }
 
   total_column = leading_columns + layout.ends
   columns = total_column + if layout.has_total { 1 } else { 0 }
-  if row.cells.size != columns { fail row.mistake(:wrong_length) }
+  if row.cells.size != columns { fail row.mistake(RowProblem.wrong_length) }
 
   hammer = row.cells[2]
-  if hammer != "*" and hammer != "" { fail row.mistake(:unclear_hammer) }
+  if hammer != "*" and hammer != "" { fail row.mistake(Problem.unclear_hammer) }
 
   var entries = List<Entry>()
   for at, cell in row.cells[leading_columns..total_column] {
     invariant entries.size == at
     invariant every done, entry in entries { read_entry(row.cells[3 + done]) == entry }
 
-    entries.push(read_entry(cell) else fail row.mistake(:bad_score(at + 1)))
+    entries.push(read_entry(cell) else fail row.mistake(Problem.bad_score(at + 1)))
   }
 
   if layout.has_total and row.cells[total_column] != "" {
     sum = entries.sum(entry => if entry is :stones(stones) { Int(stones) } else { 0 })
     prove every game: Game, team: Team {
-      if row.shows(layout, game, team) { sum == game.ends.sum(end => stones_for(end, team)) }
+      if shows(row, layout, game, team) { sum == game.ends.sum(end => stones_for(end, team)) }
     } by {
       prove has_scores(entries, game, team)
       totals_agree(entries, game, team, entries.size)
     }
 
-    if row.cells[total_column].to_int() != sum { fail row.mistake(:wrong_total(sum)) }
+    if row.cells[total_column].to_int() != sum { fail row.mistake(Problem.wrong_total(sum)) }
   }
 
   LineScore { line: row.line, has_hammer: hammer == "*", entries }
@@ -307,7 +287,7 @@ fn join_line_scores(top: LineScore, bottom: LineScore) -> Game {
   }
 
   line = top.line
-  if top.has_hammer == bottom.has_hammer { fail Mistake { line, problem: :unclear_hammer } }
+  if top.has_hammer == bottom.has_hammer { fail Mistake.at(line, Problem.unclear_hammer) }
 
   var ends = List<End>()
   for at, entry in top.entries {
@@ -322,14 +302,14 @@ fn join_line_scores(top: LineScore, bottom: LineScore) -> Game {
     number = at + 1
     end: End = match (entry, bottom.entries[at]) {
       (:empty | :crossed_out, :empty | :crossed_out) => continue
-      (:crossed_out, _) | (_, :crossed_out) => fail Mistake { line, problem: :half_played(number) }
-      (:stones(_), :stones(_)) => fail Mistake { line, problem: :both_scored(number) }
+      (:crossed_out, _) | (_, :crossed_out) => fail Mistake.at(line, Problem.half_played(number))
+      (:stones(_), :stones(_)) => fail Mistake.at(line, Problem.both_scored(number))
       (:stones(stones), _) => :scored(:top, stones)
       (_, :stones(stones)) => :scored(:bottom, stones)
       (:zero, _) | (_, :zero) => :blank
     }
 
-    if ends.size < at { fail Mistake { line, problem: :after_gap(number) } }
+    if ends.size < at { fail Mistake.at(line, Problem.after_gap(number)) }
     ends.push(end)
   }
 

@@ -3,10 +3,10 @@
 //     key,shot,1,0,-1
 //     D,draw for one,80,,20
 //     B,hit to blank,15,75,10
+import ./csv_rows { Explained, Mistake, Row, RowProblem, read_rows }
 import ./game { Points, stones_per_team }
 import ./names { has_control, has_line_break, is_free_of_controls, name_key }
 import ./repeats { all_differ, first_repeat }
-import ./scoresheet { Row }
 import ./shots { Percent, Shot, is_key }
 import ./tally { result_count }
 
@@ -14,7 +14,6 @@ const min_shots = 2
 const max_shots = 9
 
 pub type Problem =
-  | bad_row(scoresheet.Problem)  // it would be refused in a scoresheet too
   | bad_header
   | repeated_result(Points)
   | bad_key
@@ -26,21 +25,20 @@ pub type Problem =
   | repeated_name(first_line: Int)
   | wrong_count
 
-pub data Mistake { line: Int, problem: Problem }
-
-pub fn Problem.message(self) -> Text {
-  match self {
-    :bad_row(problem) => problem.message()
-    :bad_header => "the header has to be key,shot and then results from -8 to 8"
-    :repeated_result(points) => "there's already a column for {points}"
-    :bad_key => "a key has to be one of A to Z or 0 to 9"
-    :bad_name => "this shot needs a name, on one line"
-    :control_in_name => "a shot's name can't have a tab or other control character"
-    :bad_percent(points) => "the cell under {points} has to be a whole percentage from 0 to 100"
-    :wrong_total(sum) => "these percentages have to total 100, and not {sum}"
-    :repeated_key(first_line) => "there's already a shot with this key, at line {first_line}"
-    :repeated_name(first_line) => "there's already a shot of this name, at line {first_line}"
-    :wrong_count => "there have to be {min_shots} to {max_shots} shots"
+pub Problem is Explained {
+  fn message(self) -> Text {
+    match self {
+      :bad_header => "the header has to be key,shot and then results from -8 to 8"
+      :repeated_result(points) => "there's already a column for {points}"
+      :bad_key => "a key has to be one of A to Z or 0 to 9"
+      :bad_name => "this shot needs a name, on one line"
+      :control_in_name => "a shot's name can't have a tab or other control character"
+      :bad_percent(points) => "the cell under {points} has to be a whole percentage from 0 to 100"
+      :wrong_total(sum) => "these percentages have to total 100, and not {sum}"
+      :repeated_key(first_line) => "there's already a shot with this key, at line {first_line}"
+      :repeated_name(first_line) => "there's already a shot of this name, at line {first_line}"
+      :wrong_count => "there have to be {min_shots} to {max_shots} shots"
+    }
   }
 }
 
@@ -65,7 +63,7 @@ spec fn is_list_of(rows: [Row], columns: [Points], shots: [Shot]) -> Bool {
 
 pub fn read_shots(text: Str) -> List<Shot> {
   claim if succeeds {
-    any scoresheet.read_rows(from) returned rows {
+    any read_rows(from) returned rows {
       from == text
         and rows.size > 0
         and read_columns(rows[0]) returns columns
@@ -78,13 +76,10 @@ pub fn read_shots(text: Str) -> List<Shot> {
     2 <= result.size <= 9 and all_differ(result.map(shot => shot.key))
   }
 
-  rows = scoresheet.read_rows(text) catch e {
-    fail Mistake { line: e.line, problem: :bad_row(e.problem) }
-  }
-
-  header = rows.first() else fail Mistake { line: 1, problem: :bad_header }
+  rows = read_rows(text)
+  header = rows.first() else fail Mistake.at(1, Problem.bad_header)
   shots = read_shot_rows(rows[1..], read_columns(header))
-  if shots.size < min_shots { fail mistake_at(rows[rows.size - 1], :wrong_count) }
+  if shots.size < min_shots { fail rows[rows.size - 1].mistake(Problem.wrong_count) }
 
   shots
 }
@@ -98,16 +93,16 @@ fn read_columns(header: Row) -> List<Points> {
   }
 
   names = header.cells.map(cell => cell.lower_ascii())
-  if names is not ["key", "shot", _, ..] { fail mistake_at(header, :bad_header) }
+  if names is not ["key", "shot", _, ..] { fail header.mistake(Problem.bad_header) }
 
   var columns = List<Points>()
   for cell in header.cells[2..] {
-    number = cell.to_int() else fail mistake_at(header, :bad_header)
-    columns.push(Points.of(number) else fail mistake_at(header, :bad_header))
+    number = cell.to_int() else fail header.mistake(Problem.bad_header)
+    columns.push(Points.of(number) else fail header.mistake(Problem.bad_header))
   }
 
   if first_repeat(columns) is some(repeat) {
-    fail mistake_at(header, :repeated_result(columns[repeat.again]))
+    fail header.mistake(Problem.repeated_result(columns[repeat.again]))
   }
 
   columns
@@ -122,13 +117,13 @@ fn read_shot_rows(rows: [Row], columns: [Points]) -> List<Shot> {
 
   var shots = List<Shot>()
   for row in rows {
-    if shots.size == max_shots { fail mistake_at(row, :wrong_count) }
+    if shots.size == max_shots { fail row.mistake(Problem.wrong_count) }
 
     next = read_shot(row, columns)
     for at, earlier in shots {
-      if earlier.key == next.key { fail mistake_at(row, :repeated_key(rows[at].line)) }
+      if earlier.key == next.key { fail row.mistake(Problem.repeated_key(rows[at].line)) }
       if name_key(earlier.name) == name_key(next.name) {
-        fail mistake_at(row, :repeated_name(rows[at].line))
+        fail row.mistake(Problem.repeated_name(rows[at].line))
       }
     }
 
@@ -142,21 +137,21 @@ fn read_shot(row: Row, columns: [Points]) -> Shot {
   proved require all_differ(columns)
   claim if succeeds { shows(row, columns, result) }
 
-  if row.cells.size != 2 + columns.size { fail mistake_at(row, :bad_row(:wrong_length)) }
+  if row.cells.size != 2 + columns.size { fail row.mistake(RowProblem.wrong_length) }
 
   key = row.cells[0]
   name = row.cells[1]
-  if not is_key(key) { fail mistake_at(row, :bad_key) }
-  if name.is_empty() or has_line_break(name) { fail mistake_at(row, :bad_name) }
-  if has_control(name) { fail mistake_at(row, :control_in_name) }
+  if not is_key(key) { fail row.mistake(Problem.bad_key) }
+  if name.is_empty() or has_line_break(name) { fail row.mistake(Problem.bad_name) }
+  if has_control(name) { fail row.mistake(Problem.control_in_name) }
 
   var percents: [Percent; result_count] = [0; result_count]
   for at, points in columns {
-    percent = read_percent(row.cells[2 + at]) else fail mistake_at(row, :bad_percent(points))
+    percent = read_percent(row.cells[2 + at]) else fail row.mistake(Problem.bad_percent(points))
     percents[points + stones_per_team] = percent
   }
 
-  if percents.sum() != 100 { fail mistake_at(row, :wrong_total(percents.sum())) }
+  if percents.sum() != 100 { fail row.mistake(Problem.wrong_total(percents.sum())) }
 
   Shot { key, name, percents }
 }
@@ -164,5 +159,3 @@ fn read_shot(row: Row, columns: [Points]) -> Shot {
 fn read_percent(cell: Str) -> Percent? {
   if cell.is_empty() { 0 } else { Percent.of(try cell.parse_digits(10)) }
 }
-
-fn mistake_at(row: Row, problem: Problem) -> Mistake { Mistake { line: row.line, problem } }

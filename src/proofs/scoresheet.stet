@@ -7,14 +7,14 @@ spec fn Entry.score(self) -> Int {
 
 spec fn Entry.is_unplayed(self) -> Bool { self is :empty | :crossed_out }
 
-spec fn Row.has_entries(self, layout: Layout, entries: [Entry]) -> Bool {
+spec fn has_entries(row: Row, layout: Layout, entries: [Entry]) -> Bool {
   total = 3 + layout.ends
-  @cells.size == total + (if layout.has_total { 1 } else { 0 })
-    and (@cells[2] == "*" or @cells[2] == "")
+  row.cells.size == total + (if layout.has_total { 1 } else { 0 })
+    and (row.cells[2] == "*" or row.cells[2] == "")
     and entries.size == layout.ends
-    and (every at, entry in entries { read_entry(@cells[3 + at]) == entry })
-    and if layout.has_total and @cells[total] != "" {
-      @cells[total].to_int() is some(n) and n == entries.sum(entry => entry.score())
+    and (every at, entry in entries { read_entry(row.cells[3 + at]) == entry })
+    and if layout.has_total and row.cells[total] != "" {
+      row.cells[total].to_int() is some(n) and n == entries.sum(entry => entry.score())
     }
 }
 
@@ -55,8 +55,8 @@ proof fn totals_agree(entries: [Entry], game: Game, team: Team, count: Int) {
 }
 
 proof fn row_by_entries(row: Row, layout: Layout, entries: [Entry], game: Game, team: Team) {
-  require row.has_entries(layout, entries)
-  claim row.shows(layout, game, team)
+  require has_entries(row, layout, entries)
+  claim shows(row, layout, game, team)
     == (has_scores(entries, game, team) and (row.cells[2] == "*") == (team == game.first_hammer))
 
   if has_scores(entries, game, team) { totals_agree(entries, game, team, entries.size) }
@@ -70,10 +70,10 @@ proof fn record_by_entries(
   lower: LineScore,
   game: Game,
 ) {
-  require top.has_entries(layout, upper.entries), upper.has_hammer == (top.cells[2] == "*")
-  require bottom.has_entries(layout, lower.entries), lower.has_hammer == (bottom.cells[2] == "*")
-  require top.is_filled_in() or not lower.has_played_end()
-  require bottom.is_filled_in() or not upper.has_played_end()
+  require has_entries(top, layout, upper.entries), upper.has_hammer == (top.cells[2] == "*")
+  require has_entries(bottom, layout, lower.entries), lower.has_hammer == (bottom.cells[2] == "*")
+  require is_filled_in(top) or not lower.has_played_end()
+  require is_filled_in(bottom) or not upper.has_played_end()
   claim is_record_of(top, bottom, layout, game) == joins_to(upper, lower, game)
 
   row_by_entries(top, layout, upper.entries, game, :top)
