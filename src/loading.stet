@@ -1,0 +1,149 @@
+// Loads the files that a command names. This is the only module that reads files.
+import cli
+import io
+import ./calls { Repertoire, Ties }
+import ./command_line { Files }
+import ./game { Game }
+import ./repeats { Repeat, all_differ, first_repeat }
+import ./scoresheet { Record }
+import ./shot_file
+import ./shots { Percent }
+import ./tally { Tally }
+import ./win_table { WinTable }
+
+const default_shot = 50
+
+// Why the command has no answer, in words for the user.
+pub type Refusal = unreadable(Text) | bad_records(Text)
+
+// Which file a name leads to, whatever links are on the way.
+data FileId { device: Int, inode: Int }
+
+fn id_of(stat: io.Stat) -> FileId { FileId { device: stat.device, inode: stat.inode } }
+
+spec fn files_found() -> [FileId] {
+  io.stat.calls.filter_map(call => if call.result is some(some(stat)) { id_of(stat) } else { none })
+}
+
+// A game that was counted twice would make its ends look like twice the evidence.
+pub fn load_games(files: Files) -> List<Game> {
+  // Each file is read once, in order, and the system says that no two are the same file.
+  claim before read_new_file(file, _) {
+    at = read_new_file.calls.size
+    at < files.size and identical(file, files[at])
+  }
+
+  claim if succeeds { all_differ(files_found()) }
+  claim if succeeds {
+    read_new_file.calls.size == files.size and read_new_file never failed
+  }
+
+  // Each file costs one look and one read, however many others there are.
+  claim io.stat.calls.size <= files.size and io.read_text.calls.size <= files.size
+  claim never uses files except [io.stat, io.read_text]
+
+  // The games are all of those in the files, and no others. No two of them are the same game.
+  claim before scoresheet.read_records(text) { last read_new_file returned read and read == text }
+  claim if succeeds {
+    records = scoresheet.read_records.calls.flat_map(call => call.result else [])
+    scoresheet.read_records never failed
+      and scoresheet.read_records.calls.size == files.size
+      and result == records.map(record => record.game)
+      and all_differ(records.map(record => record.key))
+  }
+
+  var records = List<Record>(), file_of = List<Size>(), seen = Set<FileId>()
+  for at, file in files {
+    invariant identical(
+      records,
+      scoresheet.read_records.calls.flat_map(call => call.result else []),
+    )
+
+    invariant all_differ(files_found())
+    invariant every id in files_found() { seen.has(id) }
+
+    text = read_new_file(file, edit seen)
+    records.append(scoresheet.read_records(text) catch e {
+      fail Refusal.bad_records("{file.text()}: line {e.line}: {e.message}")
+    })
+
+    file_of.grow_to(records.size, at)
+  }
+
+  if first_repeat(records.map(record => record.key)) is some(Repeat { first, again }) {
+    here = "{files[file_of[again]].text()}: line {records[again].line}"
+    there = "{files[file_of[first]].text()}, at line {records[first].line}"
+    fail Refusal.bad_records("{here}: this game is also in {there}")
+  }
+
+  records.map(record => record.game)
+}
+
+// `seen` has the files that were read before. One that's missing is left for the read to report.
+fn read_new_file(file: cli.File, edit seen: Set<FileId>) -> Text {
+  claim if succeeds {
+    any io.stat(path) returned _ { identical(path, file.path()) }
+  }
+
+  claim if succeeds {
+    any io.read_text(path, _) returned text { identical(path, file.path()) and text == result }
+  }
+
+  {
+    if io.stat(file.path()) is some(stat) and not seen.add(id_of(stat)) {
+      fail Refusal.bad_records("{file.text()}: this file was already named")
+    }
+
+    io.read_text(file.path())
+  } catch io.Error(e) {
+    fail Refusal.unreadable("{e.unquoted()}")
+  }
+}
+
+pub spec fn is_from(tally: Tally, files: Files) -> Bool {
+  any load_games(named) returned games { identical(named, files) and tally == Tally.of(games) }
+}
+
+pub fn load_table(files: Files, ends: Size) -> WinTable {
+  claim if succeeds { result.ends() == ends and is_from(result.tally, files) }
+  claim if fails {
+    load_games failed _ or any load_games(_) returned games { Tally.of(games).decisive_ends() == 0 }
+  }
+
+  WinTable.new(Tally.of(load_games(files)), ends) catch win_table.NoDecisiveEnd(_) {
+    fail Refusal.bad_records("nobody scores in these scoresheets, so a tie could never be settled")
+  }
+}
+
+pub spec fn is_asked_for(
+  repertoire: Repertoire,
+  shot: Percent?,
+  shots: cli.File?,
+  one_call: Bool,
+) -> Bool {
+  any load_repertoire(percent, file, flag) returned loaded {
+    (percent, flag) == (shot, one_call) and identical(file, shots) and loaded == repertoire
+  }
+}
+
+pub fn load_repertoire(shot: Percent?, shots: cli.File?, one_call: Bool) -> Repertoire {
+  claim if shots is none {
+    succeeds
+      and result == :three_calls(shot else 50, if one_call { :give_simplest } else { :give_all })
+  }
+
+  claim if succeeds and shots is some(named) {
+    any io.read_text(path, _) returned contents {
+      identical(path, named.path()) and any shot_file.read_shots(from) returned found {
+        from == contents and result == :from_file(found)
+      }
+    }
+  }
+
+  ties: Ties = if one_call { :give_simplest } else { :give_all }
+  file = shots else return :three_calls(shot else default_shot, ties)
+  text = io.read_text(file.path()) catch e { fail Refusal.unreadable("{e.unquoted()}") }
+  :from_file(shot_file.read_shots(text) catch e {
+    fail Refusal.bad_records("{file.text()}: line {e.line}: {e.message}")
+  })
+}
