@@ -1,10 +1,12 @@
 // The commands and their options. The comments beside them are the text of --help.
 import cli
+import ./calls { Ties }
 import ./grid { Gap, max_gap }
 import ./shots { Percent }
 
 pub const program = "take-one"
 const max_ends = 30
+const default_shot = 50
 
 // Builds exact curling win tables from a club's scoresheets, and advises on the last stone.
 pub type Command =
@@ -64,4 +66,34 @@ fn with_limit(e: cli.Error) -> cli.Error {
     "--gap" => cli.invalid(program, "--gap must be 0 to {max_gap}")
     else => e
   }
+}
+
+// ## Which calls to weigh
+
+// What --shot, --shots and --one-call ask for between them.
+pub type RepertoireSource = built_in(shot: Percent, ties: Ties) | shot_file(cli.File)
+
+spec fn RepertoireSource.follows(self, shot: Percent?, shots: cli.File?, one_call: Bool) -> Bool {
+  match self {
+    :built_in(percent, ties) =>
+      shots is none and percent == (shot else 50) and (ties == :give_simplest) == one_call
+    :shot_file(file) => shots is some(named) and identical(file, named)
+  }
+}
+
+pub fn CardOptions.repertoire_source(self) -> RepertoireSource {
+  claim result.follows(@shot, @shots, @one_call)
+
+  RepertoireSource.of(@shot, @shots, @one_call)
+}
+
+pub fn AdviseOptions.repertoire_source(self) -> RepertoireSource {
+  claim result.follows(@shot, @shots, @one_call)
+
+  RepertoireSource.of(@shot, @shots, @one_call)
+}
+
+fn RepertoireSource.of(shot: Percent?, shots: cli.File?, one_call: Bool) -> RepertoireSource {
+  if shots is some(file) { return :shot_file(file) }
+  :built_in(shot else default_shot, if one_call { :give_simplest } else { :give_all })
 }

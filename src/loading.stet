@@ -1,20 +1,22 @@
 // Loads the files that a command names. This is the only module that reads files.
 import cli
 import io
-import ./calls { Repertoire, Ties }
-import ./command_line { Files }
+import ./calls { Repertoire }
+import ./command_line { Files, RepertoireSource }
+import ./csv_rows { Mistake }
 import ./game { Game }
 import ./repeats { Repeat, all_differ, first_repeat }
 import ./scoresheet { Record }
 import ./shot_file
-import ./shots { Percent }
 import ./tally { Tally }
 import ./win_table { WinTable }
 
-const default_shot = 50
-
 // Why the command has no answer, in words for the user.
 pub type Refusal = unreadable(Text) | bad_records(Text)
+
+fn Refusal.of(file: cli.File, mistake: Mistake) -> Refusal {
+  :bad_records("{file.text()}: line {mistake.line}: {mistake.message}")
+}
 
 // Which file a name leads to, whatever links are on the way.
 data FileId { device: Int, inode: Int }
@@ -63,17 +65,14 @@ pub fn load_games(files: Files) -> List<Game> {
     invariant every id in files_found() { seen.has(id) }
 
     text = read_new_file(file, edit seen)
-    records.append(scoresheet.read_records(text) catch e {
-      fail Refusal.bad_records("{file.text()}: line {e.line}: {e.message}")
-    })
-
+    records.append(scoresheet.read_records(text) catch e { fail Refusal.of(file, e) })
     file_of.grow_to(records.size, at)
   }
 
   if first_repeat(records.map(record => record.key)) is some(Repeat { first, again }) {
-    here = "{files[file_of[again]].text()}: line {records[again].line}"
     there = "{files[file_of[first]].text()}, at line {records[first].line}"
-    fail Refusal.bad_records("{here}: this game is also in {there}")
+    mistake = Mistake { line: records[again].line, message: "this game is also in {there}" }
+    fail Refusal.of(files[file_of[again]], mistake)
   }
 
   records.map(record => record.game)
@@ -100,12 +99,15 @@ fn read_new_file(file: cli.File, edit seen: Set<FileId>) -> Text {
   }
 }
 
-pub spec fn is_from(tally: Tally, files: Files) -> Bool {
+pub spec fn was_tallied_from(tally: Tally, files: Files) -> Bool {
   any load_games(named) returned games { identical(named, files) and tally == Tally.of(games) }
 }
 
 pub fn load_table(files: Files, ends: Size) -> WinTable {
-  claim if succeeds { result.ends() == ends and is_from(result.tally, files) }
+  claim if succeeds {
+    result.ends() == ends and was_tallied_from(result.tally, files)
+  }
+
   claim if fails {
     load_games failed _ or any load_games(_) returned games { Tally.of(games).decisive_ends() == 0 }
   }
@@ -115,24 +117,13 @@ pub fn load_table(files: Files, ends: Size) -> WinTable {
   }
 }
 
-pub spec fn is_asked_for(
-  repertoire: Repertoire,
-  shot: Percent?,
-  shots: cli.File?,
-  one_call: Bool,
-) -> Bool {
-  any load_repertoire(percent, file, flag) returned loaded {
-    (percent, flag) == (shot, one_call) and identical(file, shots) and loaded == repertoire
-  }
+pub spec fn was_loaded_from(repertoire: Repertoire, source: RepertoireSource) -> Bool {
+  any load_repertoire(given) returned loaded { identical(given, source) and loaded == repertoire }
 }
 
-pub fn load_repertoire(shot: Percent?, shots: cli.File?, one_call: Bool) -> Repertoire {
-  claim if shots is none {
-    succeeds
-      and result == :three_calls(shot else 50, if one_call { :give_simplest } else { :give_all })
-  }
-
-  claim if succeeds and shots is some(named) {
+pub fn load_repertoire(source: RepertoireSource) -> Repertoire {
+  claim if source is :built_in(shot, ties) { succeeds and result == :three_calls(shot, ties) }
+  claim if succeeds and source is :shot_file(named) {
     any io.read_text(path, _) returned contents {
       identical(path, named.path()) and any shot_file.read_shots(from) returned found {
         from == contents and result == :from_file(found)
@@ -140,10 +131,11 @@ pub fn load_repertoire(shot: Percent?, shots: cli.File?, one_call: Bool) -> Repe
     }
   }
 
-  ties: Ties = if one_call { :give_simplest } else { :give_all }
-  file = shots else return :three_calls(shot else default_shot, ties)
-  text = io.read_text(file.path()) catch e { fail Refusal.unreadable("{e.unquoted()}") }
-  :from_file(shot_file.read_shots(text) catch e {
-    fail Refusal.bad_records("{file.text()}: line {e.line}: {e.message}")
-  })
+  match source {
+    :built_in(shot, ties) => :three_calls(shot, ties)
+    :shot_file(file) => {
+      text = io.read_text(file.path()) catch e { fail Refusal.unreadable("{e.unquoted()}") }
+      :from_file(shot_file.read_shots(text) catch e { fail Refusal.of(file, e) })
+    }
+  }
 }

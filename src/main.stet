@@ -7,7 +7,7 @@ import ./card
 import ./command_line { AdviseOptions, Command, Files, program, read_command }
 import ./evidence { Evidence }
 import ./grid
-import ./loading { is_asked_for, is_from, load_games, load_repertoire, load_table }
+import ./loading { load_games, load_repertoire, load_table, was_loaded_from, was_tallied_from }
 import ./report
 import ./tally { Tally }
 import ./win_table { WinTable }
@@ -16,10 +16,10 @@ fn advise(files: Files, options: AdviseOptions) -> Text {
   claim if succeeds {
     any report.advice_report(evidence, situation, repertoire, end_name) returned text {
       text == result
-        and is_from(evidence.chances.tally, files)
+        and was_tallied_from(evidence.chances.tally, files)
         and evidence.min_ends == options.min_ends
         and situation.lead == options.lead
-        and is_asked_for(repertoire, options.shot, options.shots, options.one_call)
+        and was_loaded_from(repertoire, options.repertoire_source())
         and situation.ends_left == 1 + max(options.ends - options.end, 0)
         and end_name
           == if options.end <= options.ends {
@@ -38,7 +38,7 @@ fn advise(files: Files, options: AdviseOptions) -> Text {
 
   situation = Situation { ends_left, lead: options.lead }
   evidence = Evidence.new(load_table(files, ends_left - 1), options.min_ends)
-  repertoire = load_repertoire(options.shot, options.shots, options.one_call)
+  repertoire = load_repertoire(options.repertoire_source())
   report.advice_report(evidence, situation, repertoire, end_name)
 }
 
@@ -47,27 +47,29 @@ fn answer(command: Command) -> Text {
   claim if succeeds and command is :card(files, options) {
     any card.pocket_card(evidence, repertoire, gap) returned text {
       text == result
-        and is_from(evidence.chances.tally, files)
+        and was_tallied_from(evidence.chances.tally, files)
         and (evidence.chances.ends(), evidence.min_ends) == (options.ends, options.min_ends)
         and gap == options.gap
-        and is_asked_for(repertoire, options.shot, options.shots, options.one_call)
+        and was_loaded_from(repertoire, options.repertoire_source())
     }
   }
 
   claim if succeeds and command is :tally(files) {
-    any report.tally_report(tally, _) returned text { text == result and is_from(tally, files) }
+    any report.tally_report(tally, _) returned text {
+      text == result and was_tallied_from(tally, files)
+    }
   }
 
   claim if succeeds and command is :table(files, options) and options.exact {
     any report.exact_table(chances) returned text {
-      text == result and is_from(chances.tally, files) and chances.ends() == options.ends
+      text == result and was_tallied_from(chances.tally, files) and chances.ends() == options.ends
     }
   }
 
   claim if succeeds and command is :table(files, options) and not options.exact {
     any report.percent_tables(chances, gap) returned text {
       text == result
-        and is_from(chances.tally, files)
+        and was_tallied_from(chances.tally, files)
         and (chances.ends(), gap) == (options.ends, options.gap)
     }
   }
@@ -85,7 +87,7 @@ fn answer(command: Command) -> Text {
   match command {
     :card(files, options) => {
       evidence = Evidence.new(load_table(files, options.ends), options.min_ends)
-      repertoire = load_repertoire(options.shot, options.shots, options.one_call)
+      repertoire = load_repertoire(options.repertoire_source())
       card.pocket_card(evidence, repertoire, options.gap)
     }
     :tally(files) => {
