@@ -1,7 +1,7 @@
 // What a skip is advised to play, and why that's marked. The card's front and the advise command
 // only put this into words.
 import ./calls {
-  Call, Repertoire, Situation, best_calls, best_of, call_chance, call_ways, is_best, three_calls,
+  Call, Repertoire, Situation, all_three, best_calls, best_of, call_chance, call_ways, is_best,
 }
 import ./evidence {
   Evidence, best_hangs_on, ends_behind, is_lowest, lacks_evidence, rests_on_few_ends,
@@ -175,12 +175,12 @@ pub proof fn one_call_costs_nothing(
   shot: Percent,
   other: Call,
 ) {
-  require situation.ends_left - 1 <= chances.ends(), three_calls(shot).has(other)
+  require situation.ends_left - 1 <= chances.ends(), all_three(shot).has(other)
 
-  spec best = best_calls(chances, situation, three_calls(shot))
+  spec best = best_calls(chances, situation, all_three(shot))
   spec given = calls_to_give(chances, situation, :three_calls(shot, :give_simplest), best)
   spec other_ways = call_chance(chances, situation, other).part.value()
-  claim given.size == 1 or (given == three_calls(shot) and other_ways == 0)
+  claim given.size == 1 or (given == all_three(shot) and other_ways == 0)
   claim every call in given {
     call_chance(chances, situation, call).part.value() >= other_ways
   }

@@ -82,11 +82,11 @@ test "take one is simplest, then blank, then go for two" {
 }
 
 test "there's no one call when the scoreboard or the records leave no hope" {
-  expect one_call(small_tally(), 1, each(-3, i32.min_value())) == three_calls(50)
-  expect one_call(small_tally(), 1, -2, shot: 0) == three_calls(0)
+  expect one_call(small_tally(), 1, each(-3, i32.min_value())) == all_three(50)
+  expect one_call(small_tally(), 1, -2, shot: 0) == all_three(0)
 
   // With no steal on record, tying the game only loses the extra end.
-  expect one_call(tally_of([(1, 5)]), 1, -2) == three_calls(50)
+  expect one_call(tally_of([(1, 5)]), 1, -2) == all_three(50)
 }
 
 test "the slightest hope earns one call" {

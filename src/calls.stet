@@ -43,7 +43,7 @@ pub fn Call.percent(self, points: Points) -> Percent {
 }
 
 // The simplest comes first.
-pub fn three_calls(shot: Percent) -> List<Call> { [:take_one, :blank, :go_for_two(shot)] }
+pub fn all_three(shot: Percent) -> List<Call> { [:take_one, :blank, :go_for_two(shot)] }
 
 pub const safe_calls: List<Call> = [:take_one, :blank]
 
@@ -61,7 +61,7 @@ pub fn Repertoire.calls(self) -> List<Call> {
   }
 
   match self {
-    :three_calls(shot, _) => three_calls(shot)
+    :three_calls(shot, _) => all_three(shot)
     :from_file(shots) => shots.map(shot => Call.described(shot))
   }
 }
@@ -217,11 +217,11 @@ proof fn surer_shot_is_worth_it(tally: Tally, situation: Situation, shot: Percen
 // ## Advice that would throw a game away
 
 pub proof fn takes_the_winning_point(chances: WinTable, shot: Percent) {
-  claim best_calls(chances, Situation { ends_left: 1, lead: 0 }, three_calls(shot)).has(:take_one)
+  claim best_calls(chances, Situation { ends_left: 1, lead: 0 }, all_three(shot)).has(:take_one)
 
   // Taking one is certain to win, and no call can do better.
   level = Situation { ends_left: 1, lead: 0 }
-  prove every other in three_calls(shot) {
+  prove every other in all_three(shot) {
     call_ways(chances.tally, level, other) <= 100 * all_ways(chances.tally, 0)
   }
 }
@@ -233,8 +233,8 @@ pub proof fn never_blanks_the_game_away(
   shot: Percent,
   other: Call,
 ) {
-  require situation.ends_left == 1, situation.lead < 0, three_calls(shot).has(other)
-  claim if best_calls(chances, situation, three_calls(shot)).has(:blank) {
+  require situation.ends_left == 1, situation.lead < 0, all_three(shot).has(other)
+  claim if best_calls(chances, situation, all_three(shot)).has(:blank) {
     call_chance(chances, situation, other).part.value() == 0
   }
 }

@@ -1,7 +1,7 @@
 import ./samples { described, small_tally, tally_of }
 
 fn best(tally: Tally, ends_left: Size, lead: i32, shot: Percent = 50) -> List<Call> {
-  best_calls(WinTable.new(tally, ends_left), Situation { ends_left, lead }, three_calls(shot))
+  best_calls(WinTable.new(tally, ends_left), Situation { ends_left, lead }, all_three(shot))
 }
 
 test "each call's chance, worked out by hand" {
@@ -41,7 +41,7 @@ test "a difference too small for a float still decides" {
 }
 
 test "every call ties when the game is already won or lost" {
-  expect best(small_tally(), 1, each(i32.min_value(), -3, 2, i32.max_value())) == three_calls(50)
+  expect best(small_tally(), 1, each(i32.min_value(), -3, 2, i32.max_value())) == all_three(50)
 }
 
 test "a described shot's chance is the average over its results" {
