@@ -133,6 +133,12 @@ pub proof fn settled_safe_call_ignores_records(
     == best_calls(theirs, situation, safe_calls).has(call)
 }
 
+// A last end or an extra end, on records in which both sides have scored. The claims don't call
+// `can_settle` for this, since a slip there would then narrow them too.
+spec fn is_two_sided_last_end(tally: Tally, situation: Situation) -> Bool {
+  situation.ends_left == 1 and tally.scored_ends() > 0 and tally.stolen_ends() > 0
+}
+
 // Whether the next best calls in the last end, and their exact cost, are the same on both records.
 pub spec fn has_same_next_best(
   ours: Tally,
@@ -151,9 +157,9 @@ pub proof fn advice_that_ignores_records_is_settled(
   situation: Situation,
   repertoire: Repertoire,
 ) {
-  require can_settle(ours, situation), repertoire is :from_file(shots) and shots.size > 0
+  require is_two_sided_last_end(ours, situation), repertoire is :from_file(shots) and shots.size > 0
   require every theirs: Tally {
-    if can_settle(theirs, situation) {
+    if is_two_sided_last_end(theirs, situation) {
       best_of(ours, situation, repertoire.calls()) == best_of(theirs, situation, repertoire.calls())
     }
   }
@@ -180,7 +186,7 @@ pub proof fn settled_next_best_ignores_records(
   situation: Situation,
   choices: [Call],
 ) {
-  require settles_next_best(ours, situation, choices), can_settle(theirs, situation)
+  require settles_next_best(ours, situation, choices), is_two_sided_last_end(theirs, situation)
   claim settles_own_shots(ours, situation, choices)
   claim has_same_next_best(ours, theirs, situation, choices)
 
@@ -213,12 +219,15 @@ pub proof fn next_best_that_ignores_records_is_settled(
 ) {
   require settles_own_shots(ours, situation, choices)
   require every theirs: Tally {
-    if can_settle(theirs, situation) { has_same_next_best(ours, theirs, situation, choices) }
+    if is_two_sided_last_end(theirs, situation) {
+      has_same_next_best(ours, theirs, situation, choices)
+    }
   }
 
   claim settles_next_best(ours, situation, choices)
 
-  prove can_settle(mostly_scored(), situation) and can_settle(mostly_stolen(), situation)
+  prove is_two_sided_last_end(mostly_scored(), situation)
+    and is_two_sided_last_end(mostly_stolen(), situation)
   prove has_same_next_best(ours, mostly_scored(), situation, choices)
   prove has_same_next_best(ours, mostly_stolen(), situation, choices)
 

@@ -71,7 +71,7 @@ proof fn never_worse_on_any_records(tally: Tally, situation: Situation, call: Ca
 }
 
 proof fn all_tie(tally: Tally, situation: Situation, choices: [Call]) {
-  require can_settle(tally, situation)
+  require is_two_sided_last_end(tally, situation)
   require choices.all(call => is_always_best(call, choices, situation.lead))
   claim next_best_of(tally, situation, choices).size == 0
     and cost_ways(tally, situation, choices) == 0
@@ -82,7 +82,7 @@ proof fn all_tie(tally: Tally, situation: Situation, choices: [Call]) {
 }
 
 proof fn always_next(tally: Tally, situation: Situation, choices: [Call], best: Call, next: Call) {
-  require can_settle(tally, situation), choices.has(best), choices.has(next)
+  require is_two_sided_last_end(tally, situation), choices.has(best), choices.has(next)
   require is_always_next(best, next, choices, situation.lead)
 
   spec lead = situation.lead
