@@ -27,4 +27,3 @@ These are the ones that neither SPEC.md nor README.md gives.
 - Shots are always listed in their file's order.
 - Every score is covered, even a lead in the first end, since a bonspiel may have handicaps. `table --exact` leaves out gaps of more than eight points for each end left, which can't be closed.
 - Percentages are rounded half to even, so the two teams' total 100.0. A chance that isn't certain on the records is never shown as 0.0 or 100.0, but as <0.1 or >99.9.
-- Striking out an end takes one from that result's count in the tally. Later ends keep the hammer that they were played with.
