@@ -1,5 +1,5 @@
 import ./samples { shot_of, small_tally, tally_of }
-import ./shots { Percent }
+import ./shots { Percent, Shot }
 
 fn doubt_about(tally: Tally, ends_left: Size, lead: i32, min_ends: Size = 100) -> Doubt? {
   evidence = Evidence.new(WinTable.new(tally, ends_left - 1), min_ends)
@@ -43,8 +43,10 @@ fn last_end_doubt(tally: Tally, lead: i32, repertoire: Repertoire) -> Doubt? {
   Advice.of(evidence, Situation { ends_left: 1, lead }, repertoire).doubt
 }
 
+fn own_shots(shots: [Shot]) -> Repertoire { :from_file(shots.map(shot => Frozen.of(shot))) }
+
 fn draw_or_hit(hit_scores: Percent) -> Repertoire {
-  :from_file([
+  own_shots([
     shot_of("D", "draw", [(1, 80), (-1, 20)]),
     shot_of("H", "hit", [(1, hit_scores), (0, 100 - hit_scores)]),
   ])
@@ -60,7 +62,7 @@ test "described shots are settled if they only tie when an extra end is certain"
 }
 
 test "one down can be settled for described shots, and never for the three calls" {
-  certain = Repertoire.from_file([
+  certain = own_shots([
     shot_of("1", "take one", [(1, 100)]),
     shot_of("B", "blank", [(0, 100)]),
     shot_of("2", "go for two", [(2, 100)]),

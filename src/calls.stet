@@ -12,7 +12,7 @@ pub type Call =
   | take_one
   | blank
   | go_for_two(shot: Percent)  // how often we make it
-  | described(Shot)
+  | described(Frozen<Shot>)    // shared, since each cell of the card copies its calls
 
 pub fn Call.symbol(self) -> Text {
   match self {
@@ -51,7 +51,7 @@ pub const safe_calls: List<Call> = [:take_one, :blank]
 pub type Ties = give_all | give_simplest
 
 // What a skip has to choose from. A file doesn't say which of its shots is simplest.
-pub type Repertoire = three_calls(shot: Percent, ties: Ties) | from_file(List<Shot>)
+pub type Repertoire = three_calls(shot: Percent, ties: Ties) | from_file(List<Frozen<Shot>>)
 
 pub fn Repertoire.calls(self) -> List<Call> {
   claim match self {

@@ -126,7 +126,7 @@ pub fn load_repertoire(source: RepertoireSource) -> Repertoire {
   claim if succeeds and source is :shot_file(named) {
     any io.read_text(path, _) returned contents {
       identical(path, named.path()) and any shot_file.read_shots(from) returned found {
-        from == contents and result == :from_file(found)
+        from == contents and result == :from_file(found.map(shot => Frozen.of(shot)))
       }
     }
   }
@@ -135,7 +135,8 @@ pub fn load_repertoire(source: RepertoireSource) -> Repertoire {
     :built_in(shot, ties) => :three_calls(shot, ties)
     :shot_file(file) => {
       text = io.read_text(file.path()) catch e { fail Refusal.unreadable("{e.unquoted()}") }
-      :from_file(shot_file.read_shots(text) catch e { fail Refusal.of(file, e) })
+      shots = shot_file.read_shots(text) catch e { fail Refusal.of(file, e) }
+      :from_file(shots.map(shot => Frozen.of(shot)))
     }
   }
 }

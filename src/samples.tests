@@ -20,7 +20,7 @@ pub fn shot_of(key: Str, name: Str, results: [(Points, Percent)]) -> Shot {
 }
 
 pub fn described(key: Str, results: [(Points, Percent)]) -> Call {
-  :described(shot_of(key, key, results))
+  :described(Frozen.of(shot_of(key, key, results)))
 }
 
 // All of Unicode's white space but the tab and the line breaks, which some names can't have.
