@@ -22,6 +22,10 @@ fn can_settle(tally: Tally, situation: Situation) -> Bool {
 // The two rules differ when we're one down. A certain two is then settled if it's a shot from a
 // file, and not if it's one of the three calls.
 pub fn settles_advice(tally: Tally, situation: Situation, repertoire: Repertoire) -> Bool {
+  claim if repertoire is :three_calls(_, _) {
+    result == (is_two_sided_last_end(tally, situation) and situation.lead != -1)
+  }
+
   match repertoire {
     :three_calls(_, _) => settles_three_calls(tally, situation)
     :from_file(_) => settles_own_shots(tally, situation, repertoire.calls())
@@ -36,6 +40,8 @@ pub fn settles_three_calls(tally: Tally, situation: Situation) -> Bool {
 
 // Even one down, a point that ties beats a blank that loses, whoever tends to win extra ends.
 pub fn settles_safe_call(tally: Tally, situation: Situation) -> Bool {
+  claim result == is_two_sided_last_end(tally, situation)
+
   can_settle(tally, situation)
 }
 
@@ -110,6 +116,7 @@ pub proof fn settled_advice_ignores_records(
   claim best_calls(ours, situation, choices).has(call)
     == best_calls(theirs, situation, choices).has(call)
 
+  // Both tables give the scoreboard's call, so they agree.
   if repertoire is :three_calls(shot, _) {
     best_of_three_calls(ours.tally, situation, shot, call)
     best_of_three_calls(theirs.tally, situation, shot, call)
