@@ -213,7 +213,7 @@ without one can be marked too. With `--shots`, a cell on the back is also marked
 A tie that's made or broken counts as a change. That's so even with `--one-call`, which never adds or
 removes a ?.
 
-`advise` gives the first of these reasons that's true:
+When its advice is marked, `advise` gives the first of these reasons that's true:
 
 1. The advice rests on fewer ends than `--min-ends`.
 2. It "wouldn't stand", because one end fewer would change the calls that you're given, or leave nobody
