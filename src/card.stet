@@ -234,6 +234,9 @@ fn next_best_cell(evidence: Evidence, situation: Situation, repertoire: Repertoi
   choices = repertoire.calls()
   is_marked = Advice.of(evidence, situation, repertoire).doubt is not none
     or doubts_next_best(evidence, situation, choices)
+
+  // Settling the mark first spares the prover a long search.
+  prove mark_if(is_marked) == mark
   match NextBest.of(evidence.chances, situation, choices) {
     none => "={mark_if(is_marked)}"
     some(next) => "{symbols(next.calls)}{mark_if(is_marked)} {next.cost.percent()}"
@@ -248,7 +251,11 @@ fn doubts_next_best(evidence: Evidence, situation: Situation, choices: [Call]) -
   evidence.has_few_ends(situation) or evidence.next_best_hangs_on_an_end(situation, choices)
 }
 
-fn symbols(calls: [Call]) -> Text { calls.map(call => call.symbol()).join("") }
+fn symbols(calls: [Call]) -> Text {
+  claim result == written_as(calls)
+
+  calls.map(call => call.symbol()).join("")
+}
 
 fn symbols_among(calls: [Call], choices: [Call]) -> Text {
   if calls == choices { "=" } else { symbols(calls) }
